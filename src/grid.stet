@@ -1,0 +1,143 @@
+// Squares, rectangles and shapes on the drawing grid. x runs to the right, and y runs down.
+
+pub data Square { x: Int, y: Int }
+
+// `right` and `bottom` are just outside it. It's empty if they aren't past `left` and `top`.
+pub data Rect { left: Int, top: Int, right: Int, bottom: Int }
+
+pub fn Rect.at(left: Int, top: Int, width: Int, height: Int) -> Rect {
+  Rect { left, top, right: left + width, bottom: top + height }
+}
+
+// The smallest rectangle that has all of these squares, or none if there are no squares.
+pub fn Rect.around(squares: [Square]) -> Rect? {
+  Rect {
+    left: (try squares.min_by(square => square.x)).x,
+    top: (try squares.min_by(square => square.y)).y,
+    right: (try squares.max_by(square => square.x)).x + 1,
+    bottom: (try squares.max_by(square => square.y)).y + 1,
+  }
+}
+
+pub fn Rect.width(self) -> Int { max(@right - @left, 0) }
+pub fn Rect.height(self) -> Int { max(@bottom - @top, 0) }
+pub fn Rect.has(self, x: Int, y: Int) -> Bool { @left <= x < @right and @top <= y < @bottom }
+
+pub fn Rect.grown(self, by: Int) -> Rect {
+  Rect { left: @left - by, top: @top - by, right: @right + by, bottom: @bottom + by }
+}
+
+pub fn Rect.overlap(self, other: Rect) -> Rect {
+  Rect {
+    left: max(@left, other.left),
+    top: max(@top, other.top),
+    right: min(@right, other.right),
+    bottom: min(@bottom, other.bottom),
+  }
+}
+
+// A set of squares, all of them inside `bounds`.
+pub type Shape { pub readonly bounds: Rect, rows: List<List<Bool>> }
+  claim @rows.size >= @bounds.bottom - @bounds.top
+  claim every row in @rows { row.size >= @bounds.right - @bounds.left }
+
+// The squares of `bounds` that pass a test.
+pub inline fn Shape.select(bounds: Rect, is_in: fn(Int, Int) -> Bool) -> Shape {
+  rows = List.filled_by(bounds.height(), row => {
+    List.filled_by(bounds.width(), column => is_in(bounds.left + column, bounds.top + row))
+  })
+
+  Shape { bounds, rows }
+}
+
+pub spec fn Shape.covers(self, x: Int, y: Int) -> Bool {
+  @bounds.left <= x < @bounds.right
+    and @bounds.top <= y < @bounds.bottom
+    and @rows[y - @bounds.top][x - @bounds.left]
+}
+
+pub fn Shape.has(self, x: Int, y: Int) -> Bool {
+  claim result == @covers(x, y)
+
+  @bounds.has(x, y) and @rows[y - @bounds.top][x - @bounds.left]
+}
+
+// Lists them in reading order.
+pub fn Shape.squares(self) -> List<Square> {
+  var squares = List<Square>()
+  for y in @bounds.top..@bounds.bottom {
+    for x in @bounds.left..@bounds.right {
+      if @has(x, y) { squares.push(Square { x, y }) }
+    }
+  }
+
+  squares
+}
+
+// The same squares with no blank margin in its bounds, or none if it has no squares.
+pub fn Shape.trimmed(self) -> Shape? {
+  Shape.select(try Rect.around(@squares()), (x, y) => @has(x, y))
+}
+
+// Whether less than `distance` separates two squares that are dx columns and dy rows apart. It's
+// measured as a ruler would, between their nearest points, so it's 0 for squares that touch.
+pub spec fn is_closer(dx: Int, dy: Int, distance: Int) -> Bool {
+  (across, down) = (max(dx.abs() - 1, 0), max(dy.abs() - 1, 0))
+  across < distance and down < distance and across * across + down * down < distance * distance
+}
+
+fn is_within(dx: Int, dy: Int, distance: Size) -> Bool {
+  claim result == is_closer(dx, dy, distance)
+
+  across = if dx == 0 { 0 } else { dx.abs() - 1 }
+  down = if dy == 0 { 0 } else { dy.abs() - 1 }
+  across * across + down * down < distance * distance
+}
+
+pub spec fn Shape.comes_near(self, x: Int, y: Int, distance: Int) -> Bool {
+  any u: Int, v: Int { @covers(u, v) and is_closer(u - x, v - y, distance) }
+}
+
+// Whether less than `distance` separates the shape from the square at x, y.
+pub fn Shape.is_near(self, x: Int, y: Int, distance: Size) -> Bool {
+  claim result == @comes_near(x, y, distance)
+
+  window = Rect.at(x, y, 1, 1).grown(distance).overlap(@bounds)
+  for v in window.top..window.bottom {
+    invariant every a: Int, b: Int {
+      if b < v and @covers(a, b) { not is_closer(a - x, b - y, distance) }
+    }
+
+    for u in window.left..window.right {
+      invariant every a: Int {
+        if a < u and @covers(a, v) { not is_closer(a - x, v - y, distance) }
+      }
+
+      if @has(u, v) and is_within(u - x, v - y, distance) { return true }
+    }
+  }
+
+  false
+}
+
+// The shape with a margin of `distance` all round it.
+pub fn Shape.grown(self, distance: Size) -> Shape {
+  claim every x: Int, y: Int {
+    result.covers(x, y) == (@covers(x, y) or @comes_near(x, y, distance))
+  }
+
+  Shape.select(@bounds.grown(distance), (x, y) => @has(x, y) or @is_near(x, y, distance))
+}
+
+// Reads a picture in which # is a square of the shape. Its first character is at `left`, `top`.
+pub fn Shape.from_picture(left: Int, top: Int, picture: [Text]) -> Shape {
+  width = picture.map(line => line.size).max() else 0
+  Shape.select(
+    Rect.at(left, top, width, picture.size),
+    (x, y) => picture[y - top].get(x - left) == '#',
+  )
+}
+
+pub fn Shape.picture(self) -> List<Text> {
+  @rows.map(row => row.map(is_in => if is_in { "#" } else { "." }).join(""))
+}
