@@ -23,6 +23,12 @@ pub fn Rect.width(self) -> Int { max(@right - @left, 0) }
 pub fn Rect.height(self) -> Int { max(@bottom - @top, 0) }
 pub fn Rect.has(self, x: Int, y: Int) -> Bool { @left <= x < @right and @top <= y < @bottom }
 
+pub fn Rect.middle(self) -> Square { Square { x: @left + @width() / 2, y: @top + @height() / 2 } }
+
+pub fn Rect.holds(self, inner: Rect) -> Bool {
+  @left <= inner.left and inner.right <= @right and @top <= inner.top and inner.bottom <= @bottom
+}
+
 pub fn Rect.grown(self, by: Int) -> Rect {
   Rect { left: @left - by, top: @top - by, right: @right + by, bottom: @bottom + by }
 }
@@ -36,10 +42,10 @@ pub fn Rect.overlap(self, other: Rect) -> Rect {
   }
 }
 
-// A set of squares, all of them inside `bounds`.
-pub type Shape { pub readonly bounds: Rect, rows: List<List<Bool>> }
-  claim @rows.size >= @bounds.bottom - @bounds.top
-  claim every row in @rows { row.size >= @bounds.right - @bounds.left }
+// A set of squares, all of them inside `bounds`. Copies share their rows.
+pub type Shape { pub readonly bounds: Rect, rows: Frozen<List<List<Bool>>> }
+  claim @rows.value.size >= @bounds.bottom - @bounds.top
+  claim every row in @rows.value { row.size >= @bounds.right - @bounds.left }
 
 // The squares of `bounds` that pass a test.
 pub inline fn Shape.select(bounds: Rect, is_in: fn(Int, Int) -> Bool) -> Shape {
@@ -47,19 +53,19 @@ pub inline fn Shape.select(bounds: Rect, is_in: fn(Int, Int) -> Bool) -> Shape {
     List.filled_by(bounds.width(), column => is_in(bounds.left + column, bounds.top + row))
   })
 
-  Shape { bounds, rows }
+  Shape { bounds, rows: Frozen.of(rows) }
 }
 
 pub spec fn Shape.covers(self, x: Int, y: Int) -> Bool {
   @bounds.left <= x < @bounds.right
     and @bounds.top <= y < @bounds.bottom
-    and @rows[y - @bounds.top][x - @bounds.left]
+    and @rows.value[y - @bounds.top][x - @bounds.left]
 }
 
 pub fn Shape.has(self, x: Int, y: Int) -> Bool {
   claim result == @covers(x, y)
 
-  @bounds.has(x, y) and @rows[y - @bounds.top][x - @bounds.left]
+  @bounds.has(x, y) and @rows.value[y - @bounds.top][x - @bounds.left]
 }
 
 // Lists them in reading order.
@@ -139,5 +145,5 @@ pub fn Shape.from_picture(left: Int, top: Int, picture: [Text]) -> Shape {
 }
 
 pub fn Shape.picture(self) -> List<Text> {
-  @rows.map(row => row.map(is_in => if is_in { "#" } else { "." }).join(""))
+  @rows.value.map(row => row.map(is_in => if is_in { "#" } else { "." }).join(""))
 }

@@ -1,5 +1,7 @@
-// Shapes for the other tests to use.
+// Shapes and drawers for the other tests to use.
+import ./drawer { Drawer }
 import ./grid { Rect, Shape }
+import ./sizes { Sizes }
 
 // A picture whose rows are separated by spaces, as in "#. ##".
 pub fn drawn(picture: Str, left: Int = 0, top: Int = 0) -> Shape {
@@ -19,4 +21,13 @@ pub fn Blot.shape(self, left: Int = 0, top: Int = 0) -> Shape {
     (x, y) => @first == (x - left, y - top) or @more.any(at => at == (x - left, y - top)),
   )
   whole.trimmed() else panic("a blot has a square")
+}
+
+pub const small = Sizes { square_mm: 5, width: 20, depth: 12, clearance: 1, wall: 1, finger: 2 }
+
+// The tools are called A, B and so on.
+pub fn drawer_of(chosen: Sizes, silhouettes: [Shape]) -> Drawer {
+  var made = Drawer.new(chosen)
+  for index, silhouette in silhouettes { made.put(index, "{Char(u8(65 + index))}", silhouette) }
+  made
 }
