@@ -68,6 +68,8 @@ pub fn Shape.has(self, x: Int, y: Int) -> Bool {
   @bounds.has(x, y) and @rows.value[y - @bounds.top][x - @bounds.left]
 }
 
+pub fn Shape.is_empty(self) -> Bool { @rows.value.all(row => not row.has(true)) }
+
 // Lists them in reading order.
 pub fn Shape.squares(self) -> List<Square> {
   var squares = List<Square>()
@@ -92,7 +94,7 @@ pub spec fn is_closer(dx: Int, dy: Int, distance: Int) -> Bool {
   across < distance and down < distance and across * across + down * down < distance * distance
 }
 
-fn is_within(dx: Int, dy: Int, distance: Size) -> Bool {
+pub fn is_within(dx: Int, dy: Int, distance: Size) -> Bool {
   claim result == is_closer(dx, dy, distance)
 
   across = if dx == 0 { 0 } else { dx.abs() - 1 }
