@@ -25,12 +25,27 @@ pub fn Rect.has(self, x: Int, y: Int) -> Bool { @left <= x < @right and @top <= 
 
 pub fn Rect.middle(self) -> Square { Square { x: @left + @width() / 2, y: @top + @height() / 2 } }
 
+// Its nearest square to x, y.
+pub fn Rect.nearest(self, x: Int, y: Int) -> Square {
+  Square { x: max(min(x, @right - 1), @left), y: max(min(y, @bottom - 1), @top) }
+}
+
 pub fn Rect.holds(self, inner: Rect) -> Bool {
   @left <= inner.left and inner.right <= @right and @top <= inner.top and inner.bottom <= @bottom
 }
 
 pub fn Rect.grown(self, by: Int) -> Rect {
   Rect { left: @left - by, top: @top - by, right: @right + by, bottom: @bottom + by }
+}
+
+// The smallest rectangle that holds both.
+pub fn Rect.joined(self, other: Rect) -> Rect {
+  Rect {
+    left: min(@left, other.left),
+    top: min(@top, other.top),
+    right: max(@right, other.right),
+    bottom: max(@bottom, other.bottom),
+  }
 }
 
 pub fn Rect.overlap(self, other: Rect) -> Rect {
@@ -40,6 +55,27 @@ pub fn Rect.overlap(self, other: Rect) -> Rect {
     right: min(@right, other.right),
     bottom: min(@bottom, other.bottom),
   }
+}
+
+// Whether any of its squares passes a test.
+pub inline fn Rect.has_any(self, passes: fn(Int, Int) -> Bool) -> Bool {
+  claim result == any x in @left..@right {
+    any y in @top..@bottom { passes(x, y) }
+  }
+
+  for y in @top..@bottom {
+    invariant every u in @left..@right {
+      every v in @top..y { not passes(u, v) }
+    }
+
+    for x in @left..@right {
+      invariant every u in @left..x { not passes(u, y) }
+
+      if passes(x, y) { return true }
+    }
+  }
+
+  false
 }
 
 // A set of squares, all of them inside `bounds`. Copies share their rows.
@@ -111,21 +147,13 @@ pub fn Shape.is_near(self, x: Int, y: Int, distance: Size) -> Bool {
   claim result == @comes_near(x, y, distance)
 
   window = Rect.at(x, y, 1, 1).grown(distance).overlap(@bounds)
-  for v in window.top..window.bottom {
-    invariant every a: Int, b: Int {
-      if b < v and @covers(a, b) { not is_closer(a - x, b - y, distance) }
-    }
+  window.has_any((u, v) => @has(u, v) and is_within(u - x, v - y, distance))
+}
 
-    for u in window.left..window.right {
-      invariant every a: Int {
-        if a < u and @covers(a, v) { not is_closer(a - x, v - y, distance) }
-      }
-
-      if @has(u, v) and is_within(u - x, v - y, distance) { return true }
-    }
-  }
-
-  false
+// Whether less than `distance` separates the rectangle from the square at x, y.
+pub fn Rect.is_near(self, x: Int, y: Int, distance: Size) -> Bool {
+  nearest = @nearest(x, y)
+  is_within(nearest.x - x, nearest.y - y, distance)
 }
 
 // The shape with a margin of `distance` all round it.
