@@ -31,3 +31,17 @@ pub fn drawer_of(chosen: Sizes, silhouettes: [Shape]) -> Drawer {
   for index, silhouette in silhouettes { made.put(index, "{Char(u8(65 + index))}", silhouette) }
   made
 }
+
+pub type Across = Int where 0 <= it <= 16
+pub type Down = Int where 0 <= it <= 8
+pub type Handful = List<(Blot, Across, Down)> where it.size <= 5
+
+// A generated drawer, which is small enough for its tools to get in each other's way.
+pub data Jumble { tools: Handful, clearance: Small, extra_wall: Small, extra_finger: Small }
+
+pub fn Jumble.drawer(self) -> Drawer {
+  drawer_of(
+    Sizes { ..small, clearance: @clearance, wall: @extra_wall + 1, finger: @extra_finger + 1 },
+    @tools.map(((blot, left, top)) => blot.shape(left, top)),
+  )
+}

@@ -1,0 +1,87 @@
+// The cuts that a drawer needs, and everything that's wrong with them.
+import ./drawer { Drawer }
+import ./fit { Placement, Probe }
+import ./foam
+import ./grid { Rect, Shape }
+import ./notches { Seat }
+
+// `opening` is all that's cut away for one tool: its pocket, its notch and any foam they enclose.
+pub data Cut { pocket: Shape, notch: Rect?, opening: Shape }
+
+pub type ThinCause = neighbor(Size) | edge | sliver
+
+// `marked` is the squares of the tool's cut that come too near, or for a sliver, the foam itself.
+pub data ThinSpot { tool: Size, cause: ThinCause, marked: Shape }
+
+// `placement` lays the silhouette of `tool` in the cut that's meant for `host`.
+pub data MixUp { tool: Size, host: Size, placement: Placement, needs_notch: Bool }
+
+// Tools are known by their positions in the drawer's list, and `cuts` is in the same order.
+pub type Layout {
+  pub readonly drawer: Drawer,
+  pub readonly cuts: List<Cut>,
+  pub readonly thin_spots: List<ThinSpot>,
+  pub readonly mix_ups: List<MixUp>,
+}
+
+pub fn Layout.new(drawn: Drawer) -> Layout {
+  cuts = plan_cuts(drawn)
+  Layout {
+    drawer: drawn,
+    thin_spots: find_thin_spots(cuts, drawn.sheet(), drawn.sizes.wall),
+    mix_ups: find_mix_ups(drawn, cuts),
+    cuts,
+  }
+}
+
+fn plan_cuts(drawn: Drawer) -> List<Cut> {
+  seats = drawn.tools.map(tool => Seat {
+    silhouette: tool.silhouette,
+    pocket: foam.pocket(tool.silhouette, drawn.sizes.clearance),
+  })
+
+  found = notches.find(seats, drawn.sheet(), drawn.sizes.finger, drawn.sizes.wall)
+  List.filled_by(seats.size, index => Cut.new(seats[index].pocket, found[index]))
+}
+
+fn Cut.new(pocket: Shape, notch: Rect?) -> Cut {
+  area = notch else return Cut { pocket, notch, opening: pocket }
+  both = Shape.select(pocket.bounds.joined(area), (x, y) => pocket.has(x, y) or area.has(x, y))
+  Cut { pocket, notch, opening: foam.without_islands(both) }
+}
+
+// A thin wall between two cuts is marked on both of its sides.
+fn find_thin_spots(cuts: [Cut], sheet: Rect, wall: Size) -> List<ThinSpot> {
+  var spots = List<ThinSpot>()
+  for tool, cut in cuts {
+    for other, neighbor in cuts {
+      if other == tool { continue }
+      mark(edit spots, tool, :neighbor(other), foam.too_near(cut.opening, neighbor.opening, wall))
+    }
+
+    mark(edit spots, tool, :edge, foam.too_near_edge(cut.opening, sheet, wall))
+    mark(edit spots, tool, :sliver, foam.slivers(cut.opening, wall))
+  }
+
+  spots
+}
+
+fn mark(edit spots: List<ThinSpot>, tool: Size, cause: ThinCause, marked: Shape) {
+  if not marked.is_empty() { spots.push(ThinSpot { tool, cause, marked }) }
+}
+
+fn find_mix_ups(drawn: Drawer, cuts: [Cut]) -> List<MixUp> {
+  var mix_ups = List<MixUp>()
+  for tool, guest in drawn.tools {
+    probe = Probe.new(guest.silhouette)
+    for host, cut in cuts {
+      if host == tool { continue }
+      in_opening = probe.fit_in(cut.opening) else continue
+      in_pocket = probe.fit_in(cut.pocket)
+      placement = in_pocket else in_opening
+      mix_ups.push(MixUp { tool, host, placement, needs_notch: in_pocket is none })
+    }
+  }
+
+  mix_ups
+}

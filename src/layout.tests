@@ -1,0 +1,94 @@
+import ./grid { Square }
+import ./samples { Jumble, drawer_of, drawn, small }
+import ./sizes { Sizes }
+
+fn pairs(made: Layout) -> List<(Size, Size, Bool)> {
+  made.mix_ups.map(mix_up => (mix_up.tool, mix_up.host, mix_up.needs_notch))
+}
+
+test "an empty drawer, and one with two unlike tools well apart, have nothing wrong" {
+  expect Layout.new(drawer_of(small, [])).cuts.is_empty()
+  made = Layout.new(drawer_of(small, [drawn("#".repeat(9), 2, 2), drawn("#### ".repeat(4), 14, 6)]))
+  expect made.thin_spots.is_empty() and made.mix_ups.is_empty()
+  expect made.cuts.all(cut => cut.notch is not none)
+}
+
+test "clearance lets a slightly longer tool into a shorter one's pocket" {
+  made = Layout.new(drawer_of(small, [drawn("######", 3, 3), drawn("########", 3, 8)]))
+  expect pairs(made) == [(0, 1, false), (1, 0, false)]
+  longer = Layout.new(drawer_of(small, [drawn("######", 3, 3), drawn("#########", 3, 8)]))
+  expect pairs(longer) == [(0, 1, false)]
+}
+
+test "a tool that only fits with its end in the notch is a mix-up too" {
+  tools = [drawn("## ##", 3, 4), drawn("####", 10, 8)]
+  expect pairs(Layout.new(drawer_of(Sizes { ..small, clearance: 0, finger: 1 }, tools))) == []
+  expect pairs(Layout.new(drawer_of(Sizes { ..small, clearance: 0 }, tools))).has((1, 0, true))
+}
+
+test "a tool that lies inside another's ring is marked" {
+  ring = drawn("####### #.....# #.....# #.....# #.....# #.....# #######", 3, 3)
+  made = Layout.new(drawer_of(Sizes { ..small, clearance: 0 }, [ring, drawn("#", 6, 6)]))
+  expect made.thin_spots.map(spot => spot.cause) == [:neighbor(1), :neighbor(0)]
+}
+
+fn gap(a: Square, b: Square) -> F64 {
+  F64(max((a.x - b.x).abs() - 1, 0)).hypot(F64(max((a.y - b.y).abs() - 1, 0)))
+}
+
+fn gap_to_edge(at: Square) -> Int {
+  min(min(at.x, small.width - 1 - at.x), min(at.y, small.depth - 1 - at.y))
+}
+
+fn Layout.has_mark(self, tool: Size, cause: ThinCause, at: Square) -> Bool {
+  @thin_spots.any(spot => spot.tool == tool and spot.cause == cause and spot.marked.has(at.x, at.y))
+}
+
+test "a square of a cut is marked exactly when a ruler finds too little foam" (jumble: Jumble) {
+  made = Layout.new(jumble.drawer())
+  wall = made.drawer.sizes.wall
+  openings = made.cuts.map(cut => cut.opening.squares())
+  for tool, opening in openings {
+    for at in opening {
+      expect made.has_mark(tool, :edge, at) == (gap_to_edge(at) < wall)
+      for other, squares in openings {
+        is_thin = other != tool and squares.any(square => gap(at, square) < F64(wall))
+        expect made.has_mark(tool, :neighbor(other), at) == is_thin
+      }
+    }
+  }
+}
+
+// Whether a finger there would touch the tool's side, and leave enough foam around it.
+fn Layout.is_good_notch(self, tool: Size, notch: Rect) -> Bool {
+  wall = @drawer.sizes.wall
+  finger = Shape.select(notch, (_, _) => true).squares()
+  if finger.any(at => gap_to_edge(at) < wall) { return false }
+  body = @drawer.tools[tool].silhouette.squares()
+  steps = finger.flat_map(a => body.map(b => (a.x - b.x).abs() + (a.y - b.y).abs()))
+  if steps.min() != 1 { return false }
+  for other, cut in @cuts {
+    if other == tool { continue }
+    for at in cut.opening.squares() {
+      is_cut = cut.pocket.has(at.x, at.y) or (cut.notch is some(area) and area.has(at.x, at.y))
+      if is_cut and finger.any(square => gap(at, square) < F64(wall)) { return false }
+    }
+  }
+
+  true
+}
+
+test "each notch is a good one, and a tool only goes without if none is left" (jumble: Jumble) {
+  made = Layout.new(jumble.drawer())
+  finger = made.drawer.sizes.finger
+  for tool, cut in made.cuts {
+    if cut.notch is some(notch) {
+      expect notch.width() == finger and notch.height() == finger
+      expect made.is_good_notch(tool, notch)
+      expect not notch.has_any((x, y) => not cut.opening.has(x, y))
+    } else {
+      sheet = made.drawer.sheet()
+      expect not sheet.has_any((x, y) => made.is_good_notch(tool, Rect.at(x, y, finger, finger)))
+    }
+  }
+}
