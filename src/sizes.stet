@@ -1,7 +1,9 @@
 // The measurements that the team leader chooses. All but `square_mm` are in squares of the grid.
 
+pub const max_side = 1000
+
 pub type SquareMm = Int where 1 <= it <= 100
-pub type Side = Int where 1 <= it <= 1000
+pub type Side = Int where 1 <= it <= max_side
 pub type Clearance = Int where 0 <= it <= 50
 pub type Span = Int where 1 <= it <= 50
 
