@@ -1,14 +1,30 @@
 // The state of the interface, and what the user can do to it.
 import ./drawer { Drawer, Refusal, Tool }
 import ./fit { Pose }
+import ./grid { Square }
 import ./layout { Layout }
 import ./picture { Camera }
+import ./sketch { Sketch }
+
+pub table Purpose | title: Str {
+  new_tool        | "Name the new tool"
+  copied_tool     | "Name the copy"
+  new_name        | "Rename the tool"
+}
+
+// `tool` is one past the last if it's a new one.
+pub data Easel { tool: Size, name: Text, sketch: Sketch, camera: Camera = Camera { zoom: :close } }
+
+pub data Naming { purpose: Purpose, typed: Text }
+
+pub type Mode = arranging | naming(Naming) | drawing(Easel)
 
 pub type App {
   // This is frozen because the App is copied for each key.
   pub readonly layout: Frozen<Layout>,
   // It's 0 if there are no tools.
   pub readonly selected: Size = 0,
+  pub mode: Mode = :arranging,
   pub camera: Camera = Camera { zoom: :normal },
   pub notice: Text = "",
   past: List<Frozen<Drawer>> = [],
@@ -73,4 +89,54 @@ pub fn App.remove(edit self) {
   index = @selected
   @notice = "Removed {@layout.drawer.tools[index].name}. Press u to undo."
   _ = @change((edit drawn) => drawn.remove(index))
+}
+
+pub fn App.ask_for_name(edit self, purpose: Purpose) {
+  typed = if purpose is :new_tool { "" } else { @layout.drawer.tools[@selected].name }
+  @mode = :naming(Naming { purpose, typed })
+}
+
+pub fn App.accept_name(edit self) {
+  :naming(Naming { purpose, typed }) = @mode else return
+  drawn = @layout.drawer
+  index = if purpose is :new_name { @selected } else { drawn.tools.size }
+  name = drawn.checked_name(index, typed) catch refusal { return @notice.add(refusal.message()) }
+  if purpose is :new_tool {
+    @mode =
+      :drawing(Easel { tool: index, name, sketch: Sketch.blank(drawn.sheet(), next_row(drawn)) })
+    return
+  }
+
+  original = drawn.tools[@selected].silhouette
+  drop = if purpose is :copied_tool { original.bounds.height() + spacing(drawn) } else { 0 }
+  if @change((edit changed) => changed.put(index, name, drawn.slid(original, 0, drop))) {
+    (@selected, @mode) = (index, :arranging)
+  }
+}
+
+// Tools that are this far apart have room for a notch between them.
+fn spacing(drawn: Drawer) -> Int {
+  max(drawn.sizes.finger, drawn.sizes.clearance) + drawn.sizes.wall + drawn.sizes.clearance
+}
+
+// Where a new drawing starts, which is below the tools so far.
+fn next_row(drawn: Drawer) -> Square {
+  lowest = drawn.tools.map(tool => tool.silhouette.bounds.bottom).max() else 0
+  Square { x: spacing(drawn), y: lowest + spacing(drawn) }
+}
+
+pub fn App.start_redrawing(edit self) {
+  tool = @layout.drawer.tools[@selected]
+  started = Sketch.of(@layout.drawer.sheet(), tool.silhouette)
+  @mode = :drawing(Easel { tool: @selected, name: tool.name, sketch: started })
+}
+
+// A drawing is always kept, since that can be undone and throwing it away couldn't.
+pub fn App.finish_drawing(edit self) {
+  :drawing(easel) = copy @mode else return
+  if easel.tool == @layout.drawer.tools.size and easel.sketch.drawing.is_empty() {
+    (@notice, @mode) = ("Nothing was drawn, so {easel.name} wasn't added.", :arranging)
+  } else if @change((edit drawn) => drawn.put(easel.tool, easel.name, easel.sketch.drawing)) {
+    (@selected, @mode) = (easel.tool, :arranging)
+  }
 }

@@ -2,6 +2,7 @@
 import extra/term_ui as ui
 import extra/tui { Style }
 import ./app { App }
+import ./drawing_screen
 import ./grid { Rect }
 import ./layout { Layout }
 import ./widgets
@@ -13,7 +14,15 @@ pub fn show(edit state: App) {
     false
   })
 
-  arranging_screen(edit state)
+  match state.mode {
+    :arranging => arranging_screen(edit state)
+    :naming(_) => {
+      arranging_screen(edit state)
+      name_dialog(edit state)
+    }
+    :drawing(_) => drawing_screen.show(edit state)
+  }
+
   ui.text(if state.notice.is_empty() { " " } else { state.notice }, style: Style { color: :yellow })
 }
 
@@ -44,12 +53,16 @@ fn arranging_screen(edit state: App) {
 
 fn tool_list(laid_out: Layout, selected: Size) {
   tools = laid_out.drawer.tools
+  if tools.is_empty() {
+    return ui.text("The drawer is empty. Press n to draw the first tool.")
+  }
+
   _ = ui.list("tools", tools.size, selected, takes_focus: false, index => {
     ui.label(tools[index].name)
   })
 }
 
-const tool_hints = "Tab next, Arrows move, r turn, f/v flip, x remove"
+const tool_hints = "Tab next, Arrows move, r turn, f/v flip, d draw, c copy, N rename, x remove"
 
 fn tool_keys(edit state: App) {
   if widgets.pressed_move() is some((dx, dy)) { state.slide(dx, dy) }
@@ -58,14 +71,30 @@ fn tool_keys(edit state: App) {
   if ui.is_pressed(:char('r')) { state.turn(:right) }
   if ui.is_pressed(:char('f')) { state.turn(:flipped) }
   if ui.is_pressed(:char('v')) { state.turn(:flipped_round) }
+  if ui.is_pressed(:char('d')) { state.start_redrawing() }
+  if ui.is_pressed(:char('c')) { state.ask_for_name(:copied_tool) }
+  if ui.is_pressed(:char('N')) { state.ask_for_name(:new_name) }
   if ui.is_pressed(:char('x')) { state.remove() }
 }
 
-const drawer_hints = "z zoom, u/U undo/redo, q quit"
+const drawer_hints = "n new, z zoom, u/U undo/redo, q quit"
 
 fn drawer_keys(edit state: App) {
+  if ui.is_pressed(:char('n')) { state.ask_for_name(:new_tool) }
   if ui.is_pressed(:char('z')) { state.camera.next_zoom() }
   if ui.is_pressed(:char('u')) { state.undo() }
   if ui.is_pressed(:char('U')) { state.redo() }
   if ui.is_pressed(:char('q')) { ui.quit() }
+}
+
+fn name_dialog(edit state: App) {
+  :naming(naming) = state.mode else return
+  ui.dialog("name", naming.purpose.title, () => {
+    if edit state.mode is :naming(current) and ui.text_input("typed", edit current.typed) {
+      state.accept_name()
+    }
+
+    if ui.is_pressed(:escape) { state.mode = :arranging }
+    widgets.key_hints("Enter accept, Esc cancel")
+  })
 }
