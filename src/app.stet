@@ -4,6 +4,7 @@ import ./fit { Pose }
 import ./grid { Square }
 import ./layout { Layout }
 import ./picture { Camera }
+import ./sizes { Setting }
 import ./sketch { Sketch }
 
 pub table Purpose | title: Str {
@@ -17,7 +18,7 @@ pub data Easel { tool: Size, name: Text, sketch: Sketch, camera: Camera = Camera
 
 pub data Naming { purpose: Purpose, typed: Text }
 
-pub type Mode = arranging | naming(Naming) | drawing(Easel)
+pub type Mode = arranging | naming(Naming) | drawing(Easel) | sizing(Setting)
 
 pub type App {
   // This is frozen because the App is copied for each key.
@@ -89,6 +90,15 @@ pub fn App.remove(edit self) {
   index = @selected
   @notice = "Removed {@layout.drawer.tools[index].name}. Press u to undo."
   _ = @change((edit drawn) => drawn.remove(index))
+}
+
+// Steps a setting by `steps` squares, or as far that way as it can go.
+pub fn App.adjust(edit self, setting: Setting, steps: Int) {
+  @notice = "{setting.title} can't go any further."
+  for distance in reverse 1..steps.abs() + 1 {
+    chosen = @layout.drawer.sizes.stepped(setting, distance * steps.sign()) else continue
+    if @change((edit drawn) => drawn.resize(chosen)) { return @notice.clear() }
+  }
 }
 
 pub fn App.ask_for_name(edit self, purpose: Purpose) {

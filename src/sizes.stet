@@ -22,7 +22,7 @@ pub table Setting | title: Str {
   width           | "Drawer width"
   depth           | "Drawer depth"
   clearance       | "Clearance"
-  wall            | "Foam between cuts"
+  wall            | "Foam thickness"
   finger          | "Finger notch"
   square          | "One square"
 }

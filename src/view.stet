@@ -5,6 +5,7 @@ import ./app { App }
 import ./drawing_screen
 import ./grid { Rect }
 import ./layout { Layout }
+import ./sizes_screen
 import ./widgets
 
 pub fn show(edit state: App) {
@@ -21,6 +22,7 @@ pub fn show(edit state: App) {
       name_dialog(edit state)
     }
     :drawing(_) => drawing_screen.show(edit state)
+    :sizing(setting) => sizes_screen.show(edit state, setting)
   }
 
   ui.text(if state.notice.is_empty() { " " } else { state.notice }, style: Style { color: :yellow })
@@ -77,10 +79,11 @@ fn tool_keys(edit state: App) {
   if ui.is_pressed(:char('x')) { state.remove() }
 }
 
-const drawer_hints = "n new, z zoom, u/U undo/redo, q quit"
+const drawer_hints = "n new, s sizes, z zoom, u/U undo/redo, q quit"
 
 fn drawer_keys(edit state: App) {
   if ui.is_pressed(:char('n')) { state.ask_for_name(:new_tool) }
+  if ui.is_pressed(:char('s')) { state.mode = :sizing(:width) }
   if ui.is_pressed(:char('z')) { state.camera.next_zoom() }
   if ui.is_pressed(:char('u')) { state.undo() }
   if ui.is_pressed(:char('U')) { state.redo() }
