@@ -4,6 +4,7 @@ import ./fit { Pose }
 import ./grid { Square }
 import ./layout { Layout }
 import ./picture { Camera }
+import ./problems
 import ./sizes { Setting }
 import ./sketch { Sketch }
 
@@ -18,7 +19,12 @@ pub data Easel { tool: Size, name: Text, sketch: Sketch, camera: Camera = Camera
 
 pub data Naming { purpose: Purpose, typed: Text }
 
-pub type Mode = arranging | naming(Naming) | drawing(Easel) | sizing(Setting)
+pub type Mode =
+  | arranging
+  | naming(Naming)
+  | drawing(Easel)
+  | sizing(Setting)
+  | reviewing(problem: Size)
 
 pub type App {
   // This is frozen because the App is copied for each key.
@@ -39,6 +45,13 @@ pub fn App.selected_tool(self) -> Tool? { @layout.drawer.tools.get(@selected) }
 pub fn App.select_next(edit self, step: Int) {
   count = @layout.drawer.tools.size
   if count > 0 { @selected = (@selected + step).floor_mod(count) }
+}
+
+pub fn App.go_to_tool(edit self, index: Size) { (@selected, @mode) = (index, :arranging) }
+
+pub fn App.review_problems(edit self) {
+  if problems.list(@layout.value).is_empty() { return @notice.add("There are no problems.") }
+  @mode = :reviewing(0)
 }
 
 // This is the only way to a new drawer, so the warnings are never out of date.
@@ -120,7 +133,7 @@ pub fn App.accept_name(edit self) {
   original = drawn.tools[@selected].silhouette
   drop = if purpose is :copied_tool { original.bounds.height() + spacing(drawn) } else { 0 }
   if @change((edit changed) => changed.put(index, name, drawn.slid(original, 0, drop))) {
-    (@selected, @mode) = (index, :arranging)
+    @go_to_tool(index)
   }
 }
 
@@ -147,6 +160,6 @@ pub fn App.finish_drawing(edit self) {
   if easel.tool == @layout.drawer.tools.size and easel.sketch.drawing.is_empty() {
     (@notice, @mode) = ("Nothing was drawn, so {easel.name} wasn't added.", :arranging)
   } else if @change((edit drawn) => drawn.put(easel.tool, easel.name, easel.sketch.drawing)) {
-    (@selected, @mode) = (easel.tool, :arranging)
+    @go_to_tool(easel.tool)
   }
 }

@@ -5,6 +5,8 @@ import ./app { App }
 import ./drawing_screen
 import ./grid { Rect }
 import ./layout { Layout }
+import ./problems
+import ./problems_screen
 import ./sizes_screen
 import ./widgets
 
@@ -15,6 +17,7 @@ pub fn show(edit state: App) {
     false
   })
 
+  title_bar(state.layout.value)
   match state.mode {
     :arranging => arranging_screen(edit state)
     :naming(_) => {
@@ -23,9 +26,20 @@ pub fn show(edit state: App) {
     }
     :drawing(_) => drawing_screen.show(edit state)
     :sizing(setting) => sizes_screen.show(edit state, setting)
+    :reviewing(problem) => problems_screen.show(edit state, problem)
   }
 
   ui.text(if state.notice.is_empty() { " " } else { state.notice }, style: Style { color: :yellow })
+}
+
+fn title_bar(laid_out: Layout) {
+  (chosen, found) = (laid_out.drawer.sizes, problems.list(laid_out))
+  ui.row(gap: 2, () => {
+    ui.label("Drawer {chosen.in_mm(:width)} x {chosen.in_mm(:depth)} mm", style: widgets.heading)
+    ui.spacer()
+    style = if found.is_empty() { widgets.good } else { widgets.bad }
+    ui.label(problems.summary(found), style: style)
+  })
 }
 
 fn arranging_screen(edit state: App) {
@@ -60,8 +74,17 @@ fn tool_list(laid_out: Layout, selected: Size) {
   }
 
   _ = ui.list("tools", tools.size, selected, takes_focus: false, index => {
-    ui.label(tools[index].name)
+    ui.row(gap: 1, () => {
+      ui.label(tools[index].name, width: :fill)
+      ui.label(worst_problem(laid_out, index), style: widgets.bad)
+    })
   })
+}
+
+fn worst_problem(laid_out: Layout, tool: Size) -> Str {
+  if laid_out.thin_spots.any(spot => spot.tool == tool) { return "thin" }
+  if laid_out.cuts[tool].notch is none { return "stuck" }
+  if laid_out.mix_ups.any(mix_up => mix_up.tool == tool) { "mix-up" } else { "" }
 }
 
 const tool_hints = "Tab next, Arrows move, r turn, f/v flip, d draw, c copy, N rename, x remove"
@@ -79,11 +102,12 @@ fn tool_keys(edit state: App) {
   if ui.is_pressed(:char('x')) { state.remove() }
 }
 
-const drawer_hints = "n new, s sizes, z zoom, u/U undo/redo, q quit"
+const drawer_hints = "n new, s sizes, p problems, z zoom, u/U undo/redo, q quit"
 
 fn drawer_keys(edit state: App) {
   if ui.is_pressed(:char('n')) { state.ask_for_name(:new_tool) }
   if ui.is_pressed(:char('s')) { state.mode = :sizing(:width) }
+  if ui.is_pressed(:char('p')) { state.review_problems() }
   if ui.is_pressed(:char('z')) { state.camera.next_zoom() }
   if ui.is_pressed(:char('u')) { state.undo() }
   if ui.is_pressed(:char('U')) { state.redo() }

@@ -8,7 +8,6 @@ import ./picture { Camera, Picture }
 pub const bad = Style { color: :red, bold: true }
 pub const good = Style { color: :green }
 pub const heading = Style { bold: true }
-pub const muted = Style { dim: true }
 
 const side_width = 26
 const long_step = 5
@@ -66,13 +65,17 @@ pub fn sheet_with_panel(
   })
 }
 
-pub fn paint_layout(edit shown: Picture, laid_out: Layout, chosen: Size?) {
+pub fn paint_cuts(edit shown: Picture, laid_out: Layout, chosen: Size?) {
   for index, cut in laid_out.cuts {
-    is_chosen = index == chosen
-    shown.paint(cut.opening, if is_chosen { :chosen_pocket } else { :pocket })
+    shown.paint(cut.opening, if index == chosen { :chosen_pocket } else { :pocket })
     if cut.notch is some(notch) { shown.fill(notch, :notch) }
-    silhouette = laid_out.drawer.tools[index].silhouette
-    shown.paint(silhouette, if is_chosen { :chosen_tool } else { :tool })
+  }
+}
+
+pub fn paint_layout(edit shown: Picture, laid_out: Layout, chosen: Size?) {
+  paint_cuts(edit shown, laid_out, chosen)
+  for index, tool in laid_out.drawer.tools {
+    shown.paint(tool.silhouette, if index == chosen { :chosen_tool } else { :tool })
   }
 
   for spot in laid_out.thin_spots { shown.paint(spot.marked, :thin) }

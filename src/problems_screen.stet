@@ -1,0 +1,78 @@
+// The screen that lists the problems, and shows each one in the drawer.
+import extra/term_ui as ui
+import ./app { App }
+import ./grid { Rect }
+import ./layout { Layout }
+import ./picture { Picture }
+import ./problems { Problem }
+import ./widgets
+
+const list_rows = 4
+
+pub fn show(edit state: App, chosen: Size) {
+  if ui.is_pressed(:escape) or ui.is_pressed(:char('p')) { state.mode = :arranging }
+  laid_out = state.layout
+  found = problems.list(laid_out.value)
+  problem = found[chosen]
+  if widgets.pressed_move() is some((dx, dy)) {
+    state.mode = :reviewing((chosen + dx + dy).floor_mod(found.size))
+  }
+
+  if ui.is_pressed(:enter) { state.go_to_tool(tool_at_fault(problem)) }
+  if ui.is_pressed(:char('z')) { state.camera.next_zoom() }
+
+  widgets.sheet_with_panel(
+    edit state.camera,
+    laid_out.drawer.sheet(),
+    place_of(problem, laid_out.value).grown(3),
+    (edit shown) => paint(edit shown, problem, laid_out.value),
+    "Problem {chosen + 1} of {found.size}",
+    () => {
+      ui.text(problem.describe(laid_out.value), style: widgets.heading)
+      ui.separator()
+      ui.text(advice(problem))
+    },
+  )
+  _ = ui.list(
+    "problems",
+    found.size,
+    chosen,
+    takes_focus: false,
+    height: :fixed(list_rows),
+    row => { ui.label(found[row].describe(laid_out.value)) },
+  )
+  widgets.key_hints("Up/Down choose, Enter go to the pocket, z zoom, Esc back")
+}
+
+// The tool whose pocket has the problem.
+fn tool_at_fault(problem: Problem) -> Size {
+  match problem {
+    :thin(spot) => spot.tool
+    :no_notch(tool) => tool
+    :mix_up(mix_up) => mix_up.host
+  }
+}
+
+fn place_of(problem: Problem, laid_out: Layout) -> Rect {
+  if problem is :thin(spot) and Rect.around(spot.marked.squares()) is some(area) { return area }
+  laid_out.cuts[tool_at_fault(problem)].opening.bounds
+}
+
+// For a mix-up, the drawer is shown empty but for the tool that's in the wrong pocket.
+fn paint(edit shown: Picture, problem: Problem, laid_out: Layout) {
+  :mix_up(mix_up) =
+    problem else return widgets.paint_layout(edit shown, laid_out, tool_at_fault(problem))
+
+  widgets.paint_cuts(edit shown, laid_out, mix_up.host)
+  shown.paint(mix_up.placement.apply(laid_out.drawer.tools[mix_up.tool].silhouette), :stray_tool)
+}
+
+fn advice(problem: Problem) -> Str {
+  match problem {
+    :thin(spot) if spot.cause is :sliver => "It's marked with !. Fill in that gap in the drawing."
+    :thin(_) => "It's marked with !. Move or turn the tool."
+    :no_notch(_) => "Leave more room beside this tool, or choose a smaller notch."
+    :mix_up(_) =>
+      "It's shown lying there. Try less clearance, or keep one of them in another drawer."
+  }
+}
