@@ -40,6 +40,18 @@ pub type App {
 
 pub fn App.new(drawn: Drawer) -> App { App { layout: Frozen.of(Layout.new(drawn)) } }
 
+// What to save: the drawer, with any drawing that isn't finished yet.
+pub fn App.work(self) -> Drawer {
+  var drawn = copy @layout.drawer
+  if @mode is :drawing(easel) and not easel.sketch.drawing.is_empty() {
+    drawn.put(easel.tool, easel.name, easel.sketch.drawing) catch _ {
+      panic("a sketch has a checked name, and stays on the sheet")
+    }
+  }
+
+  drawn
+}
+
 pub fn App.selected_tool(self) -> Tool? { @layout.drawer.tools.get(@selected) }
 
 pub fn App.select_next(edit self, step: Int) {
@@ -121,7 +133,7 @@ pub fn App.ask_for_name(edit self, purpose: Purpose) {
 
 pub fn App.accept_name(edit self) {
   :naming(Naming { purpose, typed }) = @mode else return
-  drawn = @layout.drawer
+  drawn = copy @layout.drawer
   index = if purpose is :new_name { @selected } else { drawn.tools.size }
   name = drawn.checked_name(index, typed) catch refusal { return @notice.add(refusal.message()) }
   if purpose is :new_tool {

@@ -6,12 +6,13 @@ import ./drawer { Drawer, Refusal }
 import ./drawer_file
 import ./sizes
 
-pub type Trouble = unreadable(LogLine)
+pub type Trouble = unreadable(LogLine) | changed_elsewhere
 
 pub Trouble is Shown {
   fn text(self) -> LogLine {
     match self {
       :unreadable(reason) => "drawer.json doesn't hold a valid drawer: {reason}"
+      :changed_elsewhere => "someone else has changed drawer.json"
     }
   }
 }
@@ -33,4 +34,24 @@ fn parse(contents: [u8]?) -> Drawer {
       Refusal(refusal) => system.unquoted_line(refusal.message())
     })
   }
+}
+
+// Remembers what this run has put in drawer.json, so that it never writes over anyone else's work.
+// A save that failed may still have reached the disk, so `unconfirmed` keeps those.
+pub type Saver { saved: Drawer, unconfirmed: List<Drawer> = [] }
+
+pub fn Saver.new(loaded: Drawer) -> Saver { Saver { saved: loaded } }
+
+// Does nothing if the file is known to hold this drawer already.
+pub fn Saver.save(edit self, folder: Path, drawn: Drawer) {
+  if drawn == @saved and @unconfirmed.is_empty() { return }
+  @unconfirmed.push_unique(drawn)
+  io.make_folders(folder)
+  io.update("{folder}/drawer.json", wait: 2s, contents => {
+    found = parse(contents)
+    if found != @saved and not @unconfirmed.has(found) { fail Trouble.changed_elsewhere }
+    drawer_file.encode(drawn).into_bytes()
+  })
+
+  self = Saver.new(drawn)
 }

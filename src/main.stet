@@ -7,8 +7,10 @@ import screen_io { ScreenIo }
 import terminal
 import extra/term_ui as ui
 import ./app { App }
-import ./folder
+import ./drawer_file
+import ./folder { Saver }
 import ./view
+import ./widgets
 
 // Lays out pockets for tools in a drawer's foam. FOLDER keeps one drawer.
 data Options { folder: cli.File }
@@ -17,12 +19,27 @@ Options is cli.Cli { folder as "FOLDER" }
 
 // How long the program has to finish after a signal such as SIGTERM.
 const time_to_stop = 5s
+const save_interval = 500ms
+
+type State { app: App, saver: Saver, save_failure: Text? = none }
+
+// Work goes on after a failure, and the save is tried again.
+fn autosave(path: Path, edit state: State) {
+  if ui.every("save", save_interval) {
+    state.save_failure = none
+    state.saver.save(path, state.app.work()) catch e { state.save_failure = "Not saved: {e}" }
+  }
+
+  if state.save_failure is some(message) { ui.text(message, style: widgets.bad) }
+}
 
 // Takes over the terminal, runs the view until it ends, and then puts the terminal back.
-fn run_on_screen(edit app: App) -> ui.Ending {
+fn run_on_screen(path: Path, edit state: State) -> ui.Ending {
+  options = ui.Options { uses_mouse: false, uses_alt: false }
   (ending, received) = terminal.full_screen(time_to_stop, screen => with ScreenIo = screen.io() {
-    ui.run(edit app, (edit draft, edit provider) => with ui.View = edit provider {
-      view.show(edit draft)
+    ui.run(edit state, options, (edit draft, edit provider) => with ui.View = edit provider {
+      view.show(edit draft.app)
+      autosave(path, edit draft)
     })
   })
 
@@ -33,13 +50,18 @@ fn run_on_screen(edit app: App) -> ui.Ending {
 
 fn main() -> u8 {
   options = cli.read<Options>("foam") catch e { return cli.report(e) }
-  saved = folder.load(options.folder.path()) catch e { return io.report(1, "foam: {e}") }
-  var app = App.new(saved)
-  ending = run_on_screen(edit app) catch e {
+  path = options.folder.path()
+  saved = folder.load(path) catch e { return io.report(1, "foam: {e}") }
+  var state = State { app: App.new(saved), saver: Saver.new(saved) }
+  ending = run_on_screen(path, edit state) catch e {
     return io.report(1, "foam: can't use the terminal: {e}")
   }
 
-  // Save the user's work however it ended, but act on what they chose only after a quit.
+  state.saver.save(path, state.app.work()) catch e {
+    Console.print(drawer_file.encode(state.app.work()))
+    return io.report(1, "foam: can't save the drawer, so it's printed above: {e}")
+  }
+
   match ending {
     :quit => 0
     :interrupted => 130  // as a shell reports Ctrl-C

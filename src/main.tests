@@ -45,3 +45,21 @@ test "a file that isn't a drawer is left alone" {
   expect main() == 1 and io.read_text("top/drawer.json") == "shopping list"
   expect Log.lines.any(line => line.contains("doesn't hold a valid drawer"))
 }
+
+test "a drawing is saved however the program ends, even if it isn't finished" {
+  run_as_written()
+  Stdin.after(1100ms, "nAwl\rdll")
+  ending = each("\rq", "\x03", "")
+  if ending.is_empty() { Signals.after(1200ms, :term) } else { Stdin.after(1200ms, ending) }
+  _ = main()
+  expect folder.load("top").tools.map(tool => tool.silhouette.picture()) == [["###"]]
+}
+
+test "a drawer that can't be saved is printed at the end" {
+  run_as_written()
+  Fs.free_bytes = 0
+  Stdin.after(1s, "nAwl\rdll\r")
+  Stdin.after(3s, "q")
+  expect main() == 1
+  expect Stdout.out.contains("Not saved") and Stdout.out.contains(`"name": "Awl"`)
+}

@@ -1,0 +1,44 @@
+import sim
+import system { FakeDisk }
+import tasks
+import ./samples { drawer_of, drawn, small }
+
+with Fs, Disk, FileInfo, FileControl = FakeDisk.new()
+
+fn version(length: Int) -> Drawer { drawer_of(small, [drawn("#".repeat(length))]) }
+
+test "whatever fails, the file holds the last drawer that was saved, or a later one" {
+  var saver = Saver.new(load("top")), last_saved = 1
+  saver.save("top", version(1))
+  simulate(
+    () => for length in 2..=3 {
+      saver.save("top", version(length)) catch _ { continue }
+      last_saved = length
+    }
+  )
+  Disk.restart(Sim.below(9))
+  expect [1, 2, 3][last_saved - 1..].map(length => version(length)).has(load("top"))
+
+  // It doesn't take one of its own saves for someone else's.
+  saver.save("top", version(4))
+  expect load("top") == version(4)
+}
+
+test "of two runs that save at once, one wins and the other is told" {
+  start = load("top")
+  won = tasks.map([1, 2], length => {
+    var saver = Saver.new(start)
+    saver.save("top", version(length)) catch :changed_elsewhere { return false }
+    true
+  })
+
+  expect won[0] != won[1] and load("top") == version(if won[0] { 1 } else { 2 })
+}
+
+test "a file that's damaged while the program runs is left alone" {
+  var saver = Saver.new(load("top"))
+  saver.save("top", version(1))
+  io.save("top/drawer.json", "oops")
+  expect saver.save("top", version(2)) fails :unreadable(_)
+  expect io.read_text("top/drawer.json") == "oops"
+}
