@@ -24,6 +24,7 @@ pub fn encode(drawn: Drawer) -> Text {
     name: tool.name,
     left: tool.silhouette.bounds.left,
     top: tool.silhouette.bounds.top,
+    // allow(slow-guard): checking the picture costs no more than making it.
     picture: tool.silhouette.picture(),
   })
 

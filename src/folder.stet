@@ -4,7 +4,10 @@ import json
 import system
 import ./drawer { Drawer, Refusal }
 import ./drawer_file
+import ./layout { Layout }
+import ./report
 import ./sizes
+import ./template
 
 pub type Trouble = unreadable(LogLine) | changed_elsewhere
 
@@ -54,4 +57,15 @@ pub fn Saver.save(edit self, folder: Path, drawn: Drawer) {
   })
 
   self = Saver.new(drawn)
+}
+
+pub fn has_drawer(folder: Path) -> Bool { io.exists("{folder}/drawer.json") }
+
+// Writes the template and the list of mix-ups, for the drawer that drawer.json holds.
+pub fn export(folder: Path, drawn: Drawer) {
+  if load(folder) != drawn { fail Trouble.changed_elsewhere }
+  laid_out = Layout.new(drawn)
+  io.make_folders(folder)
+  io.save("{folder}/template.svg", template.svg(laid_out))
+  io.save("{folder}/mix-ups.txt", report.text(laid_out))
 }

@@ -33,12 +33,32 @@ fn autosave(path: Path, edit state: State) {
   if state.save_failure is some(message) { ui.text(message, style: widgets.bad) }
 }
 
+fn export_now(path: Path, edit state: State) {
+  drawn = state.app.work()
+  state.app.notice = "Wrote template.svg and mix-ups.txt in {path.display()}."
+  {
+    state.saver.save(path, drawn)
+    folder.export(path, drawn)
+  } catch e {
+    state.app.notice = "Can't write the template: {e}"
+  }
+}
+
+// Keeps an old template from being left beside a newer drawer. If another run has changed the
+// drawer, that one writes the template.
+fn export_at_exit(path: Path, state: State) {
+  if folder.has_drawer(path) {
+    folder.export(path, state.app.work()) catch folder.Trouble.changed_elsewhere {}
+  }
+}
+
 // Takes over the terminal, runs the view until it ends, and then puts the terminal back.
 fn run_on_screen(path: Path, edit state: State) -> ui.Ending {
   options = ui.Options { uses_mouse: false, uses_alt: false }
   (ending, received) = terminal.full_screen(time_to_stop, screen => with ScreenIo = screen.io() {
     ui.run(edit state, options, (edit draft, edit provider) => with ui.View = edit provider {
       view.show(edit draft.app)
+      if draft.app.mode is :arranging and ui.is_pressed(:char('t')) { export_now(path, edit draft) }
       autosave(path, edit draft)
     })
   })
@@ -61,6 +81,8 @@ fn main() -> u8 {
     Console.print(drawer_file.encode(state.app.work()))
     return io.report(1, "foam: can't save the drawer, so it's printed above: {e}")
   }
+
+  export_at_exit(path, state) catch e { return io.report(1, "foam: can't write the template: {e}") }
 
   match ending {
     :quit => 0

@@ -2,6 +2,7 @@
 import sockets { FakeSignals }
 import system { FakeDisk, FakeEnv, FakeLog, FakeStdin, FakeStdout }
 import unix { FakeTerminal }
+import extra/tui
 
 with Env = FakeEnv { vars: Map(), arguments: ["top"] },
   Fs, Disk, FileInfo, FileControl = FakeDisk.new(),
@@ -10,6 +11,17 @@ with Env = FakeEnv { vars: Map(), arguments: ["top"] },
   Stdin = FakeStdin { input: [], stays_open: true },
   Stdout, Console = FakeStdout.new(),
   Terminal = FakeTerminal.new()
+
+// Replays the output on a terminal, and looks at the screen after every few bytes.
+fn was_shown(text: Str) -> Bool {
+  var pane = tui.Pane.new(80, 24, 0)
+  for piece in Stdout.out.chunks(8) {
+    _ = pane.push(piece)
+    if pane.frame(0).text().contains(text) { return true }
+  }
+
+  false
+}
 
 test "q quits, and the terminal is put back" {
   // If the q were lost, the program would rightly keep running.
@@ -61,5 +73,29 @@ test "a drawer that can't be saved is printed at the end" {
   Stdin.after(1s, "nAwl\rdll\r")
   Stdin.after(3s, "q")
   expect main() == 1
-  expect Stdout.out.contains("Not saved") and Stdout.out.contains(`"name": "Awl"`)
+  expect was_shown("Not saved") and Stdout.out.contains(`"name": "Awl"`)
+}
+
+test "t writes the template and the mix-ups, and they're brought up to date at the end" {
+  run_as_written()
+  Stdin.after(1s, "nAwl\rdll\rt")
+  Stdin.after(2s, "c too\rq")
+  expect main() == 0 and was_shown("Wrote template.svg")
+  expect io.read_text("top/template.svg").contains(">Awl too<")
+  expect io.read_text("top/mix-ups.txt").contains("Awl too fits in the pocket for Awl,")
+}
+
+test "a template that can't be written is reported" {
+  run_as_written()
+  io.make_folders("top/template.svg")
+  Stdin.after(1s, "nAwl\rdll\rt")
+  Stdin.after(2s, "q")
+  expect main() == 1 and was_shown("Can't write the template")
+  expect folder.load("top").tools.size == 1
+}
+
+test "opening a new folder and quitting leaves nothing behind" {
+  run_as_written()
+  Stdin.after(2s, "q")
+  expect main() == 0 and not io.exists("top")
 }
