@@ -137,8 +137,12 @@ pub fn App.accept_name(edit self) {
   index = if purpose is :new_name { @selected } else { drawn.tools.size }
   name = drawn.checked_name(index, typed) catch refusal { return @notice.add(refusal.message()) }
   if purpose is :new_tool {
-    @mode =
-      :drawing(Easel { tool: index, name, sketch: Sketch.blank(drawn.sheet(), next_row(drawn)) })
+    @mode = :drawing(Easel {
+      tool: index,
+      name,
+      sketch: Sketch.blank(drawn.sheet(), starting_square(drawn)),
+    })
+
     return
   }
 
@@ -154,10 +158,15 @@ fn spacing(drawn: Drawer) -> Int {
   max(drawn.sizes.finger, drawn.sizes.clearance) + drawn.sizes.wall + drawn.sizes.clearance
 }
 
-// Where a new drawing starts, which is below the tools so far.
-fn next_row(drawn: Drawer) -> Square {
+// Where a new drawing starts: below the tools so far, or in the middle if there's no room there.
+fn starting_square(drawn: Drawer) -> Square {
   lowest = drawn.tools.map(tool => tool.silhouette.bounds.bottom).max() else 0
-  Square { x: spacing(drawn), y: lowest + spacing(drawn) }
+  gap = spacing(drawn)
+  if lowest + 2 * gap < drawn.sizes.depth {
+    Square { x: gap, y: lowest + gap }
+  } else {
+    drawn.sheet().middle()
+  }
 }
 
 pub fn App.start_redrawing(edit self) {

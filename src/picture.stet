@@ -49,7 +49,7 @@ fn Camera.scale(self, sheet: Rect, across: Int, down: Int) -> Int {
   max(sheet.width().ceil_div(across), sheet.height().ceil_div(down))
 }
 
-pub type Picture { zoom: Zoom, scale: Int, visible: Rect, dots: List<List<Ink>> }
+pub type Picture { zoom: Zoom, scale: Int, sheet: Rect, visible: Rect, dots: List<List<Ink>> }
 
 // A bare sheet of foam, on a canvas of this size.
 pub fn Picture.new(camera: Camera, sheet: Rect, columns: Size, rows: Size) -> Picture {
@@ -58,6 +58,7 @@ pub fn Picture.new(camera: Camera, sheet: Rect, columns: Size, rows: Size) -> Pi
   var picture = Picture {
     zoom: camera.zoom,
     scale,
+    sheet,
     visible: Rect.at(camera.left, camera.top, across * scale, down * scale),
     dots: List.filled(down, List.filled(across, Ink.outside)),
   }
@@ -98,6 +99,18 @@ pub fn Picture.put_on(self, edit frame: Frame) {
       }
     }
   }
+
+  @point_to_the_rest(edit frame)
+}
+
+// Puts an arrow at each side beyond which the sheet goes on.
+fn Picture.point_to_the_rest(self, edit frame: Frame) {
+  style = Style { color: :cyan, reverse: true }
+  (column, row) = (frame.columns / 2, frame.rows / 2)
+  if @sheet.left < @visible.left { frame.put(0, row, "<", style) }
+  if @sheet.right > @visible.right { frame.put(frame.columns - 1, row, ">", style) }
+  if @sheet.top < @visible.top { frame.put(column, 0, "^", style) }
+  if @sheet.bottom > @visible.bottom { frame.put(column, frame.rows - 1, "v", style) }
 }
 
 fn Ink.color(self) -> Color { :numbered(@shade) }

@@ -11,14 +11,15 @@ fn painted(zoom: Zoom, sheet: Rect, tool: Shape) -> List<Text> {
 }
 
 test "a square is two characters when it's close, and otherwise half of one" {
-  expect painted(:close, Rect.at(0, 0, 9, 9), drawn("#. ##")) == ["██· !!", "████·"]
-  expect painted(:normal, Rect.at(0, 0, 9, 9), drawn("#. ## #.")) == ["█▄!", "▀"]
+  expect painted(:close, Rect.at(0, 0, 3, 2), drawn("#. ##")) == ["██· !!", "████·"]
+  expect painted(:normal, Rect.at(0, 0, 6, 4), drawn("#. ## #.")) == ["█▄!", "▀"]
 }
 
 test "a thin spot still shows when many squares share a dot" {
   expect painted(:whole, Rect.at(0, 0, 60, 40), drawn("#".repeat(20))) == ["!▀"]
 }
 
-test "the camera follows to the far corner" {
-  expect painted(:normal, Rect.at(0, 0, 60, 40), drawn("#", 59, 39)) == ["     ▄"]
+test "the camera follows to the far corner, and arrows point to the rest" {
+  expect painted(:normal, Rect.at(0, 0, 60, 40), drawn("#")) == ["▀ !", "   v >"]
+  expect painted(:normal, Rect.at(0, 0, 60, 40), drawn("#", 59, 39)) == ["   ^", "<    ▄"]
 }
