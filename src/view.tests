@@ -1,3 +1,4 @@
+import ./drawer_file
 import ./samples { drawer_of, drawn, small }
 import ./user { User }
 
@@ -43,4 +44,24 @@ test "changes can be undone and redone, and a move that went nowhere isn't one" 
   expect leader.silhouettes() == [before[1]] and not leader.screen.contains("nothing to")
   leader.press("jU")
   expect leader.screen.contains("nothing to redo")
+}
+
+// Some are several keys, since single ones would seldom get past the dialog that asks for a name.
+const key_groups: List<Text> = [
+  "nX\r", "cY\r", "dLJ", "bHK", "sjH", "sjjL", "\r", "\x1b", "\t", " ", "h", "j", "k", "l", "L",
+  "J", "b", "d", "e", "f", "N", "p", "r", "u", "U", "v", "x", "z",
+]
+
+test "after any keys, on a screen of any size, the warnings are fresh and the work can be saved" (
+  choices: List<u8>,
+  columns: u8,
+  rows: u8,
+) {
+  var leader = with_two_tools()
+  leader.session.resize((Int(columns) / 3, Int(rows) / 8))
+  for choice in choices {
+    leader.press(key_groups[choice % key_groups.size])
+    expect leader.state.layout.value == Layout.new(leader.state.layout.drawer)
+    expect drawer_file.decode(drawer_file.encode(leader.state.work())) == leader.state.work()
+  }
 }

@@ -1,7 +1,6 @@
 // Types into the built program, PROGRAM, on a terminal of its own, and checks what it draws.
-//
-// Keep this to starting, a key or two and quitting. Test whole screens with a ui.Session.
 import exec
+import io
 import net
 import settings
 import tasks
@@ -15,7 +14,8 @@ fn wait_for(terminal: net.Conn, edit screen: tui.Pane, text: Str) {
   }
 }
 
-fn main() {
+// Runs the program once. Each step is some keys, and a text that the screen then has to show.
+fn run_session(steps: [(Str, Str)]) {
   program = settings.program("PROGRAM") else panic("PROGRAM isn't set")
   options = exec.Start {
     input: :terminal,
@@ -29,9 +29,28 @@ fn main() {
   terminal = Exec.stream(child, :input) else panic("it has no terminal")
   var screen = tui.Pane.new(80, 24, 0)
   wait_for(terminal, edit screen, "Tools")
+  for (keys, expected) in steps {
+    terminal.add(keys.bytes)
+    wait_for(terminal, edit screen, expected)
+  }
+
   terminal.add("q".bytes)
 
   // Read to the end, since it can't end while the terminal's buffer is full.
   while tasks.limit_waits(10s, () => terminal.next()) is not none {}
   if not exec.wait_for_end(child) is :exited(0) { panic("it didn't end cleanly") }
+}
+
+fn check_file(path: Path, expected: Str) {
+  if not io.read_text(path).contains(expected) { panic("a file lacks {expected}") }
+}
+
+fn main() {
+  run_session([("nRule\rdLLL\r", "Rule"), ("nPunch\rdJ\r", "1 mix-up")])
+
+  // The second run starts from what the first one saved.
+  mix_up = "Punch fits in the pocket for Rule, turned right."
+  run_session([("p", mix_up), ("pt", "Wrote template.svg")])
+  check_file("top/mix-ups.txt", mix_up)
+  check_file("top/template.svg", ">Punch<")
 }
