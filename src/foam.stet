@@ -1,12 +1,23 @@
 // What's cut out of the foam for a tool, and where that leaves the foam too thin.
 import ./grid { Rect, Shape, Square, is_within }
 
+// No foam is left under the tool, or less than `clearance` from it.
+pub spec fn gives_clearance(cut: Shape, tool: Shape, clearance: Int) -> Bool {
+  every x: Int, y: Int {
+    if tool.covers(x, y) or tool.comes_near(x, y, clearance) { cut.covers(x, y) }
+  }
+}
+
 pub fn pocket(silhouette: Shape, clearance: Size) -> Shape {
+  claim gives_clearance(result, silhouette, clearance)
+
   without_islands(silhouette.grown(clearance))
 }
 
 // Foam that a cut goes all round, as inside a ring, falls out with it.
 pub fn without_islands(cut: Shape) -> Shape {
+  claim result.includes(cut)
+
   attached = attached_foam(cut)
   Shape.select(cut.bounds, (x, y) => cut.has(x, y) or not attached.has(x, y))
 }
@@ -27,14 +38,26 @@ fn attached_foam(cut: Shape) -> Shape {
 
 // The squares of a cut that are less than a wall's thickness from another cut.
 pub fn too_near(cut: Shape, other: Shape, wall: Size) -> Shape {
+  claim every x: Int, y: Int {
+    result.covers(x, y) == (cut.covers(x, y) and other.comes_near(x, y, wall))
+  }
+
   Shape.select(
     cut.bounds.overlap(other.bounds.grown(wall)),
     (x, y) => cut.has(x, y) and other.is_near(x, y, wall),
   )
 }
 
+pub spec fn is_near_edge(sheet: Rect, x: Int, y: Int, wall: Int) -> Bool {
+  min(min(x - sheet.left, sheet.right - 1 - x), min(y - sheet.top, sheet.bottom - 1 - y)) < wall
+}
+
 // The squares of a cut that are less than a wall's thickness from the sheet's edge, or over it.
 pub fn too_near_edge(cut: Shape, sheet: Rect, wall: Size) -> Shape {
+  claim every x: Int, y: Int {
+    result.covers(x, y) == (cut.covers(x, y) and is_near_edge(sheet, x, y, wall))
+  }
+
   safe = sheet.grown(-wall)
   Shape.select(cut.bounds, (x, y) => cut.has(x, y) and not safe.has(x, y))
 }

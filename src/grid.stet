@@ -104,7 +104,17 @@ pub fn Shape.has(self, x: Int, y: Int) -> Bool {
   @bounds.has(x, y) and @rows.value[y - @bounds.top][x - @bounds.left]
 }
 
-pub fn Shape.is_empty(self) -> Bool { @rows.value.all(row => not row.has(true)) }
+pub spec fn Shape.includes(self, inner: Shape) -> Bool {
+  every x: Int, y: Int {
+    if inner.covers(x, y) { @covers(x, y) }
+  }
+}
+
+pub fn Shape.is_empty(self) -> Bool {
+  claim result == every x: Int, y: Int { not @covers(x, y) }
+
+  not @bounds.has_any((x, y) => @has(x, y))
+}
 
 // Lists them in reading order.
 pub fn Shape.squares(self) -> List<Square> {

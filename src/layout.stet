@@ -23,6 +23,58 @@ pub type Layout {
   pub readonly thin_spots: List<ThinSpot>,
   pub readonly mix_ups: List<MixUp>,
 }
+  // Each tool has its clearance, and all of its pocket and notch is in its opening.
+  claim has_a_cut_for_each_tool(@drawer, @cuts)
+  // Cuts leave the chosen thickness between them, and at the edge, or the thin spot is marked.
+  claim every tool in 0..@cuts.size {
+    is_safe_or_marked(@thin_spots, @cuts, tool, @drawer.sheet(), @drawer.sizes.wall)
+  }
+
+spec fn has_a_cut_for_each_tool(drawn: Drawer, cuts: [Cut]) -> Bool {
+  cuts.size == drawn.tools.size and every tool, cut in cuts {
+    foam.gives_clearance(cut.pocket, drawn.tools[tool].silhouette, drawn.sizes.clearance)
+      and cut.is_all_open()
+  }
+}
+
+spec fn Cut.is_all_open(self) -> Bool {
+  @opening.includes(@pocket)
+    and if @notch is some(notch) {
+      every x in notch.left..notch.right {
+        every y in notch.top..notch.bottom { @opening.covers(x, y) }
+      }
+    }
+}
+
+spec fn is_marked(spots: [ThinSpot], x: Int, y: Int) -> Bool {
+  any spot in spots { spot.marked.covers(x, y) }
+}
+
+spec fn marks_wall(spots: [ThinSpot], cut: Cut, other: Cut, wall: Int) -> Bool {
+  every x: Int, y: Int {
+    if cut.opening.covers(x, y) and other.opening.comes_near(x, y, wall) { is_marked(spots, x, y) }
+  }
+}
+
+spec fn marks_edge(spots: [ThinSpot], cut: Cut, sheet: Rect, wall: Int) -> Bool {
+  every x: Int, y: Int {
+    if cut.opening.covers(x, y) and foam.is_near_edge(sheet, x, y, wall) { is_marked(spots, x, y) }
+  }
+}
+
+spec fn is_safe_or_marked(
+  spots: [ThinSpot],
+  cuts: [Cut],
+  tool: Int,
+  sheet: Rect,
+  wall: Int,
+) -> Bool {
+  require 0 <= tool < cuts.size
+
+  marks_edge(spots, cuts[tool], sheet, wall) and every other in 0..cuts.size {
+    if other != tool { marks_wall(spots, cuts[tool], cuts[other], wall) }
+  }
+}
 
 pub fn Layout.new(drawn: Drawer) -> Layout {
   cuts = plan_cuts(drawn)
@@ -35,6 +87,8 @@ pub fn Layout.new(drawn: Drawer) -> Layout {
 }
 
 fn plan_cuts(drawn: Drawer) -> List<Cut> {
+  claim has_a_cut_for_each_tool(drawn, result)
+
   seats = drawn.tools.map(tool => Seat {
     silhouette: tool.silhouette,
     pocket: foam.pocket(tool.silhouette, drawn.sizes.clearance),
@@ -45,6 +99,8 @@ fn plan_cuts(drawn: Drawer) -> List<Cut> {
 }
 
 fn Cut.new(pocket: Shape, notch: Rect?) -> Cut {
+  claim result.pocket == pocket and result.notch == notch and result.is_all_open()
+
   area = notch else return Cut { pocket, notch, opening: pocket }
   both = Shape.select(pocket.bounds.joined(area), (x, y) => pocket.has(x, y) or area.has(x, y))
   Cut { pocket, notch, opening: foam.without_islands(both) }
@@ -52,9 +108,16 @@ fn Cut.new(pocket: Shape, notch: Rect?) -> Cut {
 
 // A thin wall between two cuts is marked on both of its sides.
 fn find_thin_spots(cuts: [Cut], sheet: Rect, wall: Size) -> List<ThinSpot> {
+  claim every tool in 0..cuts.size { is_safe_or_marked(result, cuts, tool, sheet, wall) }
+
   var spots = List<ThinSpot>()
   for tool, cut in cuts {
+    invariant every done in 0..tool { is_safe_or_marked(spots, cuts, done, sheet, wall) }
+
     for other, neighbor in cuts {
+      invariant every done in 0..tool { is_safe_or_marked(spots, cuts, done, sheet, wall) }
+      invariant every done in 0..other { done == tool or marks_wall(spots, cut, cuts[done], wall) }
+
       if other == tool { continue }
       mark(edit spots, tool, :neighbor(other), foam.too_near(cut.opening, neighbor.opening, wall))
     }
@@ -67,6 +130,10 @@ fn find_thin_spots(cuts: [Cut], sheet: Rect, wall: Size) -> List<ThinSpot> {
 }
 
 fn mark(edit spots: List<ThinSpot>, tool: Size, cause: ThinCause, marked: Shape) {
+  claim every x: Int, y: Int {
+    is_marked(spots, x, y) == (is_marked(old spots, x, y) or marked.covers(x, y))
+  }
+
   if not marked.is_empty() { spots.push(ThinSpot { tool, cause, marked }) }
 }
 
