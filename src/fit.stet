@@ -32,9 +32,29 @@ spec fn posed(pose: Pose, at: (Int, Int)) -> (Int, Int) {
   }
 }
 
+// Whether the tool is wholly within the hole, once it has been posed and slid.
+pub spec fn lies_within(tool: Shape, hole: Shape, pose: Pose, dx: Int, dy: Int) -> Bool {
+  every at: Square {
+    if tool.covers(at.x, at.y) {
+      hole.covers(posed(pose, (at.x, at.y)).0 + dx, posed(pose, (at.x, at.y)).1 + dy)
+    }
+  }
+}
+
+pub spec fn can_fit(tool: Shape, hole: Shape) -> Bool {
+  any pose: Pose, dx: Int, dy: Int { lies_within(tool, hole, pose, dx, dy) }
+}
+
+pub spec fn Placement.lays(self, tool: Shape, hole: Shape) -> Bool {
+  lies_within(tool, hole, @pose, @dx, @dy)
+}
+
+spec fn Pose.takes(self, from: Square, to: Square) -> Bool {
+  posed(self, (from.x, from.y)) == (to.x, to.y)
+}
+
 fn Pose.apply(self, square: Square) -> Square {
-  claim result.x == posed(self, (square.x, square.y)).0
-  claim result.y == posed(self, (square.x, square.y)).1
+  claim @takes(square, result)
 
   Square { x, y } = square
   match self {
@@ -72,17 +92,46 @@ pub fn Placement.apply(self, shape: Shape) -> Shape {
 
 // A silhouette's squares in one pose, ready to be tried in many holes.
 type Posed { pose: Pose, squares: List<Square>, bounds: Rect }
+  // It touches all four sides of its bounds, so it can only fit where those do.
+  claim @squares.any(at => at.x == @bounds.left) and @squares.any(at => at.x == @bounds.right - 1)
+  claim @squares.any(at => at.y == @bounds.top) and @squares.any(at => at.y == @bounds.bottom - 1)
+
+spec fn Posed.is_of(self, tool: Shape) -> Bool {
+  (every to in @squares {
+    any from: Square { tool.covers(from.x, from.y) and @pose.takes(from, to) }
+  })
+    and every from: Square {
+      if tool.covers(from.x, from.y) {
+        any to in @squares { @pose.takes(from, to) }
+      }
+    }
+}
+
+spec fn Posed.is_within(self, hole: Shape, dx: Int, dy: Int) -> Bool {
+  every at in @squares { hole.covers(at.x + dx, at.y + dy) }
+}
 
 fn Posed.new(tool: Shape, pose: Pose) -> Posed {
+  claim result.pose == pose and result.is_of(tool)
+
   squares = tool.squares().map(square => pose.apply(square))
   Posed { pose, bounds: Rect.around(squares) else panic("a silhouette has a square"), squares }
 }
 
 fn Posed.slide_into(self, hole: Shape) -> Placement? {
+  claim if result is some(found) { found.pose == @pose and @is_within(hole, found.dx, found.dy) }
+  claim if result is none {
+    every dx: Int, dy: Int { not @is_within(hole, dx, dy) }
+  }
+
   // The square that stuck out last time usually still does, so it's tried first.
   var suspect = 0
   for dy in hole.bounds.top - @bounds.top..hole.bounds.bottom - @bounds.bottom + 1 {
+    invariant every x: Int, y: Int { y >= dy or not @is_within(hole, x, y) }
+
     for dx in hole.bounds.left - @bounds.left..hole.bounds.right - @bounds.right + 1 {
+      invariant every x: Int { x >= dx or not @is_within(hole, x, dy) }
+
       if not hole.has(@squares[suspect].x + dx, @squares[suspect].y + dy) { continue }
       suspect = @squares.find_where(square => not hole.has(square.x + dx, square.y + dy))
         else return Placement { pose: @pose, dx, dy }
@@ -94,6 +143,10 @@ fn Posed.slide_into(self, hole: Shape) -> Placement? {
 
 // A silhouette in all eight poses.
 pub type Probe { pub readonly tool: Shape, poses: List<Posed> }
+  claim every posed_tool in @poses { posed_tool.is_of(@tool) }
+  claim every pose: Pose {
+    any posed_tool in @poses { posed_tool.pose == pose }
+  }
 
 // The silhouette has to have a square.
 pub fn Probe.new(tool: Shape) -> Probe {
@@ -102,7 +155,13 @@ pub fn Probe.new(tool: Shape) -> Probe {
 
 // Finds a way to lay the tool wholly within the hole, and doesn't flip it if turning will do.
 pub fn Probe.fit_in(self, hole: Shape) -> Placement? {
-  for posed_tool in @poses {
+  claim if result is some(found) { found.lays(@tool, hole) } else { not can_fit(@tool, hole) }
+
+  for index, posed_tool in @poses {
+    invariant every tried in @poses[..index] {
+      every dx: Int, dy: Int { not lies_within(@tool, hole, tried.pose, dx, dy) }
+    }
+
     if posed_tool.slide_into(hole) is some(placement) { return placement }
   }
 

@@ -118,9 +118,17 @@ pub fn Shape.is_empty(self) -> Bool {
 
 // Lists them in reading order.
 pub fn Shape.squares(self) -> List<Square> {
+  claim every square: Square { result.has(square) == @covers(square.x, square.y) }
+
   var squares = List<Square>()
   for y in @bounds.top..@bounds.bottom {
+    invariant every at: Square { squares.has(at) == (@covers(at.x, at.y) and at.y < y) }
+
     for x in @bounds.left..@bounds.right {
+      invariant every at: Square {
+        squares.has(at) == (@covers(at.x, at.y) and (at.y < y or (at.y == y and at.x < x)))
+      }
+
       if @has(x, y) { squares.push(Square { x, y }) }
     }
   }

@@ -29,6 +29,14 @@ pub type Layout {
   claim every tool in 0..@cuts.size {
     is_safe_or_marked(@thin_spots, @cuts, tool, @drawer.sheet(), @drawer.sizes.wall)
   }
+  // A tool that fits in another's opening, in any pose and position, is reported.
+  claim every tool in 0..@cuts.size {
+    every host in 0..@cuts.size {
+      is_safe_or_reported(@mix_ups, tool, @drawer.tools[tool].silhouette, host, @cuts[host])
+    }
+  }
+  // Each mix-up's placement really puts the tool wholly inside another's pocket, or its opening.
+  claim every mix_up in @mix_ups { mix_up.is_real(@drawer, @cuts) }
 
 spec fn has_a_cut_for_each_tool(drawn: Drawer, cuts: [Cut]) -> Bool {
   cuts.size == drawn.tools.size and every tool, cut in cuts {
@@ -76,7 +84,31 @@ spec fn is_safe_or_marked(
   }
 }
 
+spec fn is_safe_or_reported(
+  mix_ups: [MixUp],
+  tool: Int,
+  shape: Shape,
+  host: Int,
+  cut: Cut,
+) -> Bool {
+  if tool != host and fit.can_fit(shape, cut.opening) {
+    any mix_up in mix_ups { mix_up.tool == tool and mix_up.host == host }
+  }
+}
+
+spec fn MixUp.is_real(self, drawn: Drawer, cuts: [Cut]) -> Bool {
+  if @tool == @host or @tool >= drawn.tools.size or @host >= cuts.size { return false }
+  (shape, cut) = (drawn.tools[@tool].silhouette, cuts[@host])
+  if @needs_notch {
+    @placement.lays(shape, cut.opening) and not fit.can_fit(shape, cut.pocket)
+  } else {
+    @placement.lays(shape, cut.pocket)
+  }
+}
+
 pub fn Layout.new(drawn: Drawer) -> Layout {
+  claim result.drawer == drawn
+
   cuts = plan_cuts(drawn)
   Layout {
     drawer: drawn,
@@ -138,10 +170,28 @@ fn mark(edit spots: List<ThinSpot>, tool: Size, cause: ThinCause, marked: Shape)
 }
 
 fn find_mix_ups(drawn: Drawer, cuts: [Cut]) -> List<MixUp> {
+  claim every tool, guest in drawn.tools {
+    every host, cut in cuts {
+      is_safe_or_reported(result, tool, guest.silhouette, host, cut)
+    }
+  }
+
+  claim every mix_up in result { mix_up.is_real(drawn, cuts) }
+
   var mix_ups = List<MixUp>()
   for tool, guest in drawn.tools {
+    invariant every done in 0..tool {
+      every host, cut in cuts {
+        is_safe_or_reported(mix_ups, done, drawn.tools[done].silhouette, host, cut)
+      }
+    }
+
     probe = Probe.new(guest.silhouette)
     for host, cut in cuts {
+      invariant every done in 0..host {
+        is_safe_or_reported(mix_ups, tool, guest.silhouette, done, cuts[done])
+      }
+
       if host == tool { continue }
       in_opening = probe.fit_in(cut.opening) else continue
       in_pocket = probe.fit_in(cut.pocket)
