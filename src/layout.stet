@@ -23,7 +23,7 @@ pub type Layout {
   pub readonly thin_spots: List<ThinSpot>,
   pub readonly mix_ups: List<MixUp>,
 }
-  // Each tool has its clearance, and all of its pocket and notch is in its opening.
+  // Each pocket has its clearance, each notch reaches its tool, and the opening has all of both.
   claim has_a_cut_for_each_tool(@drawer, @cuts)
   // Cuts leave the chosen thickness between them, and at the edge, or the thin spot is marked.
   claim every tool in 0..@cuts.size {
@@ -42,6 +42,9 @@ spec fn has_a_cut_for_each_tool(drawn: Drawer, cuts: [Cut]) -> Bool {
   cuts.size == drawn.tools.size and every tool, cut in cuts {
     foam.gives_clearance(cut.pocket, drawn.tools[tool].silhouette, drawn.sizes.clearance)
       and cut.is_all_open()
+      and if cut.notch is some(notch) {
+        notches.lets_finger_reach(notch, drawn.tools[tool].silhouette, drawn.sizes.finger)
+      }
   }
 }
 

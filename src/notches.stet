@@ -5,11 +5,44 @@ import ./grid { Rect, Shape }
 
 pub data Seat { silhouette: Shape, pocket: Shape }
 
+// Whether a finger-sized notch is clear of the tool, and shares a side with one of its squares.
+pub spec fn lets_finger_reach(notch: Rect, tool: Shape, finger: Int) -> Bool {
+  notch.right - notch.left == finger
+    and notch.bottom - notch.top == finger
+    and is_beside(notch, tool)
+}
+
+spec fn is_beside(notch: Rect, tool: Shape) -> Bool {
+  (every x: Int, y: Int { not tool.covers(x, y) or steps_from(notch, x, y) > 0 })
+    and any x: Int, y: Int { tool.covers(x, y) and steps_from(notch, x, y) == 1 }
+}
+
+spec fn steps_from(area: Rect, x: Int, y: Int) -> Int {
+  max(max(area.left - x, x - area.right + 1), 0) + max(max(area.top - y, y - area.bottom + 1), 0)
+}
+
+spec fn all_reach(notches: [Rect?], seats: [Seat], finger: Int) -> Bool {
+  notches.size == seats.size and every index, seat in seats {
+    if notches[index] is some(notch) { lets_finger_reach(notch, seat.silhouette, finger) }
+  }
+}
+
+// Each notch is one of its own seat's places.
+spec fn are_from(notches: [Rect?], places: [List<Rect>]) -> Bool {
+  notches.size == places.size and every index, found in notches {
+    if found is some(notch) { places[index].has(notch) }
+  }
+}
+
 // Returns a notch for each seat, or none where no place was found.
 pub fn find(seats: [Seat], sheet: Rect, finger: Size, wall: Size) -> List<Rect?> {
+  claim all_reach(result, seats, finger)
+
   places = List.filled_by(seats.size, index => places_for(seats, index, sheet, finger, wall))
   var notches: List<Rect?> = List.filled(seats.size, none)
   for index, seat in seats {
+    invariant are_from(notches, places)
+
     if choose(places[index], seat.pocket, notches, wall) is some(notch) {
       notches[index] = notch
     } else if make_room(seats, places, notches, index, wall) is some(rearranged) {
@@ -23,6 +56,8 @@ pub fn find(seats: [Seat], sheet: Rect, finger: Size, wall: Size) -> List<Rect?>
 // Every notch for a seat that keeps clear of the edge and the other pockets. A tool lifts most
 // easily where it balances, so those that are nearest to that come first.
 fn places_for(seats: [Seat], index: Size, sheet: Rect, finger: Size, wall: Size) -> List<Rect> {
+  claim every notch in result { lets_finger_reach(notch, seats[index].silhouette, finger) }
+
   tool = seats[index].silhouette
   var places = List<Rect>()
   for top in tool.bounds.top - finger..tool.bounds.bottom + 1 {
@@ -49,6 +84,9 @@ fn balance_point(tool: Shape) -> (F64, F64) {
 
 // Touching at a corner isn't enough for a finger to lift by.
 fn lies_against(notch: Rect, tool: Shape) -> Bool {
+  require notch.left < notch.right and notch.top < notch.bottom
+  claim result == is_beside(notch, tool)
+
   Rect { left, top, right, bottom } = notch
   is_touching = meets(Rect { ..notch, left: left - 1, right: left }, tool)
     or meets(Rect { ..notch, left: right, right: right + 1 }, tool)
@@ -58,6 +96,8 @@ fn lies_against(notch: Rect, tool: Shape) -> Bool {
 }
 
 fn meets(area: Rect, tool: Shape) -> Bool {
+  claim result == any x: Int, y: Int { area.has(x, y) and tool.covers(x, y) }
+
   area.overlap(tool.bounds).has_any((x, y) => tool.has(x, y))
 }
 
@@ -82,6 +122,8 @@ fn clashes(notch: Rect, other: Rect?, wall: Size) -> Bool {
 
 // The first place that's clear of the notches so far, preferring one that leaves no sliver.
 fn choose(places: [Rect], pocket: Shape, notches: [Rect?], wall: Size) -> Rect? {
+  claim if result is some(place) { places.has(place) }
+
   free = places.filter(place => not notches.any(other => clashes(place, other, wall)))
   free.first_where(place => not adds_sliver(place, pocket, wall)) else free.first()
 }
@@ -101,11 +143,15 @@ fn make_room(
   index: Size,
   wall: Size,
 ) -> List<Rect?>? {
+  claim if are_from(notches, places) and result is some(moved) { are_from(moved, places) }
+
   for place in places[index] {
     var trial = notches.map(other => if clashes(place, other, wall) { none } else { other })
     trial[index] = place
     var is_anyone_left_out = false
     for other, seat in seats {
+      invariant if are_from(notches, places) { are_from(trial, places) }
+
       if notches[other] is none or trial[other] is not none { continue }
       trial[other] = choose(places[other], seat.pocket, trial, wall)
       if trial[other] is none { is_anyone_left_out = true }
