@@ -130,8 +130,6 @@ fn Posed.slide_into(self, hole: Shape) -> Placement? {
     invariant every x: Int, y: Int { y >= dy or not @is_within(hole, x, y) }
 
     for dx in hole.bounds.left - @bounds.left..hole.bounds.right - @bounds.right + 1 {
-      invariant every x: Int { x >= dx or not @is_within(hole, x, dy) }
-
       if not hole.has(@squares[suspect].x + dx, @squares[suspect].y + dy) { continue }
       suspect = @squares.find_where(square => not hole.has(square.x + dx, square.y + dy))
         else return Placement { pose: @pose, dx, dy }

@@ -122,8 +122,6 @@ pub fn Shape.squares(self) -> List<Square> {
 
   var squares = List<Square>()
   for y in @bounds.top..@bounds.bottom {
-    invariant every at: Square { squares.has(at) == (@covers(at.x, at.y) and at.y < y) }
-
     for x in @bounds.left..@bounds.right {
       invariant every at: Square {
         squares.has(at) == (@covers(at.x, at.y) and (at.y < y or (at.y == y and at.x < x)))

@@ -147,10 +147,7 @@ fn find_thin_spots(cuts: [Cut], sheet: Rect, wall: Size) -> List<ThinSpot> {
 
   var spots = List<ThinSpot>()
   for tool, cut in cuts {
-    invariant every done in 0..tool { is_safe_or_marked(spots, cuts, done, sheet, wall) }
-
     for other, neighbor in cuts {
-      invariant every done in 0..tool { is_safe_or_marked(spots, cuts, done, sheet, wall) }
       invariant every done in 0..other { done == tool or marks_wall(spots, cut, cuts[done], wall) }
 
       if other == tool { continue }
@@ -183,18 +180,8 @@ fn find_mix_ups(drawn: Drawer, cuts: [Cut]) -> List<MixUp> {
 
   var mix_ups = List<MixUp>()
   for tool, guest in drawn.tools {
-    invariant every done in 0..tool {
-      every host, cut in cuts {
-        is_safe_or_reported(mix_ups, done, drawn.tools[done].silhouette, host, cut)
-      }
-    }
-
     probe = Probe.new(guest.silhouette)
     for host, cut in cuts {
-      invariant every done in 0..host {
-        is_safe_or_reported(mix_ups, tool, guest.silhouette, done, cuts[done])
-      }
-
       if host == tool { continue }
       in_opening = probe.fit_in(cut.opening) else continue
       in_pocket = probe.fit_in(cut.pocket)

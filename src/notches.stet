@@ -150,8 +150,6 @@ fn make_room(
     trial[index] = place
     var is_anyone_left_out = false
     for other, seat in seats {
-      invariant if are_from(notches, places) { are_from(trial, places) }
-
       if notches[other] is none or trial[other] is not none { continue }
       trial[other] = choose(places[other], seat.pocket, trial, wall)
       if trial[other] is none { is_anyone_left_out = true }
