@@ -16,3 +16,19 @@
 5. Every mix-up that I'm shown is real: the tool lies wholly inside that pocket.
 6. The template cuts exactly what was checked, at its true size.
 7. My drawings aren't lost, and a file that the program can't read is never written over.
+
+## Other rules
+- Distances are straight lines between the nearest points of two squares.
+- Cuts go right through, so foam that one encloses, as inside a ring, counts as cut away.
+- A notch is measured from the tool's side, so it includes the clearance. It goes as near as it can
+  to where the tool balances, and avoids leaving a sliver if there's any other place.
+- A notch is moved aside if that gives another tool its only place, and nobody loses theirs.
+- Pockets may be too close, or overlap. That's marked, on the template too, and never refused.
+- A silhouette can't leave the drawer, and the drawer can't shrink past one. It may be in pieces.
+- Each tool and wrong pocket has one mix-up. Its fit avoids the notch if it can, and then a flip.
+- Two tools can't have the same name, even in different cases.
+- Sizes are whole squares. A square is 1 to 100 mm, the drawer up to 1,000 squares each way, the
+  clearance 0 to 50, and the thickness and the notch 1 to 50.
+- Esc keeps a drawing, as Enter does, and one that's unfinished is saved too. Undo lasts for one run.
+- If someone else changes drawer.json during a run, it isn't written over. Work that can't be saved
+  is flagged on the screen, and printed as JSON at the end, with exit code 1.
