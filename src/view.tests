@@ -52,8 +52,11 @@ const key_groups: List<Text> = [
   "J", "b", "d", "e", "f", "N", "p", "r", "u", "U", "v", "x", "z",
 ]
 
+// Each key works out the layout twice, so thousands of them would take too long.
+type Choices = List<u8> where it.size <= 100
+
 test "after any keys, on a screen of any size, the warnings are fresh and the work can be saved" (
-  choices: List<u8>,
+  choices: Choices,
   columns: u8,
   rows: u8,
 ) {
