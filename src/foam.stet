@@ -1,6 +1,8 @@
 // What's cut out of the foam for a tool, and where that leaves the foam too thin.
 import ./grid { Rect, Shape, Square, is_within }
 
+part proofs/foam
+
 // No foam is left under the tool, or less than `clearance` from it.
 pub spec fn gives_clearance(cut: Shape, tool: Shape, clearance: Int) -> Bool {
   every x: Int, y: Int {
@@ -8,32 +10,112 @@ pub spec fn gives_clearance(cut: Shape, tool: Shape, clearance: Int) -> Bool {
   }
 }
 
+// The pocket only meets foam within the tool's clearance, so any more of it is enclosed by that.
+pub spec fn is_snug(cut: Shape, tool: Shape, clearance: Int) -> Bool {
+  every x: Int, y: Int {
+    if is_on_rim(cut, x, y) { tool.covers(x, y) or tool.comes_near(x, y, clearance) }
+  }
+}
+
+// Whether a square is cut away, and has foam on one of its four sides.
+pub spec fn is_on_rim(cut: Shape, x: Int, y: Int) -> Bool {
+  cut.covers(x, y)
+    and not (cut.covers(x - 1, y)
+      and cut.covers(x + 1, y)
+      and cut.covers(x, y - 1)
+      and cut.covers(x, y + 1))
+}
+
 pub fn pocket(silhouette: Shape, clearance: Size) -> Shape {
   claim gives_clearance(result, silhouette, clearance)
+  claim is_snug(result, silhouette, clearance)
 
   without_islands(silhouette.grown(clearance))
 }
 
+// Whether the cut goes all round the hole, so that none of the hole is joined to the foam outside.
+pub spec fn encloses(cut: Shape, hole: Shape) -> Bool {
+  every x: Int, y: Int {
+    if is_on_rim(hole, x, y) { cut.covers(x, y) }
+  }
+}
+
 // Foam that a cut goes all round, as inside a ring, falls out with it.
 pub fn without_islands(cut: Shape) -> Shape {
-  claim result.includes(cut)
+  claim result.includes(cut) and encloses(cut, result)
+  claim every hole: Shape {
+    if encloses(cut, hole) { result.includes(hole) }
+  }
 
   attached = attached_foam(cut)
-  Shape.select(cut.bounds, (x, y) => cut.has(x, y) or not attached.has(x, y))
+  filled = Shape.select(cut.bounds, (x, y) => cut.has(x, y) or not attached.has(x, y))
+  prove every x: Int, y: Int {
+    filled.covers(x, y)
+      == (cut.bounds.has(x, y) and (cut.covers(x, y) or not attached.covers(x, y)))
+  }
+
+  filled
 }
 
 // The foam in and just around a cut's bounds that's joined to the rest of the sheet.
 fn attached_foam(cut: Shape) -> Shape {
+  // The foam that it leaves out has no side on the bounds, or on the foam that it has.
+  claim every x: Int, y: Int {
+    if cut.bounds.has(x, y) and not cut.covers(x, y) and not result.covers(x, y) {
+      cut.bounds.left < x < cut.bounds.right - 1
+        and cut.bounds.top < y < cut.bounds.bottom - 1
+        and not (result.covers(x - 1, y) or result.covers(x + 1, y))
+        and not (result.covers(x, y - 1) or result.covers(x, y + 1))
+    }
+  }
+
+  claim every hole: Shape, x: Int, y: Int {
+    if encloses(cut, hole) and hole.covers(x, y) {
+      cut.bounds.has(x, y) and not result.covers(x, y)
+    }
+  }
+
+  prove every hole: Shape, x: Int, y: Int {
+    if encloses(cut, hole) and not cut.bounds.has(x, y) { not hole.covers(x, y) }
+  } by {
+    stays_in_bounds(cut, hole, x, y)
+  }
+
   area = cut.bounds.grown(1)
   var reached = List.filled(area.height(), List.filled(area.width(), false))
   var waiting: List<(Int, Int)> = [(area.left, area.top)]
   while waiting.pop() is some((x, y)) {
+    invariant reached.size == area.height() and every row in reached { row.size == area.width() }
+    invariant not area.has(area.left, area.top)
+      or is_set(reached, area, area.left, area.top)
+      or waiting.has((area.left, area.top))
+    invariant every a: Int, b: Int, u: Int, v: Int {
+      if is_set(reached, area, a, b) and are_side_by_side(a, b, u, v) and area.has(u, v) {
+        cut.covers(u, v) or is_set(reached, area, u, v) or waiting.has((u, v))
+      }
+    }
+
+    invariant every hole: Shape, u: Int, v: Int {
+      if encloses(cut, hole) and hole.covers(u, v) {
+        not is_set(reached, area, u, v) and (cut.covers(u, v) or not waiting.has((u, v)))
+      }
+    }
+
     if not area.has(x, y) or cut.has(x, y) or reached[y - area.top][x - area.left] { continue }
     reached[y - area.top][x - area.left] = true
     waiting.extend([(x - 1, y), (x + 1, y), (x, y - 1), (x, y + 1)])
   }
 
-  Shape.select(area, (x, y) => reached[y - area.top][x - area.left])
+  attached = Shape.select(area, (x, y) => reached[y - area.top][x - area.left])
+  prove every x: Int, y: Int { attached.covers(x, y) == is_set(reached, area, x, y) }
+  prove has_spread(attached, cut, area)
+  prove every x: Int, y: Int {
+    if area.has(x, y) and not cut.bounds.has(x, y) { attached.covers(x, y) }
+  } by {
+    spreads_round_the_border(attached, cut, area, x, y)
+  }
+
+  attached
 }
 
 // The squares of a cut that are less than a wall's thickness from another cut.

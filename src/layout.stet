@@ -23,7 +23,8 @@ pub type Layout {
   pub readonly thin_spots: List<ThinSpot>,
   pub readonly mix_ups: List<MixUp>,
 }
-  // Each pocket has its clearance, each notch reaches its tool, and the opening has all of both.
+  // Each pocket has just its clearance, and each notch reaches its tool. The opening has all of
+  // both, and nothing else but what they enclose.
   claim has_a_cut_for_each_tool(@drawer, @cuts)
   // Cuts leave the chosen thickness between them, and at the edge, or the thin spot is marked.
   claim every tool in 0..@cuts.size {
@@ -41,7 +42,9 @@ pub type Layout {
 spec fn has_a_cut_for_each_tool(drawn: Drawer, cuts: [Cut]) -> Bool {
   cuts.size == drawn.tools.size and every tool, cut in cuts {
     foam.gives_clearance(cut.pocket, drawn.tools[tool].silhouette, drawn.sizes.clearance)
+      and foam.is_snug(cut.pocket, drawn.tools[tool].silhouette, drawn.sizes.clearance)
       and cut.is_all_open()
+      and cut.opens_no_more()
       and if cut.notch is some(notch) {
         notches.lets_finger_reach(notch, drawn.tools[tool].silhouette, drawn.sizes.finger)
       }
@@ -55,6 +58,15 @@ spec fn Cut.is_all_open(self) -> Bool {
         every y in notch.top..notch.bottom { @opening.covers(x, y) }
       }
     }
+}
+
+// The opening only meets foam at the pocket and the notch.
+spec fn Cut.opens_no_more(self) -> Bool {
+  every x: Int, y: Int {
+    if foam.is_on_rim(@opening, x, y) {
+      @pocket.covers(x, y) or (@notch is some(notch) and notch.has(x, y))
+    }
+  }
 }
 
 spec fn is_marked(spots: [ThinSpot], x: Int, y: Int) -> Bool {
@@ -134,7 +146,8 @@ fn plan_cuts(drawn: Drawer) -> List<Cut> {
 }
 
 fn Cut.new(pocket: Shape, notch: Rect?) -> Cut {
-  claim result.pocket == pocket and result.notch == notch and result.is_all_open()
+  claim result.pocket == pocket and result.notch == notch
+  claim result.is_all_open() and result.opens_no_more()
 
   area = notch else return Cut { pocket, notch, opening: pocket }
   both = Shape.select(pocket.bounds.joined(area), (x, y) => pocket.has(x, y) or area.has(x, y))

@@ -32,6 +32,13 @@ test "a tool that lies inside another's ring is marked" {
   expect made.thin_spots.map(spot => spot.cause) == [:neighbor(1), :neighbor(0)]
 }
 
+test "a notch that closes a jaw cuts away the foam behind it" {
+  jaw = drawn("##### #...# #...# #...# ##.##", 1, 1)
+  pocket = Cut.new(jaw, none).opening
+  closed = Cut.new(jaw, Rect.at(3, 5, 1, 1)).opening
+  expect pocket == jaw and closed == drawn("##### ".repeat(5), 1, 1)
+}
+
 fn gap(a: Square, b: Square) -> F64 {
   F64(max((a.x - b.x).abs() - 1, 0)).hypot(F64(max((a.y - b.y).abs() - 1, 0)))
 }

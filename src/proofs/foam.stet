@@ -1,0 +1,60 @@
+// Terms and lemmas that only the proofs in foam.stet use.
+part of foam
+
+spec fn are_side_by_side(x: Int, y: Int, u: Int, v: Int) -> Bool {
+  (x - u).abs() + (y - v).abs() == 1
+}
+
+// Reads a table that has a flag for each square of `area`.
+spec fn is_set(flags: [List<Bool>], area: Rect, x: Int, y: Int) -> Bool {
+  (column, row) = (x - area.left, y - area.top)
+  0 <= row < flags.size and 0 <= column < flags[row].size and flags[row][column]
+}
+
+// Whether `attached` has all of the area's foam that's beside it.
+spec fn has_spread(attached: Shape, cut: Shape, area: Rect) -> Bool {
+  every x: Int, y: Int, u: Int, v: Int {
+    if attached.covers(x, y) and are_side_by_side(x, y, u, v) and area.has(u, v) {
+      cut.covers(u, v) or attached.covers(u, v)
+    }
+  }
+}
+
+// The border round a cut's bounds is all foam, so what spreads from one corner reaches all of it.
+proof fn spreads_round_the_border(attached: Shape, cut: Shape, area: Rect, x: Int, y: Int) {
+  require area.left == cut.bounds.left - 1 and area.right == cut.bounds.right + 1
+  require area.top == cut.bounds.top - 1 and area.bottom == cut.bounds.bottom + 1
+  require has_spread(attached, cut, area) and attached.covers(area.left, area.top)
+  require area.has(x, y) and not cut.bounds.has(x, y)
+  decreases x - area.left + y - area.top
+  claim attached.covers(x, y)
+
+  if x > area.left and (y == area.top or y == area.bottom - 1) {
+    spreads_round_the_border(attached, cut, area, x - 1, y)
+  } else if y > area.top {
+    spreads_round_the_border(attached, cut, area, x, y - 1)
+  }
+}
+
+// A line that leads away from the cut has to leave the hole somewhere, and the cut isn't there.
+proof fn stays_in_bounds(cut: Shape, hole: Shape, x: Int, y: Int) {
+  require encloses(cut, hole) and not cut.bounds.has(x, y)
+  claim not hole.covers(x, y)
+  decreases steps_to_leave(hole.bounds, cut.bounds, x, y)
+
+  if not hole.covers(x, y) { return }
+  if x < cut.bounds.left {
+    stays_in_bounds(cut, hole, x - 1, y)
+  } else if x >= cut.bounds.right {
+    stays_in_bounds(cut, hole, x + 1, y)
+  } else {
+    stays_in_bounds(cut, hole, x, if y < cut.bounds.top { y - 1 } else { y + 1 })
+  }
+}
+
+spec fn steps_to_leave(hole: Rect, cut: Rect, x: Int, y: Int) -> Int {
+  if not hole.has(x, y) { return 0 }
+  if x < cut.left { return x - hole.left + 1 }
+  if x >= cut.right { return hole.right - x }
+  if y < cut.top { y - hole.top + 1 } else { hole.bottom - y }
+}
