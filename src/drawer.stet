@@ -27,7 +27,11 @@ fn sheet_of(chosen: Sizes) -> Rect { Rect.at(0, 0, chosen.width, chosen.depth) }
 pub fn Drawer.new(chosen: Sizes) -> Drawer { Drawer { sizes: chosen, tools: [] } }
 
 // The sheet of foam, which fills the drawer.
-pub fn Drawer.sheet(self) -> Rect { sheet_of(@sizes) }
+pub fn Drawer.sheet(self) -> Rect {
+  claim result == Rect { left: 0, top: 0, right: @sizes.width, bottom: @sizes.depth }
+
+  sheet_of(@sizes)
+}
 
 // Tidies a name for the tool at `index`, which may be one past the last. Warnings go by name, so no
 // two tools may share one.

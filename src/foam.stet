@@ -147,32 +147,169 @@ pub fn too_near_edge(cut: Shape, sheet: Rect, wall: Size) -> Shape {
 // The foam that's too thin between two parts of one cut, such as a wrench's jaws. That's any
 // rectangle of foam with a square of the cut in two opposite corners, less than a wall's thickness
 // apart. An ordinary inside corner has no such rectangle.
+pub spec fn is_sliver(cut: Shape, x: Int, y: Int, wall: Int) -> Bool {
+  not cut.covers(x, y)
+    and any a: Square, b: Square { are_facing(cut, a, b, wall) and is_between(a, b, x, y) }
+}
+
+spec fn are_facing(cut: Shape, a: Square, b: Square, wall: Int) -> Bool {
+  cut.covers(a.x, a.y)
+    and cut.covers(b.x, b.y)
+    and grid.is_closer(b.x - a.x, b.y - a.y, wall)
+    and every x: Int, y: Int {
+      if is_between(a, b, x, y) and cut.covers(x, y) {
+        (x, y) == (a.x, a.y) or (x, y) == (b.x, b.y)
+      }
+    }
+}
+
+// Whether x, y is in the rectangle that has these two squares in opposite corners.
+spec fn is_between(a: Square, b: Square, x: Int, y: Int) -> Bool {
+  min(a.x, b.x) <= x <= max(a.x, b.x) and min(a.y, b.y) <= y <= max(a.y, b.y)
+}
+
+// Whether x, y is foam between two squares of the cut that are in line, and too close together.
+spec fn is_in_narrow_strip(cut: Shape, a: Square, b: Square, x: Int, y: Int, wall: Int) -> Bool {
+  is_across = a.y == y and b.y == y and a.x < x < b.x and b.x - a.x - 1 < wall
+  is_down = a.x == x and b.x == x and a.y < y < b.y and b.y - a.y - 1 < wall
+  (is_across or is_down) and cut.covers(a.x, a.y) and cut.covers(b.x, b.y) and not cut.covers(x, y)
+}
+
 pub fn slivers(cut: Shape, wall: Size) -> Shape {
+  claim every x: Int, y: Int { result.covers(x, y) == is_sliver(cut, x, y, wall) }
+
+  // Wherever a ruler along a row or a column finds too little foam, it's marked.
+  claim every a: Square, b: Square, x: Int, y: Int {
+    if is_in_narrow_strip(cut, a, b, x, y, wall) { result.covers(x, y) }
+  } by {
+    narrow_strip_is_sliver(cut, a, b, x, y, wall)
+  }
+
   bounds = cut.bounds
   var is_thin = List.filled(bounds.height(), List.filled(bounds.width(), false))
-  for from in cut.squares() {
-    for direction in [-1, 1] {
-      for to in facing_squares(cut, from, direction, wall) {
-        for y in from.y..=to.y {
-          for x in min(from.x, to.x)..=max(from.x, to.x) {
-            is_thin[y - bounds.top][x - bounds.left] = not cut.has(x, y)
-          }
+  squares = cut.squares()
+  for index, from in squares {
+    invariant every x: Int, y: Int {
+      if is_set(is_thin, bounds, x, y) and not cut.covers(x, y) { is_sliver(cut, x, y, wall) }
+    }
+
+    invariant every done in squares[..index] {
+      every to: Square, x: Int, y: Int {
+        if (sees(cut, done, to, -1, wall) or sees(cut, done, to, 1, wall))
+            and is_between(done, to, x, y) {
+          is_set(is_thin, bounds, x, y)
         }
       }
     }
+
+    flag_between(edit is_thin, bounds, from, facing_squares(cut, from, -1, wall))
+    flag_between(edit is_thin, bounds, from, facing_squares(cut, from, 1, wall))
   }
 
-  Shape.select(bounds, (x, y) => is_thin[y - bounds.top][x - bounds.left])
+  prove every a: Square, b: Square, x: Int, y: Int {
+    if are_facing(cut, a, b, wall) and is_between(a, b, x, y) and not cut.covers(x, y) {
+      is_set(is_thin, bounds, x, y) and bounds.has(x, y)
+    }
+  } by {
+    prove are_facing(cut, b, a, wall) and squares.has(a) and squares.has(b)
+    prove sees(cut, a, b, -1, wall)
+      or sees(cut, a, b, 1, wall)
+      or sees(cut, b, a, -1, wall)
+      or sees(cut, b, a, 1, wall)
+    prove is_between(b, a, x, y)
+  }
+
+  Shape.select(bounds, (x, y) => is_thin[y - bounds.top][x - bounds.left] and not cut.has(x, y))
+}
+
+// Flags the rectangles from one square to each of some others.
+fn flag_between(edit flags: List<List<Bool>>, area: Rect, from: Square, others: [Square]) {
+  claim every x: Int, y: Int {
+    is_set(flags, area, x, y)
+      == (is_set(old flags, area, x, y) or any to in others { is_between(from, to, x, y) })
+  }
+
+  for index, to in others {
+    invariant every x: Int, y: Int {
+      is_set(flags, area, x, y)
+        == (is_set(old flags, area, x, y)
+          or any done in others[..index] { is_between(from, done, x, y) })
+    }
+
+    flag_all(edit flags, area, Rect.between(from, to))
+  }
+}
+
+fn flag_all(edit flags: List<List<Bool>>, area: Rect, inner: Rect) {
+  claim every x: Int, y: Int {
+    is_set(flags, area, x, y) == (is_set(old flags, area, x, y) or inner.has(x, y))
+  }
+
+  for y in inner.top..inner.bottom {
+    invariant every u: Int, v: Int {
+      is_set(flags, area, u, v) == (is_set(old flags, area, u, v) or (inner.has(u, v) and v < y))
+    }
+
+    for x in inner.left..inner.right {
+      invariant every u: Int, v: Int {
+        is_set(flags, area, u, v)
+          == (is_set(old flags, area, u, v) or (inner.has(u, v) and (v < y or (v == y and u < x))))
+      }
+
+      flags[y - area.top][x - area.left] = true
+    }
+  }
 }
 
 // Looks down and to one side for the squares of a cut that are less than `wall` away, and have none
 // of its other squares in the rectangle between.
 fn facing_squares(cut: Shape, from: Square, direction: Int, wall: Size) -> List<Square> {
+  proved require (direction == -1 or direction == 1) and cut.covers(from.x, from.y)
+  claim every to: Square { result.has(to) == sees(cut, from, to, direction, wall) }
+
   var found = List<Square>(), reach = wall + 1
-  for down in 0..=wall {
+  for down in 0..wall + 1 {
+    invariant 1 <= reach <= wall + 1
+    invariant every at: Square {
+      found.has(at) == (sees(cut, from, at, direction, wall) and at.y < from.y + down)
+    }
+
+    invariant every at: Square {
+      if sees(cut, from, at, direction, wall) and at.y >= from.y + down {
+        sideways(from, at.x, direction) < reach
+      }
+    }
+
+    invariant every x: Int, y: Int {
+      if cut.covers(x, y)
+          and 0 <= sideways(from, x, direction) < reach
+          and from.y <= y < from.y + down {
+        (x, y) == (from.x, from.y)
+      }
+    }
+
+    spec (found_above, reach_above) = (found, reach)
     for across in (if down == 0 { 1 } else { 0 })..reach {
+      invariant found == found_above and reach == reach_above
+      invariant every x: Int, y: Int {
+        if cut.covers(x, y) and 0 <= sideways(from, x, direction) < across and y == from.y + down {
+          (x, y) == (from.x, from.y)
+        }
+      }
+
       to = Square { x: from.x + across * direction, y: from.y + down }
+      prove sideways(from, to.x, direction) == across
       if not cut.has(to.x, to.y) { continue }
+      prove sees(cut, from, to, direction, wall)
+        == (across + down > 1 and grid.is_closer(across, down, wall))
+      prove every at: Square {
+        if sees(cut, from, at, direction, wall)
+            and at.y >= to.y
+            and sideways(from, at.x, direction) >= across {
+          at == to
+        }
+      }
+
       if across + down > 1 and is_within(across, down, wall) { found.push(to) }
       if across == 0 { return found }
       reach = across

@@ -19,6 +19,11 @@ pub fn Rect.around(squares: [Square]) -> Rect? {
   }
 }
 
+// The rectangle that has these squares in two opposite corners.
+pub fn Rect.between(a: Square, b: Square) -> Rect {
+  Rect.at(a.x, a.y, 1, 1).joined(Rect.at(b.x, b.y, 1, 1))
+}
+
 pub fn Rect.width(self) -> Int { max(@right - @left, 0) }
 pub fn Rect.height(self) -> Int { max(@bottom - @top, 0) }
 pub fn Rect.has(self, x: Int, y: Int) -> Bool { @left <= x < @right and @top <= y < @bottom }

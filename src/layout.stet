@@ -26,10 +26,10 @@ pub type Layout {
   // Each pocket has just its clearance, and each notch reaches its tool. The opening has all of
   // both, and nothing else but what they enclose.
   claim has_a_cut_for_each_tool(@drawer, @cuts)
-  // Cuts leave the chosen thickness between them, and at the edge, or the thin spot is marked.
-  claim every tool in 0..@cuts.size {
-    is_safe_or_marked(@thin_spots, @cuts, tool, @drawer.sheet(), @drawer.sizes.wall)
-  }
+  // A square is marked exactly if the foam is too thin there: between two cuts, inside one or at
+  // the edge. Each mark names the right tool and cause.
+  claim marks_just_what_is_thin(@thin_spots, @drawer, @cuts)
+  claim every spot in @thin_spots { spot.has_a_square() }
   // A tool that fits in another's opening, in any pose and position, is reported.
   claim every tool in 0..@cuts.size {
     every host in 0..@cuts.size {
@@ -69,34 +69,41 @@ spec fn Cut.opens_no_more(self) -> Bool {
   }
 }
 
-spec fn is_marked(spots: [ThinSpot], x: Int, y: Int) -> Bool {
-  any spot in spots { spot.marked.covers(x, y) }
-}
-
-spec fn marks_wall(spots: [ThinSpot], cut: Cut, other: Cut, wall: Int) -> Bool {
-  every x: Int, y: Int {
-    if cut.opening.covers(x, y) and other.opening.comes_near(x, y, wall) { is_marked(spots, x, y) }
+pub spec fn is_marked(spots: [ThinSpot], tool: Int, cause: ThinCause, x: Int, y: Int) -> Bool {
+  any spot in spots {
+    spot.tool == tool and spot.cause == cause and spot.marked.covers(x, y)
   }
 }
 
-spec fn marks_edge(spots: [ThinSpot], cut: Cut, sheet: Rect, wall: Int) -> Bool {
-  every x: Int, y: Int {
-    if cut.opening.covers(x, y) and foam.is_near_edge(sheet, x, y, wall) { is_marked(spots, x, y) }
-  }
-}
-
-spec fn is_safe_or_marked(
-  spots: [ThinSpot],
+// Whether this tool's cut leaves less than the chosen thickness at x, y, for this cause.
+pub spec fn is_thin(
+  drawn: Drawer,
   cuts: [Cut],
   tool: Int,
-  sheet: Rect,
-  wall: Int,
+  cause: ThinCause,
+  x: Int,
+  y: Int,
 ) -> Bool {
-  require 0 <= tool < cuts.size
-
-  marks_edge(spots, cuts[tool], sheet, wall) and every other in 0..cuts.size {
-    if other != tool { marks_wall(spots, cuts[tool], cuts[other], wall) }
+  if tool < 0 or tool >= cuts.size { return false }
+  (opening, wall) = (cuts[tool].opening, drawn.sizes.wall)
+  match cause {
+    :neighbor(other) => other != tool
+      and other < cuts.size
+      and opening.covers(x, y)
+      and cuts[other].opening.comes_near(x, y, wall)
+    :edge => opening.covers(x, y) and foam.is_near_edge(drawn.sheet(), x, y, wall)
+    :sliver => foam.is_sliver(opening, x, y, wall)
   }
+}
+
+spec fn marks_just_what_is_thin(spots: [ThinSpot], drawn: Drawer, cuts: [Cut]) -> Bool {
+  every tool: Size, cause: ThinCause, x: Int, y: Int {
+    is_marked(spots, tool, cause, x, y) == is_thin(drawn, cuts, tool, cause, x, y)
+  }
+}
+
+spec fn ThinSpot.has_a_square(self) -> Bool {
+  any x: Int, y: Int { @marked.covers(x, y) }
 }
 
 spec fn is_safe_or_reported(
@@ -127,7 +134,7 @@ pub fn Layout.new(drawn: Drawer) -> Layout {
   cuts = plan_cuts(drawn)
   Layout {
     drawer: drawn,
-    thin_spots: find_thin_spots(cuts, drawn.sheet(), drawn.sizes.wall),
+    thin_spots: find_thin_spots(drawn, cuts),
     mix_ups: find_mix_ups(drawn, cuts),
     cuts,
   }
@@ -155,19 +162,32 @@ fn Cut.new(pocket: Shape, notch: Rect?) -> Cut {
 }
 
 // A thin wall between two cuts is marked on both of its sides.
-fn find_thin_spots(cuts: [Cut], sheet: Rect, wall: Size) -> List<ThinSpot> {
-  claim every tool in 0..cuts.size { is_safe_or_marked(result, cuts, tool, sheet, wall) }
+fn find_thin_spots(drawn: Drawer, cuts: [Cut]) -> List<ThinSpot> {
+  claim marks_just_what_is_thin(result, drawn, cuts)
+  claim every spot in result { spot.has_a_square() }
 
+  wall = drawn.sizes.wall
   var spots = List<ThinSpot>()
   for tool, cut in cuts {
+    invariant every spot in spots { spot.has_a_square() }
+    invariant every done: Size, cause: ThinCause, x: Int, y: Int {
+      is_marked(spots, done, cause, x, y)
+        == (done < tool and is_thin(drawn, cuts, done, cause, x, y))
+    }
+
     for other, neighbor in cuts {
-      invariant every done in 0..other { done == tool or marks_wall(spots, cut, cuts[done], wall) }
+      invariant every spot in spots { spot.has_a_square() }
+      invariant every done: Size, cause: ThinCause, x: Int, y: Int {
+        is_marked(spots, done, cause, x, y)
+          == (is_thin(drawn, cuts, done, cause, x, y)
+            and (done < tool or (done == tool and cause is :neighbor(next) and next < other)))
+      }
 
       if other == tool { continue }
       mark(edit spots, tool, :neighbor(other), foam.too_near(cut.opening, neighbor.opening, wall))
     }
 
-    mark(edit spots, tool, :edge, foam.too_near_edge(cut.opening, sheet, wall))
+    mark(edit spots, tool, :edge, foam.too_near_edge(cut.opening, drawn.sheet(), wall))
     mark(edit spots, tool, :sliver, foam.slivers(cut.opening, wall))
   }
 
@@ -175,9 +195,13 @@ fn find_thin_spots(cuts: [Cut], sheet: Rect, wall: Size) -> List<ThinSpot> {
 }
 
 fn mark(edit spots: List<ThinSpot>, tool: Size, cause: ThinCause, marked: Shape) {
-  claim every x: Int, y: Int {
-    is_marked(spots, x, y) == (is_marked(old spots, x, y) or marked.covers(x, y))
+  claim every whose: Size, why: ThinCause, x: Int, y: Int {
+    is_marked(spots, whose, why, x, y)
+      == (is_marked(old spots, whose, why, x, y)
+        or (whose == tool and why == cause and marked.covers(x, y)))
   }
+
+  claim every spot in spots { spot.has_a_square() or (old spots).has(spot) }
 
   if not marked.is_empty() { spots.push(ThinSpot { tool, cause, marked }) }
 }

@@ -15,18 +15,16 @@ pub type Sketch {
 
 pub fn Sketch.blank(sheet: Rect, near: Square) -> Sketch {
   cursor = sheet.nearest(near.x, near.y)
-  Sketch { drawing: Shape.select(between(cursor, cursor), (_, _) => false), cursor, sheet }
+  Sketch { drawing: Shape.select(Rect.between(cursor, cursor), (_, _) => false), cursor, sheet }
 }
 
 pub fn Sketch.of(sheet: Rect, drawing: Shape) -> Sketch {
   Sketch { drawing, cursor: drawing.bounds.middle(), sheet }
 }
 
-fn between(a: Square, b: Square) -> Rect { Rect.at(a.x, a.y, 1, 1).joined(Rect.at(b.x, b.y, 1, 1)) }
-
 // The square under the cursor, or all of the box.
 pub fn Sketch.selection(self) -> Rect {
-  between(if @pen is :box(corner) { corner } else { @cursor }, @cursor)
+  Rect.between(if @pen is :box(corner) { corner } else { @cursor }, @cursor)
 }
 
 fn Sketch.redraw(edit self, drawing: Shape) {
@@ -45,11 +43,11 @@ fn Sketch.set(edit self, area: Rect, is_inked: Bool) {
 pub fn Sketch.move(edit self, dx: Int, dy: Int) {
   from = @cursor
   @cursor = @sheet.nearest(from.x + dx, from.y + dy)
-  if @pen is :drawing | :erasing { @set(between(from, @cursor), @pen is :drawing) }
+  if @pen is :drawing | :erasing { @set(Rect.between(from, @cursor), @pen is :drawing) }
 }
 
 pub fn Sketch.toggle_square(edit self) {
-  @set(between(@cursor, @cursor), not @drawing.has(@cursor.x, @cursor.y))
+  @set(Rect.between(@cursor, @cursor), not @drawing.has(@cursor.x, @cursor.y))
 }
 
 // Puts the pen or the eraser down, or lifts it if it's down. With a box, it draws or erases that.

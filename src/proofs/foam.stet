@@ -58,3 +58,39 @@ spec fn steps_to_leave(hole: Rect, cut: Rect, x: Int, y: Int) -> Int {
   if x >= cut.right { return hole.right - x }
   if y < cut.top { y - hole.top + 1 } else { hole.bottom - y }
 }
+
+// How many columns x is past a square, going in this direction.
+spec fn sideways(from: Square, x: Int, direction: Int) -> Int {
+  if direction > 0 { x - from.x } else { from.x - x }
+}
+
+// Whether `to` faces `from` across some foam, from below it or to the one side.
+spec fn sees(cut: Shape, from: Square, to: Square, direction: Int, wall: Int) -> Bool {
+  (across, down) = (sideways(from, to.x, direction), to.y - from.y)
+  across >= 0 and down >= 0 and across + down > 1 and are_facing(cut, from, to, wall)
+}
+
+// If the strip's ends don't face each other, a square of the cut between them ends a narrower one.
+proof fn narrow_strip_is_sliver(cut: Shape, a: Square, b: Square, x: Int, y: Int, wall: Int) {
+  require is_in_narrow_strip(cut, a, b, x, y, wall)
+  claim is_sliver(cut, x, y, wall)
+  decreases b.x - a.x + b.y - a.y
+
+  prove every u: Int, v: Int {
+    if is_between(a, b, u, v)
+        and cut.covers(u, v)
+        and (u, v) != (a.x, a.y)
+        and (u, v) != (b.x, b.y) {
+      is_sliver(cut, x, y, wall)
+    }
+  } by {
+    end = Square { x: u, y: v }
+    if u < x or v < y {
+      narrow_strip_is_sliver(cut, end, b, x, y, wall)
+    } else {
+      narrow_strip_is_sliver(cut, a, end, x, y, wall)
+    }
+  }
+
+  prove is_between(a, b, x, y) and (are_facing(cut, a, b, wall) or is_sliver(cut, x, y, wall))
+}
