@@ -50,6 +50,15 @@ pub fn find(seats: [Seat], sheet: Rect, finger: Size, wall: Size) -> List<Rect?>
     }
   }
 
+  // Moving a notch aside may have freed a place for a seat that had already been passed over.
+  for index, seat in seats {
+    invariant are_from(notches, places)
+
+    if notches[index] is none {
+      notches[index] = choose(places[index], seat.pocket, notches, wall)
+    }
+  }
+
   notches
 }
 

@@ -32,3 +32,9 @@ test "a notch avoids leaving a sliver beside its own pocket" {
   expect places_for(seats, 0, sheet, 2, 2)[0] == Rect.at(7, 5, 2, 2)
   expect find(seats, sheet, 2, 2) == [Rect.at(6, 5, 2, 2)]
 }
+
+test "a tool that was passed over gets the place that a later move leaves free" {
+  seats = seats_of([drawn("##", 3, 7), drawn("# #", 9, 6), drawn("# #", 1, 6), drawn("##", 8, 1)])
+  expect find(seats, Rect.at(0, 0, 13, 10), 3, 1)
+    == [Rect.at(5, 6, 3, 3), Rect.at(9, 3, 3, 3), Rect.at(1, 3, 3, 3), Rect.at(5, 1, 3, 3)]
+}
