@@ -171,9 +171,33 @@ pub fn Shape.is_near(self, x: Int, y: Int, distance: Size) -> Bool {
   window.has_any((u, v) => @has(u, v) and is_within(u - x, v - y, distance))
 }
 
+pub spec fn Rect.has_a_square(self) -> Bool { @left < @right and @top < @bottom }
+
+pub spec fn Rect.comes_near(self, x: Int, y: Int, distance: Int) -> Bool {
+  any u in @left..@right {
+    any v in @top..@bottom { is_closer(u - x, v - y, distance) }
+  }
+}
+
+// Two squares are no further apart for having fewer columns and rows between them.
+pub proof fn closer_still(dx: Int, dy: Int, less_x: Int, less_y: Int, distance: Int) {
+  require is_closer(dx, dy, distance) and less_x.abs() <= dx.abs() and less_y.abs() <= dy.abs()
+  claim is_closer(less_x, less_y, distance)
+}
+
 // Whether less than `distance` separates the rectangle from the square at x, y.
 pub fn Rect.is_near(self, x: Int, y: Int, distance: Size) -> Bool {
+  claim if @has_a_square() { result == @comes_near(x, y, distance) }
+
   nearest = @nearest(x, y)
+  prove every u: Int, v: Int {
+    if @has(u, v) and is_closer(u - x, v - y, distance) {
+      is_closer(nearest.x - x, nearest.y - y, distance)
+    }
+  } by {
+    closer_still(u - x, v - y, nearest.x - x, nearest.y - y, distance)
+  }
+
   is_within(nearest.x - x, nearest.y - y, distance)
 }
 

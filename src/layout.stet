@@ -26,6 +26,9 @@ pub type Layout {
   // Each pocket has just its clearance, and each notch reaches its tool. The opening has all of
   // both, and nothing else but what they enclose.
   claim has_a_cut_for_each_tool(@drawer, @cuts)
+  // Each notch keeps the chosen thickness from the edge, and from other pockets and notches. A tool
+  // only goes without if there's no such place left.
+  claim has_good_notches(@drawer, @cuts)
   // A square is marked exactly if the foam is too thin there: between two cuts, inside one or at
   // the edge. Each mark names the right tool and cause.
   claim marks_just_what_is_thin(@thin_spots, @drawer, @cuts)
@@ -49,6 +52,24 @@ spec fn has_a_cut_for_each_tool(drawn: Drawer, cuts: [Cut]) -> Bool {
         notches.lets_finger_reach(notch, drawn.tools[tool].silhouette, drawn.sizes.finger)
       }
   }
+}
+
+spec fn has_good_notches(drawn: Drawer, cuts: [Cut]) -> Bool {
+  cuts.size == drawn.tools.size
+    and notches.are_well_placed(
+      cuts.map(cut => cut.notch),
+      seats_of(drawn, cuts),
+      drawn.sheet(),
+      drawn.sizes.finger,
+      drawn.sizes.wall,
+    )
+}
+
+spec fn seats_of(drawn: Drawer, cuts: [Cut]) -> [Seat] {
+  require cuts.size == drawn.tools.size
+
+  range_list(0, cuts.size)
+    .map(tool => Seat { silhouette: drawn.tools[tool].silhouette, pocket: cuts[tool].pocket })
 }
 
 spec fn Cut.is_all_open(self) -> Bool {
@@ -142,6 +163,7 @@ pub fn Layout.new(drawn: Drawer) -> Layout {
 
 fn plan_cuts(drawn: Drawer) -> List<Cut> {
   claim has_a_cut_for_each_tool(drawn, result)
+  claim has_good_notches(drawn, result)
 
   seats = drawn.tools.map(tool => Seat {
     silhouette: tool.silhouette,
@@ -149,7 +171,10 @@ fn plan_cuts(drawn: Drawer) -> List<Cut> {
   })
 
   found = notches.find(seats, drawn.sheet(), drawn.sizes.finger, drawn.sizes.wall)
-  List.filled_by(seats.size, index => Cut.new(seats[index].pocket, found[index]))
+  cuts = List.filled_by(seats.size, index => Cut.new(seats[index].pocket, found[index]))
+  prove cuts.map(cut => cut.notch) == found
+  prove seats_of(drawn, cuts) == seats
+  cuts
 }
 
 fn Cut.new(pocket: Shape, notch: Rect?) -> Cut {

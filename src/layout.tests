@@ -39,6 +39,14 @@ test "a notch that closes a jaw cuts away the foam behind it" {
   expect pocket == jaw and closed == drawn("##### ".repeat(5), 1, 1)
 }
 
+test "a tool that's cut loose by another's notch is marked" {
+  jaw = drawn("##### #...# #...# #...# ##.##", 1, 1)
+  tight = Sizes { ..small, width: 7, depth: 7, clearance: 0, finger: 1 }
+  made = Layout.new(drawer_of(tight, [jaw, drawn("#", 3, 3)]))
+  expect made.cuts[0].notch == Rect.at(3, 5, 1, 1)
+  expect made.thin_spots.map(spot => spot.cause) == [:neighbor(1), :neighbor(0)]
+}
+
 fn gap(a: Square, b: Square) -> F64 {
   F64(max((a.x - b.x).abs() - 1, 0)).hypot(F64(max((a.y - b.y).abs() - 1, 0)))
 }

@@ -2,6 +2,9 @@
 // tool's side, so part of it is in the pocket's clearance.
 import ./foam
 import ./grid { Rect, Shape }
+import ./sizes { Span }
+
+part proofs/notches
 
 pub data Seat { silhouette: Shape, pocket: Shape }
 
@@ -21,27 +24,73 @@ spec fn steps_from(area: Rect, x: Int, y: Int) -> Int {
   max(max(area.left - x, x - area.right + 1), 0) + max(max(area.top - y, y - area.bottom + 1), 0)
 }
 
-spec fn all_reach(notches: [Rect?], seats: [Seat], finger: Int) -> Bool {
-  notches.size == seats.size and every index, seat in seats {
-    if notches[index] is some(notch) { lets_finger_reach(notch, seat.silhouette, finger) }
+// Whether the notch leaves a wall's thickness of foam at the sheet's edge.
+spec fn keeps_off_edge(notch: Rect, sheet: Rect, wall: Int) -> Bool {
+  min(notch.left - sheet.left, sheet.right - notch.right) >= wall
+    and min(notch.top - sheet.top, sheet.bottom - notch.bottom) >= wall
+}
+
+spec fn keeps_off_pocket(notch: Rect, pocket: Shape, wall: Int) -> Bool {
+  every x: Int, y: Int { not (pocket.covers(x, y) and notch.comes_near(x, y, wall)) }
+}
+
+spec fn are_too_close(a: Rect, b: Rect, wall: Int) -> Bool {
+  any x in b.left..b.right {
+    any y in b.top..b.bottom { a.comes_near(x, y, wall) }
   }
 }
 
-// Each notch is one of its own seat's places.
-spec fn are_from(notches: [Rect?], places: [List<Rect>]) -> Bool {
-  notches.size == places.size and every index, found in notches {
-    if found is some(notch) { places[index].has(notch) }
+// Whether a notch reaches a seat's tool, and keeps its distance from the edge and other pockets.
+spec fn is_place(
+  notch: Rect,
+  seats: [Seat],
+  index: Int,
+  sheet: Rect,
+  finger: Int,
+  wall: Int,
+) -> Bool {
+  opaque
+  0 <= index < seats.size
+    and lets_finger_reach(notch, seats[index].silhouette, finger)
+    and keeps_off_edge(notch, sheet, wall)
+    and every other, seat in seats { other == index or keeps_off_pocket(notch, seat.pocket, wall) }
+}
+
+// Whether a notch for the seat at `index` keeps its distance from every other seat's.
+spec fn is_free(notch: Rect, notches: [Rect?], index: Int, wall: Int) -> Bool {
+  every other, found in notches {
+    if other != index and found is some(taken) { not are_too_close(notch, taken, wall) }
+  }
+}
+
+// Each notch is in a free place, and a seat only goes without if it has no free place left.
+pub spec fn are_well_placed(
+  notches: [Rect?],
+  seats: [Seat],
+  sheet: Rect,
+  finger: Int,
+  wall: Int,
+) -> Bool {
+  notches.size == seats.size and every index, found in notches {
+    if found is some(notch) {
+      is_place(notch, seats, index, sheet, finger, wall) and is_free(notch, notches, index, wall)
+    } else {
+      every notch: Rect {
+        not (is_place(notch, seats, index, sheet, finger, wall)
+          and is_free(notch, notches, index, wall))
+      }
+    }
   }
 }
 
 // Returns a notch for each seat, or none where no place was found.
-pub fn find(seats: [Seat], sheet: Rect, finger: Size, wall: Size) -> List<Rect?> {
-  claim all_reach(result, seats, finger)
+pub fn find(seats: [Seat], sheet: Rect, finger: Span, wall: Size) -> List<Rect?> {
+  claim are_well_placed(result, seats, sheet, finger, wall)
 
   places = List.filled_by(seats.size, index => places_for(seats, index, sheet, finger, wall))
   var notches: List<Rect?> = List.filled(seats.size, none)
   for index, seat in seats {
-    invariant are_from(notches, places)
+    invariant are_from(notches, places) and are_apart(notches, wall)
 
     if choose(places[index], seat.pocket, notches, wall) is some(notch) {
       notches[index] = notch
@@ -52,7 +101,12 @@ pub fn find(seats: [Seat], sheet: Rect, finger: Size, wall: Size) -> List<Rect?>
 
   // Moving a notch aside may have freed a place for a seat that had already been passed over.
   for index, seat in seats {
-    invariant are_from(notches, places)
+    invariant are_from(notches, places) and are_apart(notches, wall)
+    invariant every done in 0..index {
+      if notches[done] is none {
+        every place in places[done] { is_blocked(place, notches, wall) }
+      }
+    }
 
     if notches[index] is none {
       notches[index] = choose(places[index], seat.pocket, notches, wall)
@@ -64,13 +118,36 @@ pub fn find(seats: [Seat], sheet: Rect, finger: Size, wall: Size) -> List<Rect?>
 
 // Every notch for a seat that keeps clear of the edge and the other pockets. A tool lifts most
 // easily where it balances, so those that are nearest to that come first.
-fn places_for(seats: [Seat], index: Size, sheet: Rect, finger: Size, wall: Size) -> List<Rect> {
-  claim every notch in result { lets_finger_reach(notch, seats[index].silhouette, finger) }
+fn places_for(seats: [Seat], index: Size, sheet: Rect, finger: Span, wall: Size) -> List<Rect> {
+  claim every notch: Rect {
+    result.has(notch) == is_place(notch, seats, index, sheet, finger, wall)
+  }
+
+  claim have_squares(result)
 
   tool = seats[index].silhouette
+  prove every at: Rect {
+    if is_place(at, seats, index, sheet, finger, wall) {
+      at.right == at.left + finger
+        and at.bottom == at.top + finger
+        and tool.bounds.top - finger <= at.top <= tool.bounds.bottom
+        and tool.bounds.left - finger <= at.left <= tool.bounds.right
+    }
+  }
+
   var places = List<Rect>()
   for top in tool.bounds.top - finger..tool.bounds.bottom + 1 {
+    invariant every at: Rect {
+      places.has(at) == (is_place(at, seats, index, sheet, finger, wall) and at.top < top)
+    }
+
     for left in tool.bounds.left - finger..tool.bounds.right + 1 {
+      invariant every at: Rect {
+        places.has(at)
+          == (is_place(at, seats, index, sheet, finger, wall)
+            and (at.top < top or (at.top == top and at.left < left)))
+      }
+
       notch = Rect.at(left, top, finger, finger)
       if sheet.grown(-wall).holds(notch)
           and lies_against(notch, tool)
@@ -111,7 +188,15 @@ fn meets(area: Rect, tool: Shape) -> Bool {
 }
 
 fn clears_other_pockets(notch: Rect, seats: [Seat], index: Size, wall: Size) -> Bool {
+  proved require notch.has_a_square()
+  claim result
+    == every other, seat in seats { other == index or keeps_off_pocket(notch, seat.pocket, wall) }
+
   for other, seat in seats {
+    invariant every done in 0..other {
+      done == index or keeps_off_pocket(notch, seats[done].pocket, wall)
+    }
+
     if other != index and is_near_pocket(notch, seat.pocket, wall) { return false }
   }
 
@@ -119,19 +204,43 @@ fn clears_other_pockets(notch: Rect, seats: [Seat], index: Size, wall: Size) -> 
 }
 
 fn is_near_pocket(notch: Rect, pocket: Shape, wall: Size) -> Bool {
+  proved require notch.has_a_square()
+  claim result == not keeps_off_pocket(notch, pocket, wall)
+
   window = notch.grown(wall).overlap(pocket.bounds)
   window.has_any((x, y) => pocket.has(x, y) and notch.is_near(x, y, wall))
 }
 
 fn clashes(notch: Rect, other: Rect?, wall: Size) -> Bool {
+  claim if other is some(area) {
+    if notch.has_a_square() and area.has_a_square() { result == are_too_close(notch, area, wall) }
+  } else {
+    not result
+  }
+
   taken = other else return false
   nearest = taken.nearest(notch.left, notch.top)
+  prove if notch.has_a_square() and taken.has_a_square() {
+    are_too_close(notch, taken, wall) == notch.comes_near(nearest.x, nearest.y, wall)
+  } by {
+    nearest_decides(notch, taken, nearest, wall)
+  }
+
   notch.is_near(nearest.x, nearest.y, wall)
 }
 
 // The first place that's clear of the notches so far, preferring one that leaves no sliver.
 fn choose(places: [Rect], pocket: Shape, notches: [Rect?], wall: Size) -> Rect? {
-  claim if result is some(place) { places.has(place) }
+  proved require have_squares(places)
+  proved require every found in notches {
+    if found is some(taken) { taken.has_a_square() }
+  }
+
+  claim if result is some(place) {
+    places.has(place) and not is_blocked(place, notches, wall)
+  } else {
+    every place in places { is_blocked(place, notches, wall) }
+  }
 
   free = places.filter(place => not notches.any(other => clashes(place, other, wall)))
   free.first_where(place => not adds_sliver(place, pocket, wall)) else free.first()
@@ -152,13 +261,17 @@ fn make_room(
   index: Size,
   wall: Size,
 ) -> List<Rect?>? {
-  claim if are_from(notches, places) and result is some(moved) { are_from(moved, places) }
+  proved require are_from(notches, places) and are_apart(notches, wall)
+  proved require every own in places { have_squares(own) }
+  claim if result is some(moved) { are_from(moved, places) and are_apart(moved, wall) }
 
   for place in places[index] {
     var trial = notches.map(other => if clashes(place, other, wall) { none } else { other })
     trial[index] = place
     var is_anyone_left_out = false
     for other, seat in seats {
+      invariant are_from(trial, places) and are_apart(trial, wall)
+
       if notches[other] is none or trial[other] is not none { continue }
       trial[other] = choose(places[other], seat.pocket, trial, wall)
       if trial[other] is none { is_anyone_left_out = true }
