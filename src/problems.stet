@@ -1,21 +1,115 @@
 // A layout's problems as one list, in words.
-import ./layout { Layout, MixUp, ThinSpot }
+import ./fit
+import ./grid
+import ./layout { Layout, MixUp, ThinCause, ThinSpot }
 
 pub type Problem = thin(ThinSpot) | no_notch(tool: Size) | mix_up(MixUp)
 
-// A thin wall between two tools is listed once.
 pub fn list(laid_out: Layout) -> List<Problem> {
-  var found = List<Problem>()
-  for spot in laid_out.thin_spots {
-    if not (spot.cause is :neighbor(other) and other < spot.tool) { found.push(:thin(spot)) }
+  // Nothing is made up.
+  claim every problem in result { problem.is_in(laid_out) }
+
+  // Nothing is left out: no thin foam, no tool without a notch, and no fit in any pose.
+  claim lists_all_thin_foam(result, laid_out)
+  claim every tool, cut in laid_out.cuts {
+    if cut.notch is none {
+      any problem in result { problem is :no_notch(stuck) and stuck == tool }
+    }
   }
 
+  claim every tool, guest in laid_out.drawer.tools {
+    every host, cut in laid_out.cuts {
+      if tool != host and fit.can_fit(guest.silhouette, cut.opening) {
+        any problem in result {
+          problem is :mix_up(listed) and listed.tool == tool and listed.host == host
+        }
+      }
+    }
+  }
+
+  var found = thin_places(laid_out)
   for tool, cut in laid_out.cuts {
     if cut.notch is none { found.push(:no_notch(tool)) }
   }
 
   for mix_up in laid_out.mix_ups { found.push(:mix_up(mix_up)) }
   found
+}
+
+// A thin wall between two tools is listed once.
+fn thin_places(laid_out: Layout) -> List<Problem> {
+  claim every problem in result { problem.is_in(laid_out) }
+  claim lists_all_thin_foam(result, laid_out)
+
+  prove every tool: Size, other: Size, x: Int, y: Int {
+    if layout.is_thin(laid_out.drawer, laid_out.cuts, tool, :neighbor(other), x, y) {
+      any spot in laid_out.thin_spots { spot.tool == other and spot.cause == :neighbor(tool) }
+    }
+  } by {
+    wall_is_marked_from_the_other_side(laid_out, tool, other, x, y)
+  }
+
+  var found = List<Problem>()
+  for index, spot in laid_out.thin_spots {
+    invariant every done in laid_out.thin_spots[..index] {
+      lists_thin(found, done.tool, done.cause)
+        or (done.cause is :neighbor(other) and other < done.tool)
+    }
+
+    if not (spot.cause is :neighbor(other) and other < spot.tool) { found.push(:thin(spot)) }
+  }
+
+  prove every tool: Size, cause: ThinCause, x: Int, y: Int {
+    if layout.is_thin(laid_out.drawer, laid_out.cuts, tool, cause, x, y) {
+      layout.is_marked(laid_out.thin_spots, tool, cause, x, y)
+    }
+  }
+
+  found
+}
+
+spec fn lists_all_thin_foam(found: [Problem], laid_out: Layout) -> Bool {
+  every tool: Size, cause: ThinCause, x: Int, y: Int {
+    if layout.is_thin(laid_out.drawer, laid_out.cuts, tool, cause, x, y) {
+      lists_thin(found, tool, cause)
+        or (cause is :neighbor(other) and lists_thin(found, other, :neighbor(tool)))
+    }
+  }
+}
+
+spec fn Problem.is_in(self, laid_out: Layout) -> Bool {
+  match self {
+    :thin(spot) => laid_out.thin_spots.has(spot)
+    :no_notch(tool) => tool < laid_out.cuts.size and laid_out.cuts[tool].notch is none
+    :mix_up(mix_up) => laid_out.mix_ups.has(mix_up)
+  }
+}
+
+spec fn lists_thin(found: [Problem], tool: Int, cause: ThinCause) -> Bool {
+  any problem in found {
+    problem is :thin(spot) and spot.tool == tool and spot.cause == cause
+  }
+}
+
+proof fn wall_is_marked_from_the_other_side(
+  laid_out: Layout,
+  tool: Size,
+  other: Size,
+  x: Int,
+  y: Int,
+) {
+  require layout.is_thin(laid_out.drawer, laid_out.cuts, tool, :neighbor(other), x, y)
+  claim any spot in laid_out.thin_spots { spot.tool == other and spot.cause == :neighbor(tool) }
+
+  wall = laid_out.drawer.sizes.wall
+  prove every u: Int, v: Int {
+    if laid_out.cuts[other].opening.covers(u, v) and grid.is_closer(u - x, v - y, wall) {
+      layout.is_marked(laid_out.thin_spots, other, :neighbor(tool), u, v)
+    }
+  } by {
+    grid.closer_still(u - x, v - y, x - u, y - v, wall)
+    prove layout.is_thin(laid_out.drawer, laid_out.cuts, other, :neighbor(tool), u, v)
+  }
 }
 
 pub fn Problem.describe(self, laid_out: Layout) -> Text {
