@@ -74,7 +74,20 @@ fn Pose.inverse(self) -> Pose {
   if self is :right { :left } else if self is :left { :right } else { self }
 }
 
+// Whether `to` is all of `from` and no more, once that has been posed and slid.
+pub spec fn Placement.carries(self, from: Shape, to: Shape) -> Bool {
+  @lays(from, to) and every x: Int, y: Int {
+    if to.covers(x, y) {
+      any at: Square {
+        from.covers(at.x, at.y) and posed(@pose, (at.x, at.y)) == (x - @dx, y - @dy)
+      }
+    }
+  }
+}
+
 pub fn Placement.apply(self, shape: Shape) -> Shape {
+  claim @carries(shape, result)
+
   first = @pose.apply(Square { x: shape.bounds.left, y: shape.bounds.top })
   last = @pose.apply(Square { x: shape.bounds.right - 1, y: shape.bounds.bottom - 1 })
   bounds = Rect {

@@ -161,6 +161,18 @@ pub fn Layout.new(drawn: Drawer) -> Layout {
   }
 }
 
+// The tool as it lies in the wrong pocket, for one of this layout's mix-ups.
+pub fn Layout.stray_tool(self, mix_up: MixUp) -> Shape {
+  // It's the whole tool, and none of it lies on foam.
+  claim if @mix_ups.has(mix_up) {
+    mix_up.placement.carries(@drawer.tools[mix_up.tool].silhouette, result)
+      and @cuts[mix_up.host].opening.includes(result)
+      and (mix_up.needs_notch or @cuts[mix_up.host].pocket.includes(result))
+  }
+
+  mix_up.placement.apply(@drawer.tools[mix_up.tool].silhouette)
+}
+
 fn plan_cuts(drawn: Drawer) -> List<Cut> {
   claim has_a_cut_for_each_tool(drawn, result)
   claim has_good_notches(drawn, result)

@@ -64,7 +64,7 @@ fn paint(edit shown: Picture, problem: Problem, laid_out: Layout) {
     problem else return widgets.paint_layout(edit shown, laid_out, tool_at_fault(problem))
 
   widgets.paint_cuts(edit shown, laid_out, mix_up.host)
-  shown.paint(mix_up.placement.apply(laid_out.drawer.tools[mix_up.tool].silhouette), :stray_tool)
+  shown.paint(laid_out.stray_tool(mix_up), :stray_tool)
 }
 
 fn advice(problem: Problem) -> Str {

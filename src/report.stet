@@ -19,7 +19,7 @@ pub fn text(laid_out: Layout) -> Text {
 
 fn picture(mix_up: MixUp, laid_out: Layout) -> Text {
   cut = laid_out.cuts[mix_up.host]
-  stray = mix_up.placement.apply(laid_out.drawer.tools[mix_up.tool].silhouette)
+  stray = laid_out.stray_tool(mix_up)
   area = cut.opening.bounds
   var written = ""
   for y in area.top..area.bottom {
