@@ -1,7 +1,8 @@
-import ./samples { Jumble, drawer_of, drawn, small }
+import ./samples { Sample, drawer_of, drawn, small }
 
-test "a drawer reads back as it was" (jumble: Jumble) {
-  expect decode(encode(jumble.drawer())) == jumble.drawer()
+test "a drawer reads back as it was" (sample: Sample) {
+  made = sample.drawer()
+  expect decode(encode(made)) == made
 }
 
 test "any name that's accepted reads back" (name: Text) {

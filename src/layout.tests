@@ -1,5 +1,5 @@
 import ./grid { Square }
-import ./samples { Jumble, drawer_of, drawn, small }
+import ./samples { Sample, drawer_of, drawn, small }
 import ./sizes { Sizes }
 
 fn pairs(made: Layout) -> List<(Size, Size, Bool)> {
@@ -51,21 +51,21 @@ fn gap(a: Square, b: Square) -> F64 {
   F64(max((a.x - b.x).abs() - 1, 0)).hypot(F64(max((a.y - b.y).abs() - 1, 0)))
 }
 
-fn gap_to_edge(at: Square) -> Int {
-  min(min(at.x, small.width - 1 - at.x), min(at.y, small.depth - 1 - at.y))
+fn Layout.gap_to_edge(self, at: Square) -> Int {
+  min(min(at.x, @drawer.sizes.width - 1 - at.x), min(at.y, @drawer.sizes.depth - 1 - at.y))
 }
 
 fn Layout.has_mark(self, tool: Size, cause: ThinCause, at: Square) -> Bool {
   @thin_spots.any(spot => spot.tool == tool and spot.cause == cause and spot.marked.has(at.x, at.y))
 }
 
-test "a square of a cut is marked exactly when a ruler finds too little foam" (jumble: Jumble) {
-  made = Layout.new(jumble.drawer())
+test "a square of a cut is marked exactly when a ruler finds too little foam" (sample: Sample) {
+  made = Layout.new(sample.drawer())
   wall = made.drawer.sizes.wall
   openings = made.cuts.map(cut => cut.opening.squares())
   for tool, opening in openings {
     for at in opening {
-      expect made.has_mark(tool, :edge, at) == (gap_to_edge(at) < wall)
+      expect made.has_mark(tool, :edge, at) == (made.gap_to_edge(at) < wall)
       for other, squares in openings {
         is_thin = other != tool and squares.any(square => gap(at, square) < F64(wall))
         expect made.has_mark(tool, :neighbor(other), at) == is_thin
@@ -77,8 +77,9 @@ test "a square of a cut is marked exactly when a ruler finds too little foam" (j
 // Whether a finger there would touch the tool's side, and leave enough foam around it.
 fn Layout.is_good_notch(self, tool: Size, notch: Rect) -> Bool {
   wall = @drawer.sizes.wall
+  if not @drawer.tools[tool].silhouette.bounds.grown(notch.width()).holds(notch) { return false }
   finger = Shape.select(notch, (_, _) => true).squares()
-  if finger.any(at => gap_to_edge(at) < wall) { return false }
+  if finger.any(at => @gap_to_edge(at) < wall) { return false }
   body = @drawer.tools[tool].silhouette.squares()
   steps = finger.flat_map(a => body.map(b => (a.x - b.x).abs() + (a.y - b.y).abs()))
   if steps.min() != 1 { return false }
@@ -93,8 +94,8 @@ fn Layout.is_good_notch(self, tool: Size, notch: Rect) -> Bool {
   true
 }
 
-test "each notch is a good one, and a tool only goes without if none is left" (jumble: Jumble) {
-  made = Layout.new(jumble.drawer())
+test "each notch is a good one, and a tool only goes without if none is left" (sample: Sample) {
+  made = Layout.new(sample.drawer())
   finger = made.drawer.sizes.finger
   for tool, cut in made.cuts {
     if cut.notch is some(notch) {

@@ -1,4 +1,5 @@
 // Shapes and drawers for the other tests to use.
+import random { Rng }
 import ./drawer { Drawer }
 import ./grid { Rect, Shape }
 import ./sizes { Sizes }
@@ -44,4 +45,57 @@ pub fn Jumble.drawer(self) -> Drawer {
     Sizes { ..small, clearance: @clearance, wall: @extra_wall + 1, finger: @extra_finger + 1 },
     @tools.map(((blot, left, top)) => blot.shape(left, top)),
   )
+}
+
+// A drawer of any size from 70 by 50 squares up, on any grid, with tools of up to 36 squares a
+// side. They're all in one of its corners, so that they meet each other and the edge. It's made
+// from a seed because generated numbers lean toward small ones.
+pub fn large_drawer(seed: u64) -> Drawer {
+  var rng = random.new(seed)
+  chosen = Sizes {
+    square_mm: 1 + rng.below(if rng.below(2) == 0 { 5 } else { 100 }),
+    width: 70 + rng.below(931),
+    depth: 50 + rng.below(951),
+    clearance: rng.below(7),
+    wall: 1 + rng.below(8),
+    finger: 1 + rng.below(12),
+  }
+
+  (left, top) = (rng.below(2) * (chosen.width - 70), rng.below(2) * (chosen.depth - 50))
+  var tools = List<Shape>()
+  for _ in 0..2 + rng.below(3) {
+    longest = [6, 18, 36][rng.below(3)]
+    tools.push(
+      crossed_bars(edit rng, somewhere_in(edit rng, Rect.at(left, top, 70, 50), longest, longest))
+    )
+  }
+
+  drawer_of(chosen, tools)
+}
+
+// A few bars make handles, hooks, jaws and rings.
+fn crossed_bars(edit rng: Rng, area: Rect) -> Shape {
+  var bars = List<Rect>()
+  for _ in 0..1 + rng.below(6) {
+    (width, height) = if rng.below(2) == 0 { (area.width(), 3) } else { (3, area.height()) }
+    bars.push(somewhere_in(edit rng, area, width, height))
+  }
+
+  Shape.select(area, (x, y) => bars.any(bar => bar.has(x, y)))
+}
+
+// A rectangle inside the area, whose sides are from half of these up to all of them, if they fit.
+fn somewhere_in(edit rng: Rng, area: Rect, widest: Int, tallest: Int) -> Rect {
+  width = min(widest - rng.below(widest / 2 + 1), area.width())
+  height = min(tallest - rng.below(tallest / 2 + 1), area.height())
+  left = area.left + rng.below(area.width() - width + 1)
+  top = area.top + rng.below(area.height() - height + 1)
+  Rect.at(left, top, width, height)
+}
+
+// A generated drawer of each kind. A test that takes one runs on both.
+pub data Sample { jumble: Jumble, seed: u64 }
+
+pub fn Sample.drawer(self) -> Drawer {
+  if each(true, false) { @jumble.drawer() } else { large_drawer(@seed) }
 }
