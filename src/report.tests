@@ -1,4 +1,6 @@
-import ./samples { drawer_of, drawn, small }
+import ./fit { Pose }
+import ./grid { Rect, Shape, Square }
+import ./samples { Sample, drawer_of, drawn, pair_of_hooks, small }
 import ./sizes { Sizes }
 
 test "each mix-up has a picture of the fit" {
@@ -19,4 +21,55 @@ test "each mix-up has a picture of the fit" {
         # .
 
     """
+}
+
+// The squares that a picture of this area draws with one of these symbols.
+fn squares_with(symbols: Str, rows: [Text], area: Rect) -> List<Square> {
+  var found = List<Square>()
+  for y, row in rows {
+    for column, symbol in row.bytes {
+      if symbols.bytes.has(symbol) {
+        found.push(Square { x: area.left + (column - 4) / 2, y: area.top + y })
+      }
+    }
+  }
+
+  found
+}
+
+// Each sentence with the lines below it. A cut that's in pieces has blank lines inside its picture.
+fn entries_in(written: Str) -> List<List<Text>> {
+  var entries = List<List<Text>>()
+  for line in written.lines() {
+    if not (line.is_empty() or line.starts_with(" ") or line == legend) { entries.push([]) }
+    entries[entries.size - 1].push(line)
+  }
+
+  entries
+}
+
+fn expect_to_read_back(laid_out: Layout) {
+  (written, found) = (text(laid_out), problems.list(laid_out))
+  entries = entries_in(written)
+  expect entries.size == 1 + found.size and written.starts_with(problems.summary(found))
+  for index, problem in found {
+    lines = entries[1 + index]
+    expect lines[0] == problem.describe(laid_out)
+    :mix_up(mix_up) = problem else continue
+    cut = laid_out.cuts[mix_up.host]
+    (rows, area) = (lines[1..], cut.opening.bounds)
+    stray = laid_out.stray_tool(mix_up)
+    expect squares_with("#", rows, area) == stray.squares()
+    expect squares_with(".", rows, area)
+      == cut.pocket.squares().filter(at => not stray.has(at.x, at.y))
+    expect squares_with("#.o", rows, area) == cut.opening.squares()
+  }
+}
+
+test "the report has every problem, and each picture reads back as the fit" (sample: Sample) {
+  expect_to_read_back(Layout.new(sample.drawer()))
+}
+
+test "the report shows a fit in each of the eight poses" {
+  expect_to_read_back(Layout.new(pair_of_hooks(each(Pose.all))))
 }

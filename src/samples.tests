@@ -1,6 +1,7 @@
 // Shapes and drawers for the other tests to use.
 import random { Rng }
 import ./drawer { Drawer }
+import ./fit { Placement, Pose }
 import ./grid { Rect, Shape }
 import ./sizes { Sizes }
 
@@ -98,4 +99,11 @@ pub data Sample { jumble: Jumble, seed: u64 }
 
 pub fn Sample.drawer(self) -> Drawer {
   if each(true, false) { @jumble.drawer() } else { large_drawer(@seed) }
+}
+
+// Two hooks, of which A fits in B's pocket in this pose and no other.
+pub fn pair_of_hooks(pose: Pose) -> Drawer {
+  posed = Placement { pose }.apply(drawn("#. #. ##"))
+  tools = [drawn("#. #. ##", 4, 4), Shape.from_picture(13, 5, posed.picture())]
+  drawer_of(Sizes { ..small, clearance: 0 }, tools)
 }

@@ -1,0 +1,75 @@
+import ./fit { Pose }
+import ./grid { Shape }
+import ./samples { Sample, pair_of_hooks }
+
+// Does to a picture what a person would do to the tool, on reading these words.
+fn follow(words: Str, tool: Shape) -> List<Text> {
+  var rows = tool.picture().map(row => row.char_list().map(char => "{char}"))
+  for step in words.split_text(" and ") {
+    columns = List.filled_by(rows[0].size, x => rows.map(row => row[x]))
+    rows = match step {
+      "as it lies" => rows
+      "flipped" => rows.map(row => row.reversed())
+      "turned right" => columns.map(column => column.reversed())
+      "turned left" => columns.reversed()
+      "turned half round" => rows.reversed().map(row => row.reversed())
+      else => panic("nobody could follow {step}")
+    }
+  }
+
+  rows.map(row => row.join(""))
+}
+
+fn expect_true_words(mix_up: MixUp, laid_out: Layout) {
+  (guest, host) = (laid_out.drawer.tools[mix_up.tool], laid_out.drawer.tools[mix_up.host])
+  sentence = Problem.mix_up(mix_up).describe(laid_out)
+  start = "{guest.name} fits in the pocket for {host.name}, "
+  end = if mix_up.needs_notch { ", using the notch." } else { "." }
+  expect sentence.starts_with(start) and sentence.ends_with(end)
+  words = sentence.trim_prefix(start).trim_suffix(end)
+  expect follow(words, guest.silhouette) == laid_out.stray_tool(mix_up).picture()
+}
+
+test "a fit in each of the eight poses is listed, counted and put into the right words" {
+  pose = each(Pose.all)
+  laid_out = Layout.new(pair_of_hooks(pose))
+  found = list(laid_out)
+  expect summary(found) == "0 thin spots, 0 tools without a notch, 2 mix-ups"
+  expect found[0] is :mix_up(mix_up) and mix_up.placement.pose == pose
+  for listed in laid_out.mix_ups { expect_true_words(listed, laid_out) }
+}
+
+test "each problem is counted once" (sample: Sample) {
+  laid_out = Layout.new(sample.drawer())
+  walls = laid_out.thin_spots.count(spot => spot.cause is :neighbor(_)) / 2
+  found = list(laid_out)
+  expect summary(found).words().filter_map(word => word.to_int()) == [
+    laid_out.thin_spots.size - walls,
+    laid_out.cuts.count(cut => cut.notch is none),
+    laid_out.mix_ups.size,
+  ]
+  expect Set.of(found.map(problem => problem.describe(laid_out))).size == found.size
+}
+
+test "each problem's words name its tools, and its thickness or its pose" (sample: Sample) {
+  laid_out = Layout.new(sample.drawer())
+  (tools, chosen) = (laid_out.drawer.tools, laid_out.drawer.sizes)
+  for problem in list(laid_out) {
+    sentence = problem.describe(laid_out)
+    named = sentence.trim_suffix(".")
+      .words()
+      .filter_map(word => tools.find_where(tool => tool.name == word))
+    match problem {
+      :thin(spot) => {
+        expect sentence.starts_with("Less than {chosen.wall * chosen.square_mm} mm")
+        if spot.cause is :neighbor(other) {
+          expect named == [spot.tool, other]
+        } else {
+          expect named == [spot.tool]
+        }
+      }
+      :no_notch(tool) => expect named == [tool]
+      :mix_up(mix_up) => expect_true_words(mix_up, laid_out)
+    }
+  }
+}
