@@ -1,4 +1,5 @@
-import ./samples { Jumble, drawer_of, drawn, small }
+import ./samples { Sample, drawer_of, drawn, small }
+import ./sizes { Sizes }
 
 type Loop = List<(Int, Int)>
 
@@ -16,41 +17,84 @@ fn read_loop(text: Str) -> Loop {
 // Reads back the paths in one of the picture's groups.
 fn paths_in(picture: Str, group: Str) -> List<List<Loop>> {
   body = between(picture, "id=\"{group}\"", "</g>")
-  body.split_text("<path").list()[1..].map(element => {
-    steps = between(element, "d=\"", "\"")
-    steps.trim_suffix("Z").split('Z').map(text => read_loop(text))
-  })
+  body.split_text("<path").list()[1..].map(element => read_path(element))
 }
 
-// A point is inside if a line from it to the left crosses the knife's path an odd number of times.
-fn encloses(loops: [Loop], x: Int, y: Int) -> Bool {
-  var crossings = 0
+fn read_path(element: Str) -> List<Loop> {
+  between(element, "d=\"", "\"").trim_suffix("Z").split('Z').map(text => read_loop(text))
+}
+
+// The knife's way, a square at a time. Each step is known by its midpoint, in half squares.
+fn knife_steps(loops: [Loop], square_mm: Int) -> List<(Int, Int)> {
+  var steps = List<(Int, Int)>()
   for points in loops {
     for index, from in points {
       to = points[(index + 1) % points.size]
-      expect from.0 == to.0 or from.1 == to.1
-      if from.0 < x and min(from.1, to.1) < y < max(from.1, to.1) { crossings += 1 }
+      (dx, dy) = (to.0 - from.0, to.1 - from.1)
+      expect (dx == 0) != (dy == 0) and from.0 % square_mm == 0 and from.1 % square_mm == 0
+      for half in 1..2 * (dx + dy).abs() / square_mm by 2 {
+        steps.push(
+          (2 * from.0 / square_mm + half * dx.sign(), 2 * from.1 / square_mm + half * dy.sign())
+        )
+      }
     }
   }
 
-  crossings % 2 == 1
+  steps.sorted()
 }
 
-fn expect_to_trace(paths: [List<Loop>], shapes: [Shape]) {
-  expect paths.size == shapes.size
-  page = Rect.at(0, 0, small.width, small.depth).grown(4)
-  for index, shape in shapes {
-    expect not page.has_any(
-      (x, y) => encloses(paths[index], x * 5 + 2, y * 5 + 2) != shape.has(x, y)
-    )
+// The sides that belong to just one of a shape's squares, known in the same way.
+fn sides_on_foam(shape: Shape) -> List<(Int, Int)> {
+  var counts = Map<(Int, Int), Int>()
+  for at in shape.squares() {
+    for (x, y) in [(1, 0), (0, 1), (2, 1), (1, 2)] {
+      counts.increment((2 * at.x + x, 2 * at.y + y))
+    }
   }
+
+  counts.keys().filter(side => counts.get(side) == 1).sorted()
 }
 
-test "the template cuts exactly the openings, and marks exactly the thin spots" (jumble: Jumble) {
-  laid_out = Layout.new(jumble.drawer())
-  picture = svg(laid_out)
-  expect_to_trace(paths_in(picture, "cuts"), laid_out.cuts.map(cut => cut.opening))
-  expect_to_trace(paths_in(picture, "thin-spots"), laid_out.thin_spots.map(spot => spot.marked))
+// The knife has to go once along all of each shape's outline, and nowhere else.
+fn expect_to_trace(paths: [List<Loop>], shapes: [Shape], square_mm: Int) {
+  expect paths.map(loops => knife_steps(loops, square_mm))
+    == shapes.map(shape => sides_on_foam(shape))
+}
+
+fn expect_true_size(laid_out: Layout) {
+  (picture, chosen) = (svg(laid_out), laid_out.drawer.sizes)
+  (width, depth) = (chosen.width * chosen.square_mm, chosen.depth * chosen.square_mm)
+  expect picture.contains("<rect width=\"{width}\" height=\"{depth}\"/>")
+
+  // The page has as many units as millimeters, and holds all of the sheet.
+  page = between(picture, `viewBox="`, `"`).words().filter_map(word => word.to_int())
+  expect picture.contains("width=\"{page[2]}mm\" height=\"{page[3]}mm\"")
+  expect Rect.at(page[0], page[1], page[2], page[3]).holds(Rect.at(0, 0, width, depth))
+
+  expect_to_trace(
+    paths_in(picture, "cuts"),
+    laid_out.cuts.map(cut => cut.opening),
+    chosen.square_mm,
+  )
+  marks = laid_out.thin_spots.map(spot => spot.marked)
+  expect_to_trace(paths_in(picture, "thin-spots"), marks, chosen.square_mm)
+  expect picture.contains(">{problems.summary(problems.list(laid_out))}.")
+}
+
+test "the template cuts exactly the openings, and marks exactly the thin spots" (sample: Sample) {
+  expect_true_size(Layout.new(sample.drawer()))
+}
+
+test "the template is at true size on every grid" {
+  chosen = Sizes { ..small, square_mm: each(1..=100) }
+  expect_true_size(Layout.new(drawer_of(chosen, [drawn("#.. ###", 1, 4), drawn("##", 6, 5)])))
+}
+
+test "every shape of up to 4 by 4 squares is cut exactly" {
+  for pattern in 1..1 << 16 {
+    shape = Shape.select(Rect.at(0, 0, 4, 4), (x, y) => ((pattern >> (4 * y + x)) & 1) == 1)
+    expect_to_trace([read_path(path(shape, 3).xml())], [shape], 3)
+  }
 }
 
 test "a unit is a millimeter, and a pocket and its notch are one line" {
