@@ -59,7 +59,10 @@ fn labels(laid_out: Layout) -> List<Html> {
 // Writes the words along the tool's longest row or column.
 fn label(words: Str, tool: Shape, square_mm: F64) -> Html {
   across = longest_run(tool)
-  upward = longest_run(Placement { pose: :right }.apply(tool))
+
+  // A pose turns about the middle of the square at 0, 0, and SVG about its corner, so dx makes up
+  // the difference.
+  upward = longest_run(Placement { pose: :right, dx: -1 }.apply(tool))
   (run, angle) = if upward.width() > across.width() { (upward, -90) } else { (across, 0) }
   x = F64(run.left + run.right) / 2.0 * square_mm
   y = (F64(run.top) + 0.5) * square_mm

@@ -109,3 +109,77 @@ test "a name can't break the picture" {
   made.put(0, "Nuts & <bolts>", drawn("##", 5, 5))
   expect svg(Layout.new(made)).contains("Nuts &amp; &lt;bolts&gt;")
 }
+
+// `middle` is where it falls on the page, in half squares.
+data Label { words: Text, middle: (Int, Int), is_upright: Bool }
+
+fn labels_in(picture: Str, square_mm: Int) -> List<Label> {
+  between(picture, `id="labels"`, "</g>").split_text("<text").list()[1..].map(element => {
+    (x, y) = (half_squares(element, "x", square_mm), half_squares(element, "y", square_mm))
+    turn = between(element, `transform="`, `"`)
+    expect turn == "rotate(0)" or turn == "rotate(-90)"
+    is_upright = turn == "rotate(-90)"
+    Label {
+      words: between(element, ">", "<"),
+      middle: if is_upright { (y, -x) } else { (x, y) },
+      is_upright,
+    }
+  })
+}
+
+fn half_squares(element: Str, attribute: Str, square_mm: Int) -> Int {
+  mm = between(element, " {attribute}=\"", "\"").to_float() else panic("it isn't a number")
+  (2.0 * mm / F64(square_mm)).round().to_int() else panic("it isn't finite")
+}
+
+test "a label is in the middle of a tool, whichever way that lies" {
+  tools = [drawn("#####", 3, 4), drawn("# # # # #", 14, 3)]
+  expect labels_in(svg(Layout.new(drawer_of(small, tools))), small.square_mm) == [
+    Label { words: "A", middle: (11, 9), is_upright: false },
+    Label { words: "B", middle: (29, 11), is_upright: true },
+  ]
+}
+
+test "each label lies on its own tool, and says if that has no notch" (sample: Sample) {
+  laid_out = Layout.new(sample.drawer())
+  found = labels_in(svg(laid_out), laid_out.drawer.sizes.square_mm)
+  expect found.size == laid_out.drawer.tools.size
+  for index, tool in laid_out.drawer.tools {
+    Label { words, middle: (x, y), is_upright } = found[index]
+    is_stuck = laid_out.cuts[index].notch is none
+    expect words == if is_stuck { "{tool.name} (no notch)" } else { tool.name }
+
+    // As much of the tool lies before the label's middle as after it.
+    (dx, dy) = if is_upright { (0, 1) } else { (1, 0) }
+    before = run_length(tool.silhouette, (x - 1) / 2, (y - 1) / 2, -dx, -dy)
+    expect before > 0 and before == run_length(tool.silhouette, x / 2, y / 2, dx, dy)
+  }
+}
+
+fn run_length(shape: Shape, x: Int, y: Int, dx: Int, dy: Int) -> Int {
+  var length = 0
+  while shape.has(x + length * dx, y + length * dy) { length += 1 }
+  length
+}
+
+// The other tests can't see an attribute that moves, scales or hides a whole group.
+test "a whole template, for a tool that's stuck and too near the edge" {
+  tight = Sizes { ..small, width: 5, depth: 3, clearance: 0 }
+  expect svg(Layout.new(drawer_of(tight, [drawn("####", 0, 1)]))) == """
+    <svg xmlns="http://www.w3.org/2000/svg" width="200mm" height="47mm"
+      viewBox="-10 -10 200 47" font-family="sans-serif">
+    <g id="thin-spots" fill="orange"><path d="M0,5 5,5 5,10 0,10Z"/></g>
+    <g id="cuts" fill="none" stroke="red" stroke-width="0.3">
+    <rect width="25" height="15"/><path d="M0,5 20,5 20,10 0,10Z"/>
+    </g>
+    <g id="labels" fill="blue" text-anchor="middle" dominant-baseline="central">
+    <text transform="rotate(0)" x="10" y="7.5" font-size="2.8">A (no notch)</text>
+    </g>
+    <g id="caption" font-size="4">
+    <text y="23">Print at 100%, and check that the sheet is 25 x 15 mm. Cut on the red lines.</text>
+    <text y="29">1 thin spot, 1 tool without a notch, 0 mix-ups. Any thin spots are orange.</text>
+    </g>
+    </svg>
+
+    """
+}
