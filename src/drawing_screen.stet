@@ -40,7 +40,7 @@ fn show_easel(edit easel: Easel, laid_out: Layout) {
   widgets.sheet_with_panel(
     edit easel.camera,
     laid_out.drawer.sheet(),
-    Rect.at(current.cursor.x, current.cursor.y, 1, 1).grown(5),
+    [Rect.at(current.cursor.x, current.cursor.y, 1, 1).grown(5)],
     (edit shown) => {
       for index, cut in laid_out.cuts {
         if index != tool { shown.paint(cut.pocket, :pocket) }

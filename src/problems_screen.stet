@@ -24,7 +24,7 @@ pub fn show(edit state: App, chosen: Size) {
   widgets.sheet_with_panel(
     edit state.camera,
     laid_out.drawer.sheet(),
-    place_of(problem, laid_out.value).grown(3),
+    areas_to_show(problem, laid_out.value).map(area => area.grown(3)),
     (edit shown) => paint(edit shown, problem, laid_out.value),
     "Problem {chosen + 1} of {found.size}",
     () => {
@@ -53,9 +53,20 @@ fn tool_at_fault(problem: Problem) -> Size {
   }
 }
 
-fn place_of(problem: Problem, laid_out: Layout) -> Rect {
-  if problem is :thin(spot) and Rect.around(spot.marked.squares()) is some(area) { return area }
-  laid_out.cuts[tool_at_fault(problem)].opening.bounds
+// The cut, the problem in it, and one square of that, since the first two may not fit on the
+// screen.
+fn areas_to_show(problem: Problem, laid_out: Layout) -> List<Rect> {
+  opening = laid_out.cuts[tool_at_fault(problem)].opening
+  subject = match problem {
+    :thin(spot) => spot.marked
+    :no_notch(_) => opening
+    :mix_up(mix_up) => laid_out.stray_tool(mix_up)
+  }
+
+  squares = subject.squares().filter(at => laid_out.drawer.sheet().has(at.x, at.y))
+  whole = Rect.around(squares) else return [opening.bounds]
+  middle = squares[squares.size / 2]
+  [opening.bounds, whole, Rect.at(middle.x, middle.y, 1, 1)]
 }
 
 // For a mix-up, the drawer is shown empty but for the tool that's in the wrong pocket.

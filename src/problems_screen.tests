@@ -1,4 +1,6 @@
-import ./samples { drawer_of, drawn, small }
+import ./drawer { Drawer }
+import ./fit { Pose }
+import ./samples { Sample, drawer_of, drawn, pair_of_hooks, small }
 import ./sizes { Sizes }
 import ./user { User }
 
@@ -36,4 +38,62 @@ test "a drawer with no problems says so" {
   var leader = User.new(drawer_of(small, [drawn("##", 5, 5)]))
   leader.press("p")
   expect leader.screen.contains("There are no problems.")
+}
+
+// The words in the panel beside the sheet, as one line.
+fn User.panel(self) -> Text {
+  @screen.lines().filter_map(line => line.split_text("│").get(1)?.trim()).join(" ")
+}
+
+fn expect_to_show_each_problem(made: Drawer) {
+  var leader = User.new(made)
+  laid_out = copy leader.state.layout.value
+  found = problems.list(laid_out)
+  for index, problem in found {
+    leader.press(if index == 0 { "p" } else { "j" })
+    expect leader.screen.contains("Problem {index + 1} of {found.size}")
+    expect leader.panel().starts_with(problem.describe(laid_out))
+    match problem {
+      :thin(spot) => leader.expect_to_see((x, y) => leader.ink_of_layout(spot.tool, x, y))
+      :no_notch(tool) => leader.expect_to_see((x, y) => leader.ink_of_layout(tool, x, y))
+      :mix_up(mix_up) => {
+        stray = laid_out.stray_tool(mix_up)
+        leader.expect_to_see((x, y) => if stray.has(x, y) {
+          :stray_tool
+        } else {
+          leader.ink_of_cuts(mix_up.host, x, y)
+        })
+      }
+    }
+
+    // The sheet is scrolled to it, unless all of it is over the edge.
+    subject = match problem {
+      :thin(spot) => spot.marked
+      :no_notch(tool) => laid_out.cuts[tool].opening
+      :mix_up(mix_up) => laid_out.stray_tool(mix_up)
+    }
+
+    on_sheet = subject.squares().filter(at => made.sheet().has(at.x, at.y))
+    visible = Rect.at(leader.state.camera.left, leader.state.camera.top, 54, 34)
+    expect on_sheet.is_empty() or on_sheet.any(at => visible.has(at.x, at.y))
+  }
+}
+
+test "every problem can be reached, and is described and shown" (sample: Sample) {
+  expect_to_show_each_problem(sample.drawer())
+}
+
+test "a fit is shown in each of the eight poses" {
+  expect_to_show_each_problem(pair_of_hooks(each(Pose.all)))
+}
+
+test "a fit is in view even if the pocket is longer than the screen" {
+  tools = [drawn("#".repeat(200), 10, 4), drawn("###", 10, 9)]
+  expect_to_show_each_problem(drawer_of(Sizes { ..small, width: 220 }, tools))
+}
+
+test "a thin spot is in view even if its marks are further apart than the screen is wide" {
+  expect_to_show_each_problem(drawer_of(Sizes { ..small, width: 202 }, [
+    drawn("#".repeat(200), 1, 5),
+  ]))
 }

@@ -12,7 +12,7 @@ pub fn show(edit state: App, chosen: Setting) {
   widgets.sheet_with_panel(
     edit camera,
     sheet,
-    sheet,
+    [sheet],
     (edit shown) => widgets.paint_layout(edit shown, state.layout.value, none),
     "Sizes",
     () => setting_list(state.layout.drawer.sizes, chosen),

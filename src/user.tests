@@ -1,25 +1,95 @@
 // Types at the screens with no terminal, for their tests.
 import extra/term_ui as ui
+import extra/tui { Color, Frame }
 import ./app { App }
 import ./drawer { Drawer }
 import ./grid { Shape }
+import ./picture { Ink }
 import ./view
 
-pub type User { pub readonly state: App, pub readonly screen: Text = "", pub session: ui.Session }
+pub type User {
+  pub readonly state: App,
+  pub readonly screen: Text = "",
+  pub session: ui.Session,
+  frame: Frame,
+}
 
 pub fn User.new(drawn: Drawer) -> User {
-  var user = User { state: App.new(drawn), session: ui.Session.new((80, 24)) }
+  var user = User {
+    state: App.new(drawn),
+    session: ui.Session.new((80, 24)),
+    frame: Frame.new((0, 0)),
+  }
+
   user.press("")
   user
 }
 
 pub fn User.press(edit self, keys: Str) {
   @session.send_keys(keys, uses_alt: false)
-  frame =
+  @frame =
     @session.render((edit provider) => with ui.View = edit provider { view.show(edit @state) })
-  @screen = frame.text()
+  @screen = @frame.text()
 }
 
 pub fn User.silhouettes(self) -> List<Shape> {
   @state.layout.drawer.tools.map(tool => tool.silhouette)
+}
+
+// A character, and the colors of its two halves.
+data Cell { glyph: Char, upper: Color?, lower: Color? }
+
+fn User.cells(self) -> List<List<Cell>> {
+  @frame.runs().map(row => row.flat_map(run => run.text.char_list().map(glyph => Cell {
+    glyph,
+    upper: if glyph is '▀' | '█' { run.style.color } else { run.style.background },
+    lower: if glyph is '▄' | '█' { run.style.color } else { run.style.background },
+  })))
+}
+
+// Checks the color of every square in the first 50 columns and 15 rows of the sheet's picture. At
+// the normal zoom, a thin spot takes up both halves of its character.
+pub fn User.expect_to_see(self, ink_at: fn(Int, Int) -> Ink) {
+  (camera, sheet, cells) = (@state.camera, @state.layout.drawer.sheet(), @cells())
+  for row in 0..15 {
+    for column in 0..50 {
+      (across, down) = if camera.zoom is :close {
+        (column / 2, [row, row])
+      } else {
+        (column, [2 * row, 2 * row + 1])
+      }
+
+      inks = down.map(step => {
+        (x, y) = (camera.left + across, camera.top + step)
+        ink = ink_at(x, y)
+        if ink is :foam and not sheet.has(x, y) { Ink.outside } else { ink }
+      })
+
+      // The title takes a row.
+      cell = cells[1 + row][column]
+
+      // An arrow at the side points to what has scrolled out of sight.
+      if cell.glyph == '<' and column == 0 and camera.left > 0 { continue }
+      if cell.glyph == '^' and row == 0 and camera.top > 0 { continue }
+      shades = inks.map(ink => if inks.has(:thin) { Ink.thin.shade } else { ink.shade })
+      expect cell.upper == :numbered(shades[0]) and cell.lower == :numbered(shades[1])
+      expect (cell.glyph == '!') == inks.has(:thin)
+    }
+  }
+}
+
+// The ink that a square should have while the drawer is empty.
+pub fn User.ink_of_cuts(self, chosen: Size, x: Int, y: Int) -> Ink {
+  cuts = @state.layout.cuts
+  if cuts.any(cut => cut.notch is some(notch) and notch.has(x, y)) { return :notch }
+  if cuts.get(chosen) is some(own) and own.opening.has(x, y) { return :chosen_pocket }
+  if cuts.any(cut => cut.opening.has(x, y)) { :pocket } else { :foam }
+}
+
+// The ink that a square should have while every tool is in its place.
+pub fn User.ink_of_layout(self, chosen: Size, x: Int, y: Int) -> Ink {
+  tools = @state.layout.drawer.tools
+  if @state.layout.thin_spots.any(spot => spot.marked.has(x, y)) { return :thin }
+  if tools.get(chosen) is some(own) and own.silhouette.has(x, y) { return :chosen_tool }
+  if tools.any(tool => tool.silhouette.has(x, y)) { :tool } else { @ink_of_cuts(chosen, x, y) }
 }

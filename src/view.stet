@@ -57,7 +57,7 @@ fn arranging_screen(edit state: App) {
   widgets.sheet_with_panel(
     edit state.camera,
     laid_out.drawer.sheet(),
-    focus,
+    [focus],
     (edit shown) => widgets.paint_layout(edit shown, laid_out.value, selected),
     "Tools",
     () => tool_list(laid_out.value, selected),

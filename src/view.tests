@@ -1,5 +1,5 @@
 import ./drawer_file
-import ./samples { drawer_of, drawn, small }
+import ./samples { Sample, drawer_of, drawn, small }
 import ./user { User }
 
 fn with_two_tools() -> User {
@@ -66,5 +66,27 @@ test "after any keys, on a screen of any size, the warnings are fresh and the wo
     leader.press(key_groups[choice % key_groups.size])
     expect leader.state.layout.value == Layout.new(leader.state.layout.drawer)
     expect drawer_file.decode(drawer_file.encode(leader.state.work())) == leader.state.work()
+  }
+}
+
+test "the screen shows each cut, tool and thin spot where it is" (sample: Sample) {
+  var leader = User.new(sample.drawer())
+  for keys in ["", "\t", "z", "\t"] {
+    leader.press(keys)
+    leader.expect_to_see((x, y) => leader.ink_of_layout(leader.state.selected, x, y))
+  }
+}
+
+test "the title counts the problems, and each tool is listed with its worst" (sample: Sample) {
+  leader = User.new(sample.drawer())
+  (laid_out, lines) = (leader.state.layout.value, leader.screen.lines())
+  expect lines[0].ends_with(problems.summary(problems.list(laid_out)))
+  for index, tool in laid_out.drawer.tools {
+    var words: List<Text> = [tool.name]
+    if laid_out.thin_spots.any(spot => spot.tool == index) { words.push("thin") }
+    if laid_out.cuts[index].notch is none { words.push("stuck") }
+    if laid_out.mix_ups.any(mix_up => mix_up.tool == index) { words.push("mix-up") }
+    listed = lines[2 + index].split_text("│").list()[1]
+    expect listed.words().list().join(" ") == words.first_items(2).join(" ")
   }
 }

@@ -44,18 +44,19 @@ pub fn key_hints(hints: Str) {
   ui.styled_text(runs)
 }
 
-// The sheet of foam, scrolled to `focus`, with a panel beside it.
+// The sheet of foam, with a panel beside it. It's scrolled to each area of `focus` in turn, so the
+// last one counts most.
 pub fn sheet_with_panel(
   edit camera: Camera,
   sheet: Rect,
-  focus: Rect,
+  focus: [Rect],
   paint: fn(edit Picture),
   title: Str,
   panel: fn(),
 ) {
   ui.row(height: :fill, () => {
     ui.canvas((edit frame) => {
-      camera.follow(focus, sheet, frame.columns, frame.rows)
+      for area in focus { camera.follow(area, sheet, frame.columns, frame.rows) }
       var shown = Picture.new(camera, sheet, frame.columns, frame.rows)
       paint(edit shown)
       shown.put_on(edit frame)
