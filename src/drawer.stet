@@ -21,6 +21,15 @@ pub fn Refusal.message(self) -> Text {
 pub type Drawer { pub readonly sizes: Sizes, pub readonly tools: List<Tool> }
   // No tool sticks out of the drawer.
   claim every tool in @tools { sheet_of(@sizes).holds(tool.silhouette.bounds) }
+  // No drawing is blank.
+  claim every tool in @tools { tool.silhouette.has_a_square() }
+
+// Whether the sizes, and all the tools but this one, are as they were.
+spec fn Drawer.differs_only_at(self, before: Drawer, index: Int) -> Bool {
+  @sizes == before.sizes
+    and @tools.size == max(before.tools.size, index + 1)
+    and every other, tool in before.tools { other == index or @tools[other] == tool }
+}
 
 fn sheet_of(chosen: Sizes) -> Rect { Rect.at(0, 0, chosen.width, chosen.depth) }
 
@@ -50,6 +59,9 @@ pub fn Drawer.checked_name(self, index: Size, typed: Str) -> Text {
 pub fn Drawer.put(edit self, index: Size, typed_name: Str, drawing: Shape) {
   require index <= @tools.size
   claim if fails { identical(self, old self) }
+  claim if succeeds {
+    @differs_only_at(old self, index) and @tools[index].silhouette.has_same_squares(drawing)
+  }
 
   name = @checked_name(index, typed_name)
   silhouette = drawing.trimmed() else fail Refusal.nothing_drawn(name)
@@ -58,7 +70,11 @@ pub fn Drawer.put(edit self, index: Size, typed_name: Str, drawing: Shape) {
   if index == @tools.size { @tools.push(tool) } else { @tools[index] = tool }
 }
 
-pub fn Drawer.remove(edit self, index: Size) { _ = @tools.remove(index) }
+pub fn Drawer.remove(edit self, index: Size) {
+  claim @sizes == old @sizes and @tools == (old @tools).without(index)
+
+  _ = @tools.remove(index)
+}
 
 // Slides a shape, and stops it at the drawer's sides.
 pub fn Drawer.slid(self, shape: Shape, dx: Int, dy: Int) -> Shape {
@@ -70,12 +86,16 @@ pub fn Drawer.slid(self, shape: Shape, dx: Int, dy: Int) -> Shape {
 }
 
 pub fn Drawer.slide(edit self, index: Size, dx: Int, dy: Int) {
+  claim if fails { identical(self, old self) } else { @differs_only_at(old self, index) }
+
   tool = @tools[index]
   @put(index, tool.name, @slid(tool.silhouette, dx, dy))
 }
 
 // Turns or flips a tool about its middle, and then nudges it back inside the drawer.
 pub fn Drawer.turn(edit self, index: Size, pose: Pose) {
+  claim if fails { identical(self, old self) } else { @differs_only_at(old self, index) }
+
   tool = @tools[index]
   turned = Placement { pose }.apply(tool.silhouette)
   (from, to) = (turned.bounds.middle(), tool.silhouette.bounds.middle())
@@ -83,7 +103,7 @@ pub fn Drawer.turn(edit self, index: Size, pose: Pose) {
 }
 
 pub fn Drawer.resize(edit self, chosen: Sizes) {
-  claim if fails { identical(self, old self) }
+  claim if fails { identical(self, old self) } else { @sizes == chosen and @tools == old @tools }
 
   for tool in @tools {
     if not sheet_of(chosen).holds(tool.silhouette.bounds) { fail Refusal.outside(tool.name) }

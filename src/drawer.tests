@@ -1,4 +1,4 @@
-import ./samples { Blot, drawer_of, drawn, small }
+import ./samples { Blot, Sample, drawer_of, drawn, small }
 
 test "a tool needs a square, a place in the drawer and a name of its own" {
   var drawer = drawer_of(small, [drawn("##")])
@@ -33,4 +33,20 @@ test "the drawer can't shrink past a tool" {
   var drawer = drawer_of(small, [drawn("###", 5, 5)])
   drawer.resize(Sizes { ..small, width: 8 })
   expect drawer.resize(Sizes { ..small, width: 7 }) fails :outside("A")
+}
+
+test "sliding or turning a tool keeps all of its drawing" (
+  sample: Sample,
+  pose: Pose,
+  dx: i16,
+  dy: i16,
+) {
+  var drawer = sample.drawer()
+  for index, tool in copy drawer.tools {
+    drawer.slide(index, dx, dy)
+    drawer.turn(index, pose)
+    moved = drawer.tools[index]
+    expect moved.name == tool.name
+    expect moved.silhouette.picture() == Placement { pose }.apply(tool.silhouette).picture()
+  }
 }

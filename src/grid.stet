@@ -115,6 +115,14 @@ pub spec fn Shape.includes(self, inner: Shape) -> Bool {
   }
 }
 
+pub spec fn Shape.has_a_square(self) -> Bool {
+  any x: Int, y: Int { @covers(x, y) }
+}
+
+pub spec fn Shape.has_same_squares(self, other: Shape) -> Bool {
+  every x: Int, y: Int { @covers(x, y) == other.covers(x, y) }
+}
+
 pub fn Shape.is_empty(self) -> Bool {
   claim result == every x: Int, y: Int { not @covers(x, y) }
 
@@ -141,6 +149,9 @@ pub fn Shape.squares(self) -> List<Square> {
 
 // The same squares with no blank margin in its bounds, or none if it has no squares.
 pub fn Shape.trimmed(self) -> Shape? {
+  claim (result is not none) == @has_a_square()
+  claim if result is some(tight) { tight.has_same_squares(self) }
+
   Shape.select(try Rect.around(@squares()), (x, y) => @has(x, y))
 }
 

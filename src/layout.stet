@@ -32,7 +32,7 @@ pub type Layout {
   // A square is marked exactly if the foam is too thin there: between two cuts, inside one or at
   // the edge. Each mark names the right tool and cause.
   claim marks_just_what_is_thin(@thin_spots, @drawer, @cuts)
-  claim every spot in @thin_spots { spot.has_a_square() }
+  claim every spot in @thin_spots { spot.marked.has_a_square() }
   // A tool that fits in another's opening, in any pose and position, is reported.
   claim every tool in 0..@cuts.size {
     every host in 0..@cuts.size {
@@ -123,10 +123,6 @@ spec fn marks_just_what_is_thin(spots: [ThinSpot], drawn: Drawer, cuts: [Cut]) -
   }
 }
 
-spec fn ThinSpot.has_a_square(self) -> Bool {
-  any x: Int, y: Int { @marked.covers(x, y) }
-}
-
 spec fn is_safe_or_reported(
   mix_ups: [MixUp],
   tool: Int,
@@ -201,19 +197,19 @@ fn Cut.new(pocket: Shape, notch: Rect?) -> Cut {
 // A thin wall between two cuts is marked on both of its sides.
 fn find_thin_spots(drawn: Drawer, cuts: [Cut]) -> List<ThinSpot> {
   claim marks_just_what_is_thin(result, drawn, cuts)
-  claim every spot in result { spot.has_a_square() }
+  claim every spot in result { spot.marked.has_a_square() }
 
   wall = drawn.sizes.wall
   var spots = List<ThinSpot>()
   for tool, cut in cuts {
-    invariant every spot in spots { spot.has_a_square() }
+    invariant every spot in spots { spot.marked.has_a_square() }
     invariant every done: Size, cause: ThinCause, x: Int, y: Int {
       is_marked(spots, done, cause, x, y)
         == (done < tool and is_thin(drawn, cuts, done, cause, x, y))
     }
 
     for other, neighbor in cuts {
-      invariant every spot in spots { spot.has_a_square() }
+      invariant every spot in spots { spot.marked.has_a_square() }
       invariant every done: Size, cause: ThinCause, x: Int, y: Int {
         is_marked(spots, done, cause, x, y)
           == (is_thin(drawn, cuts, done, cause, x, y)
@@ -238,7 +234,7 @@ fn mark(edit spots: List<ThinSpot>, tool: Size, cause: ThinCause, marked: Shape)
         or (whose == tool and why == cause and marked.covers(x, y)))
   }
 
-  claim every spot in spots { spot.has_a_square() or (old spots).has(spot) }
+  claim every spot in spots { spot.marked.has_a_square() or (old spots).has(spot) }
 
   if not marked.is_empty() { spots.push(ThinSpot { tool, cause, marked }) }
 }
