@@ -63,6 +63,9 @@ pub fn has_drawer(folder: Path) -> Bool { io.exists("{folder}/drawer.json") }
 
 // Writes the template and the list of mix-ups, for the drawer that drawer.json holds.
 pub fn export(folder: Path, drawn: Drawer) {
+  claim before io.save(_, _, _) { last load returned saved and saved == drawn }
+  claim never uses files except [files.read, io.make_folders, io.save]
+
   if load(folder) != drawn { fail Trouble.changed_elsewhere }
   laid_out = Layout.new(drawn)
   io.make_folders(folder)

@@ -42,3 +42,14 @@ test "a file that's damaged while the program runs is left alone" {
   expect saver.save("top", version(2)) fails :unreadable(_)
   expect io.read_text("top/drawer.json") == "oops"
 }
+
+test "a file whose tools are refused is left alone too" {
+  var saver = Saver.new(load("top"))
+  blank = drawer_file.encode(version(2)).replace("##", "..")
+  io.make_folders("top")
+  io.save("top/drawer.json", blank)
+  expect load("top") fails :unreadable(_)
+  expect saver.save("top", version(1)) fails :unreadable(_)
+  expect export("top", version(1)) fails :unreadable(_)
+  expect io.read_text("top/drawer.json") == blank
+}

@@ -17,6 +17,9 @@ data Options { folder: cli.File }
 
 Options is cli.Cli { folder as "FOLDER" }
 
+// Nothing else writes, so every write makes their checks of what drawer.json holds.
+claim never uses files except [files.read, Saver.save, folder.export]
+
 // How long the program has to finish after a signal such as SIGTERM.
 const time_to_stop = 5s
 const save_interval = 500ms
@@ -68,7 +71,7 @@ fn run_on_screen(path: Path, edit state: State) -> ui.Ending {
   ending
 }
 
-fn main() -> u8 {
+pub fn main() -> u8 {
   options = cli.read<Options>("foam") catch e { return cli.report(e) }
   path = options.folder.path()
   saved = folder.load(path) catch e { return io.report(1, "foam: {e}") }
