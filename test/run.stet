@@ -45,7 +45,7 @@ fn check_file(path: Path, expected: Str) {
   if not io.read_text(path).contains(expected) { panic("a file lacks {expected}") }
 }
 
-fn main() {
+fn check_two_sessions() {
   run_session([("nRule\rdLLL\r", "Rule"), ("nPunch\rdJ\r", "1 mix-up")])
 
   // The second run starts from what the first one saved.
@@ -53,4 +53,30 @@ fn main() {
   run_session([("p", mix_up), ("pt", "Wrote template.svg")])
   check_file("top/mix-ups.txt", mix_up)
   check_file("top/template.svg", ">Punch<")
+}
+
+// Two rules, nearly a meter long, in the far corner of the largest drawer, on the finest grid.
+fn check_largest_drawer() {
+  sizes = `{"square_mm": 1, "width": 1000, "depth": 1000, "clearance": 2, "wall": 10, "finger": 20}`
+  across = "\"{"#".repeat(900)}\""
+  upright = List.filled(950, `"#"`).join(",")
+  io.save(
+    "top/drawer.json",
+    """
+      \{"sizes": {sizes}, "tools": [
+        \{"name": "Short", "left": 40, "top": 980, "picture": [{across}]},
+        \{"name": "Long", "left": 980, "top": 30, "picture": [{upright}]}]}
+      """,
+  )
+
+  mix_up = "Short fits in the pocket for Long, turned right."
+  run_session([("p", mix_up), ("pt", "Wrote template.svg")])
+  check_file("top/mix-ups.txt", "0 thin spots, 0 tools without a notch, 1 mix-up.")
+  check_file("top/template.svg", `<rect width="1000" height="1000"/>`)
+  check_file("top/template.svg", "M480,960 500,960 500,978 942,978 942,983 38,983 38,978 480,978Z")
+}
+
+fn main() {
+  check_two_sessions()
+  check_largest_drawer()
 }
