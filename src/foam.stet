@@ -48,13 +48,7 @@ pub fn without_islands(cut: Shape) -> Shape {
   }
 
   attached = attached_foam(cut)
-  filled = Shape.select(cut.bounds, (x, y) => cut.has(x, y) or not attached.has(x, y))
-  prove every x: Int, y: Int {
-    filled.covers(x, y)
-      == (cut.bounds.has(x, y) and (cut.covers(x, y) or not attached.covers(x, y)))
-  }
-
-  filled
+  Shape.select(cut.bounds, (x, y) => cut.has(x, y) or not attached.has(x, y))
 }
 
 // The foam in and just around a cut's bounds that's joined to the rest of the sheet.
@@ -89,12 +83,15 @@ fn attached_foam(cut: Shape) -> Shape {
     invariant not area.has(area.left, area.top)
       or is_set(reached, area, area.left, area.top)
       or waiting.has((area.left, area.top))
+
+    // No foam beside a square that's been reached is forgotten.
     invariant every a: Int, b: Int, u: Int, v: Int {
       if is_set(reached, area, a, b) and are_side_by_side(a, b, u, v) and area.has(u, v) {
         cut.covers(u, v) or is_set(reached, area, u, v) or waiting.has((u, v))
       }
     }
 
+    // It never gets past the cut.
     invariant every hole: Shape, u: Int, v: Int {
       if encloses(cut, hole) and hole.covers(u, v) {
         not is_set(reached, area, u, v) and (cut.covers(u, v) or not waiting.has((u, v)))
@@ -206,12 +203,12 @@ pub fn slivers(cut: Shape, wall: Size) -> Shape {
     flag_between(edit is_thin, bounds, from, facing_squares(cut, from, 1, wall))
   }
 
+  // Of two squares that face each other, the upper one sees the other.
   prove every a: Square, b: Square, x: Int, y: Int {
     if are_facing(cut, a, b, wall) and is_between(a, b, x, y) and not cut.covers(x, y) {
       is_set(is_thin, bounds, x, y) and bounds.has(x, y)
     }
   } by {
-    prove are_facing(cut, b, a, wall) and squares.has(a) and squares.has(b)
     prove sees(cut, a, b, -1, wall)
       or sees(cut, a, b, 1, wall)
       or sees(cut, b, a, -1, wall)
@@ -229,15 +226,7 @@ fn flag_between(edit flags: List<List<Bool>>, area: Rect, from: Square, others: 
       == (is_set(old flags, area, x, y) or any to in others { is_between(from, to, x, y) })
   }
 
-  for index, to in others {
-    invariant every x: Int, y: Int {
-      is_set(flags, area, x, y)
-        == (is_set(old flags, area, x, y)
-          or any done in others[..index] { is_between(from, done, x, y) })
-    }
-
-    flag_all(edit flags, area, Rect.between(from, to))
-  }
+  for to in others { flag_all(edit flags, area, Rect.between(from, to)) }
 }
 
 fn flag_all(edit flags: List<List<Bool>>, area: Rect, inner: Rect) {
@@ -246,10 +235,6 @@ fn flag_all(edit flags: List<List<Bool>>, area: Rect, inner: Rect) {
   }
 
   for y in inner.top..inner.bottom {
-    invariant every u: Int, v: Int {
-      is_set(flags, area, u, v) == (is_set(old flags, area, u, v) or (inner.has(u, v) and v < y))
-    }
-
     for x in inner.left..inner.right {
       invariant every u: Int, v: Int {
         is_set(flags, area, u, v)
@@ -269,7 +254,6 @@ fn facing_squares(cut: Shape, from: Square, direction: Int, wall: Size) -> List<
 
   var found = List<Square>(), reach = wall + 1
   for down in 0..wall + 1 {
-    invariant 1 <= reach <= wall + 1
     invariant every at: Square {
       found.has(at) == (sees(cut, from, at, direction, wall) and at.y < from.y + down)
     }
@@ -288,9 +272,7 @@ fn facing_squares(cut: Shape, from: Square, direction: Int, wall: Size) -> List<
       }
     }
 
-    spec (found_above, reach_above) = (found, reach)
     for across in (if down == 0 { 1 } else { 0 })..reach {
-      invariant found == found_above and reach == reach_above
       invariant every x: Int, y: Int {
         if cut.covers(x, y) and 0 <= sideways(from, x, direction) < across and y == from.y + down {
           (x, y) == (from.x, from.y)
@@ -298,10 +280,9 @@ fn facing_squares(cut: Shape, from: Square, direction: Int, wall: Size) -> List<
       }
 
       to = Square { x: from.x + across * direction, y: from.y + down }
-      prove sideways(from, to.x, direction) == across
       if not cut.has(to.x, to.y) { continue }
-      prove sees(cut, from, to, direction, wall)
-        == (across + down > 1 and grid.is_closer(across, down, wall))
+
+      // This square hides all that's below it and further across, which is why `reach` can shrink.
       prove every at: Square {
         if sees(cut, from, at, direction, wall)
             and at.y >= to.y

@@ -201,14 +201,6 @@ pub fn Rect.is_near(self, x: Int, y: Int, distance: Size) -> Bool {
   claim if @has_a_square() { result == @comes_near(x, y, distance) }
 
   nearest = @nearest(x, y)
-  prove every u: Int, v: Int {
-    if @has(u, v) and is_closer(u - x, v - y, distance) {
-      is_closer(nearest.x - x, nearest.y - y, distance)
-    }
-  } by {
-    closer_still(u - x, v - y, nearest.x - x, nearest.y - y, distance)
-  }
-
   is_within(nearest.x - x, nearest.y - y, distance)
 }
 

@@ -180,7 +180,6 @@ fn plan_cuts(drawn: Drawer) -> List<Cut> {
 
   found = notches.find(seats, drawn.sheet(), drawn.sizes.finger, drawn.sizes.wall)
   cuts = List.filled_by(seats.size, index => Cut.new(seats[index].pocket, found[index]))
-  prove cuts.map(cut => cut.notch) == found
   prove seats_of(drawn, cuts) == seats
   cuts
 }
@@ -202,12 +201,6 @@ fn find_thin_spots(drawn: Drawer, cuts: [Cut]) -> List<ThinSpot> {
   wall = drawn.sizes.wall
   var spots = List<ThinSpot>()
   for tool, cut in cuts {
-    invariant every spot in spots { spot.marked.has_a_square() }
-    invariant every done: Size, cause: ThinCause, x: Int, y: Int {
-      is_marked(spots, done, cause, x, y)
-        == (done < tool and is_thin(drawn, cuts, done, cause, x, y))
-    }
-
     for other, neighbor in cuts {
       invariant every spot in spots { spot.marked.has_a_square() }
       invariant every done: Size, cause: ThinCause, x: Int, y: Int {

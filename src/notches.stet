@@ -90,8 +90,6 @@ pub fn find(seats: [Seat], sheet: Rect, finger: Span, wall: Size) -> List<Rect?>
   places = List.filled_by(seats.size, index => places_for(seats, index, sheet, finger, wall))
   var notches: List<Rect?> = List.filled(seats.size, none)
   for index, seat in seats {
-    invariant are_from(notches, places) and are_apart(notches, wall)
-
     if choose(places[index], seat.pocket, notches, wall) is some(notch) {
       notches[index] = notch
     } else if make_room(seats, places, notches, index, wall) is some(rearranged) {
@@ -137,10 +135,6 @@ fn places_for(seats: [Seat], index: Size, sheet: Rect, finger: Span, wall: Size)
 
   var places = List<Rect>()
   for top in tool.bounds.top - finger..tool.bounds.bottom + 1 {
-    invariant every at: Rect {
-      places.has(at) == (is_place(at, seats, index, sheet, finger, wall) and at.top < top)
-    }
-
     for left in tool.bounds.left - finger..tool.bounds.right + 1 {
       invariant every at: Rect {
         places.has(at)
@@ -193,10 +187,6 @@ fn clears_other_pockets(notch: Rect, seats: [Seat], index: Size, wall: Size) -> 
     == every other, seat in seats { other == index or keeps_off_pocket(notch, seat.pocket, wall) }
 
   for other, seat in seats {
-    invariant every done in 0..other {
-      done == index or keeps_off_pocket(notch, seats[done].pocket, wall)
-    }
-
     if other != index and is_near_pocket(notch, seat.pocket, wall) { return false }
   }
 
@@ -220,12 +210,6 @@ fn clashes(notch: Rect, other: Rect?, wall: Size) -> Bool {
 
   taken = other else return false
   nearest = taken.nearest(notch.left, notch.top)
-  prove if notch.has_a_square() and taken.has_a_square() {
-    are_too_close(notch, taken, wall) == notch.comes_near(nearest.x, nearest.y, wall)
-  } by {
-    nearest_decides(notch, taken, nearest, wall)
-  }
-
   notch.is_near(nearest.x, nearest.y, wall)
 }
 

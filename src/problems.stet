@@ -59,12 +59,6 @@ fn thin_places(laid_out: Layout) -> List<Problem> {
     if not (spot.cause is :neighbor(other) and other < spot.tool) { found.push(:thin(spot)) }
   }
 
-  prove every tool: Size, cause: ThinCause, x: Int, y: Int {
-    if layout.is_thin(laid_out.drawer, laid_out.cuts, tool, cause, x, y) {
-      layout.is_marked(laid_out.thin_spots, tool, cause, x, y)
-    }
-  }
-
   found
 }
 
@@ -108,7 +102,6 @@ proof fn wall_is_marked_from_the_other_side(
     }
   } by {
     grid.closer_still(u - x, v - y, x - u, y - v, wall)
-    prove layout.is_thin(laid_out.drawer, laid_out.cuts, other, :neighbor(tool), u, v)
   }
 }
 

@@ -91,6 +91,4 @@ proof fn narrow_strip_is_sliver(cut: Shape, a: Square, b: Square, x: Int, y: Int
       narrow_strip_is_sliver(cut, a, end, x, y, wall)
     }
   }
-
-  prove is_between(a, b, x, y) and (are_facing(cut, a, b, wall) or is_sliver(cut, x, y, wall))
 }
