@@ -1,5 +1,6 @@
 import ./drawer_file
 import ./samples { Sample, drawer_of, drawn, small }
+import ./sizes { Sizes }
 import ./user { User }
 
 fn with_two_tools() -> User {
@@ -89,4 +90,10 @@ test "the title counts the problems, and each tool is listed with its worst" (sa
     listed = lines[2 + index].split_text("│").list()[1]
     expect listed.words().list().join(" ") == words.first_items(2).join(" ")
   }
+}
+
+// Generated drawers seldom have a tool that's stuck without a thin spot too.
+test "a tool whose only problem is its notch is listed as stuck" {
+  leader = User.new(drawer_of(Sizes { ..small, finger: 11 }, [drawn("###", 5, 5)]))
+  expect leader.screen.lines()[2].contains("stuck")
 }
