@@ -22,10 +22,14 @@
 - Cuts go right through, so foam that one encloses, as inside a ring, counts as cut away.
 - A notch is measured from the tool's side, so it includes the clearance. It goes as near as it can
   to where the tool balances, and avoids leaving a sliver if there's any other place.
+- A notch may close a narrow jaw. The foam behind it then counts as cut away, so another tool that
+  lies there is marked as a thin spot.
 - A notch is moved aside if that gives another tool its only place, and nobody loses theirs.
 - Pockets may be too close, or overlap. That's marked, on the template too, and never refused.
 - A silhouette can't leave the drawer, and the drawer can't shrink past one. It may be in pieces.
 - Each tool and wrong pocket has one mix-up. Its fit avoids the notch if it can, and then a flip.
+- The problems screen scrolls to the fit or the marks, even in a pocket that's larger than the screen.
+- On the template, a name is centered on its tool's longest row or column, with any "(no notch)".
 - Two tools can't have the same name, even in different cases.
 - Sizes are whole squares. A square is 1 to 100 mm, the drawer up to 1,000 squares each way, the
   clearance 0 to 50, and the thickness and the notch 1 to 50.

@@ -25,24 +25,48 @@ squares at a time.
 4. `p` goes through the problems. For a mix-up, it shows the tool lying in the wrong pocket.
 
 ## What's proved
-These hold for every layout that the program works out (see the claims on `Layout` in
-src/layout.stet).
+These hold for every layout that the program works out, at any size. The main claims are on `Layout`
+in src/layout.stet, and on `list` in src/problems.stet.
 
-- Each pocket holds its tool, with at least the chosen clearance all round.
-- Wherever one tool's pocket or notch is nearer than the chosen thickness to another's, or to the
-  foam's edge, that square is marked.
-- Each notch is a finger-sized square that lies against its tool's side, and not under the tool.
-- If a tool fits wholly in another's pocket and notch, at any quarter turn, flipped or not, and at
-  any position on the grid, that's reported.
-- The fit that comes with a mix-up puts all of the tool inside the other's pocket, or inside the
-  pocket and notch if it says that it uses the notch.
+- **Pockets.** Each holds its tool, with the chosen clearance all round. Nothing is cut away beyond
+  that, the notch, and any foam that those enclose.
+- **Thin foam.** Wherever one tool's cut is nearer than the chosen thickness to another's, or to the
+  foam's edge, that square is marked. So is the foam between two squares of the same cut that are
+  that near, if they're in one row or column, or have only foam in the rectangle between them.
+  Nothing else is marked, and each mark has the right tool and cause.
+- **Notches.** Each is a finger-sized square that lies against its tool's side, and not under the
+  tool. It keeps the chosen thickness from the edge, and from other tools' pockets and notches. A
+  tool only goes without if no such place is left, with the other notches where they are. This
+  doesn't count the foam that falls out when a notch closes a jaw, but a thin spot there is marked.
+- **Mix-ups.** If a tool fits wholly in another's cut, at any quarter turn, flipped or not, and at any
+  position on the grid, that's found. Each fit puts all of the tool inside the other's pocket, or
+  inside its whole cut if it says that it uses the notch.
+- **The list of problems** has every thin spot, every tool without a notch and every mix-up, and
+  nothing else. The count, the problems screen and mix-ups.txt are made from that list.
+- **Drawings.** One that's put in the drawer keeps all its squares. Adding, changing, moving or
+  removing a tool leaves the others as they were, and a change that's refused alters nothing.
+- **Files.** Only the code that saves the drawer, and the code that writes the two outputs, can change
+  a file. The outputs are only written after drawer.json was read and held the drawer that was asked
+  for, which is checked on every call.
+
+The proofs stop at those shapes and that list, before they become words, pictures or files. They
+don't say that the program never panics, or how long it takes.
 
 ## What's only tested
-- That a pocket is no larger than it has to be, and that foam which is thick enough isn't marked.
-- Finding thin foam between two parts of the same cut.
-- That a tool goes without a notch only if no place is left beside the other notches. The search
-  doesn't try every combination, so in a tight drawer it may flag a tool that could have had one.
-- Everything that shows the layout: the screens, the template and the list.
-- Drawing, undo and saving, including a failing disk and two copies that save at once.
+Most of these run on generated drawers: crowded ones of 20 by 12 squares, and large ones of up to
+1,000 squares a side, on any grid, with tools of up to 36 squares a side.
+
+- **The template** is read back. Its lines follow each cut's outline once and go nowhere else, at
+  true size on all 100 grids, and for every shape of up to 4 by 4 squares. Each label is centered on
+  its tool, and says if that has no notch. No test draws it with an SVG viewer.
+- **The words and counts.** Each problem is counted once, and names the right tools. Turning a tool
+  as the words say gives the fit, in all eight poses. The pictures in mix-ups.txt read back as the fits.
+- **The screens** show each cut, tool, mark and fit on the right squares, and scroll to each problem.
+  The zoom that shows the whole drawer only has a few examples. Warnings are fresh after any keys.
+- That foam which a pocket or a notch encloses is counted as cut away.
+- Which of its places a notch takes, and moving one aside. The search doesn't try every combination,
+  so in a tight drawer it may flag a tool that could have had a notch.
+- Drawing, undo, and that a tool keeps its shape when it's moved or turned.
+- Saving, including a failing disk, a kill, a damaged file and several runs on one drawer.
 
 With 40 tools, a move takes about 0.01 s on the usual 5 mm grid, and 0.4 s on a 1 mm one.
