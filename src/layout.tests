@@ -47,6 +47,15 @@ test "a tool that's cut loose by another's notch is marked" {
   expect made.thin_spots.map(spot => spot.cause) == [:neighbor(1), :neighbor(0)]
 }
 
+test "a clamp's notch keeps out of its jaw, where it would cut another tool loose" {
+  clamp = Shape.select(
+    Rect.at(10, 10, 28, 17),
+    (x, y) => x == 10 or y == 10 or y == 26 or (x > 22 and (y < 16 or y > 20)),
+  )
+  made = Layout.new(drawer_of(sizes.usual, [clamp, drawn("##", 15, 15)]))
+  expect made.thin_spots.is_empty() and made.cuts.all(cut => cut.notch is not none)
+}
+
 fn gap(a: Square, b: Square) -> F64 {
   F64(max((a.x - b.x).abs() - 1, 0)).hypot(F64(max((a.y - b.y).abs() - 1, 0)))
 }

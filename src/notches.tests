@@ -38,3 +38,8 @@ test "a tool that was passed over gets the place that a later move leaves free" 
   expect find(seats, Rect.at(0, 0, 13, 10), 3, 1)
     == [Rect.at(5, 6, 3, 3), Rect.at(9, 3, 3, 3), Rect.at(1, 3, 3, 3), Rect.at(5, 1, 3, 3)]
 }
+
+test "a notch that another has made room for avoids a sliver too" {
+  seats = seats_of([drawn("###", 3, 2), drawn("#..... ######", 2, 7)])
+  expect find(seats, Rect.at(0, 0, 10, 11), 2, 2) == [Rect.at(6, 2, 2, 2), Rect.at(3, 6, 2, 2)]
+}
