@@ -117,3 +117,60 @@ test "each notch is a good one, and a tool only goes without if none is left" (s
     }
   }
 }
+
+fn Cut.loses_foam(self) -> Bool {
+  area = @notch else return false
+  @opening.squares().any(at => not @pocket.has(at.x, at.y) and not area.has(at.x, at.y))
+}
+
+fn Layout.has_a_harmless_place(self, tool: Size) -> Bool {
+  (pocket, finger) = (@cuts[tool].pocket, @drawer.sizes.finger)
+  pocket.bounds.grown(finger).has_any((x, y) => {
+    place = Rect.at(x, y, finger, finger)
+    if not @is_good_notch(tool, place) { return false }
+    cut = Cut.new(pocket, place)
+    not cut.loses_foam() and foam.slivers(cut.opening, @drawer.sizes.wall).is_empty()
+  })
+}
+
+// A notch only cuts foam loose, or leaves a sliver, if each of its places would do one or the
+// other.
+fn expect_no_needless_damage(made: Layout) {
+  wall = made.drawer.sizes.wall
+  for tool, cut in made.cuts {
+    (before, after) = (foam.slivers(cut.pocket, wall), foam.slivers(cut.opening, wall))
+    is_damaged = cut.loses_foam() or after.squares().any(at => not before.has(at.x, at.y))
+    expect not (is_damaged and made.has_a_harmless_place(tool))
+  }
+}
+
+test "no notch does needless damage" (sample: Sample) {
+  expect_no_needless_damage(Layout.new(sample.drawer()))
+}
+
+// Generated drawers seldom have a jaw.
+test "no notch does needless damage to a clamp, whatever the size of its jaw" {
+  (length, mouth) = (each(1..=8), each(1..=6))
+  clamp = Shape.select(
+    Rect.at(6, 6, 7 + length, 10),
+    (x, y) => x == 6 or y == 6 or y == 15 or (x >= 13 and (y < 8 or y >= 8 + mouth)),
+  )
+  chosen = Sizes { ..sizes.usual, clearance: each(0, 1), wall: each(1, 2), finger: each(1..=4) }
+  expect_no_needless_damage(Layout.new(drawer_of(chosen, [clamp])))
+}
+
+// Nor do they often have a notch that's moved aside.
+test "no notch does needless damage, wherever two tools lie in a tight drawer" {
+  tight = Sizes { ..small, width: 11, depth: 11, clearance: 0, wall: 2, finger: each(2, 3) }
+  (first, second) = (each("###", "#. ##"), each("#. ##", "#..... ######"))
+  for a in everywhere_in(Rect.at(2, 2, 7, 7), first) {
+    for b in everywhere_in(Rect.at(2, 2, 7, 7), second) {
+      expect_no_needless_damage(Layout.new(drawer_of(tight, [a, b])))
+    }
+  }
+}
+
+fn everywhere_in(area: Rect, picture: Str) -> List<Shape> {
+  corners = Shape.select(area, (_, _) => true).squares()
+  corners.map(at => drawn(picture, at.x, at.y)).filter(shape => area.holds(shape.bounds))
+}
