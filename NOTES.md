@@ -21,9 +21,9 @@
 - Distances are straight lines between the nearest points of two squares.
 - Cuts go right through, so foam that one encloses, as inside a ring, counts as cut away.
 - A notch is measured from the tool's side, so it includes the clearance. It goes as near as it can
-  to where the tool balances, and avoids leaving a sliver if there's any other place.
-- A notch may close a narrow jaw. The foam behind it then counts as cut away, so another tool that
-  lies there is marked as a thin spot.
+  to where the tool balances, without leaving a sliver or closing a jaw.
+- If every free place does one or the other, a notch closes a jaw before it leaves a sliver. The foam
+  behind it then counts as cut away, so another tool that lies there is marked as a thin spot.
 - A notch is moved aside if that gives another tool its only place, and nobody loses theirs.
 - Pockets may be too close, or overlap. That's marked, on the template too, and never refused.
 - A silhouette can't leave the drawer, and the drawer can't shrink past one. It may be in pieces.

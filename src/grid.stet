@@ -213,6 +213,11 @@ pub fn Shape.grown(self, distance: Size) -> Shape {
   Shape.select(@bounds.grown(distance), (x, y) => @has(x, y) or @is_near(x, y, distance))
 }
 
+// The squares of the shape, and those of the area.
+pub fn Shape.joined(self, area: Rect) -> Shape {
+  Shape.select(@bounds.joined(area), (x, y) => @has(x, y) or area.has(x, y))
+}
+
 // Reads a picture in which # is a square of the shape. Its first character is at `left`, `top`.
 pub fn Shape.from_picture(left: Int, top: Int, picture: [Text]) -> Shape {
   width = picture.map(line => line.size).max() else 0

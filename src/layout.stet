@@ -189,8 +189,7 @@ fn Cut.new(pocket: Shape, notch: Rect?) -> Cut {
   claim result.is_all_open() and result.opens_no_more()
 
   area = notch else return Cut { pocket, notch, opening: pocket }
-  both = Shape.select(pocket.bounds.joined(area), (x, y) => pocket.has(x, y) or area.has(x, y))
-  Cut { pocket, notch, opening: foam.without_islands(both) }
+  Cut { pocket, notch, opening: foam.without_islands(pocket.joined(area)) }
 }
 
 // A thin wall between two cuts is marked on both of its sides.

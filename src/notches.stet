@@ -90,28 +90,55 @@ pub fn find(seats: [Seat], sheet: Rect, finger: Span, wall: Size) -> List<Rect?>
   places = List.filled_by(seats.size, index => places_for(seats, index, sheet, finger, wall))
   var notches: List<Rect?> = List.filled(seats.size, none)
   for index, seat in seats {
-    if choose(places[index], seat.pocket, notches, wall) is some(notch) {
+    if choose(still_free(places[index], notches, wall), seat.pocket, wall) is some(notch) {
       notches[index] = notch
-    } else if make_room(seats, places, notches, index, wall) is some(rearranged) {
+    } else if make_room(places, notches, index, wall) is some(rearranged) {
       notches = rearranged
     }
   }
 
-  // Moving a notch aside may have freed a place for a seat that had already been passed over.
+  // Moving a notch may free a place for a seat that has none, or a worse one.
+  loop {
+    invariant are_from(notches, places) and are_apart(notches, wall)
+
+    if not improve(seats, places, edit notches, wall) { return notches }
+  }
+}
+
+// Gives each seat its best free place, if it has no notch or that place does less damage. Returns
+// whether anything changed.
+fn improve(seats: [Seat], places: [List<Rect>], edit notches: List<Rect?>, wall: Size) -> Bool {
+  proved require seats.size == places.size and every own in places { have_squares(own) }
+  proved require are_from(notches, places) and are_apart(notches, wall)
+  claim are_from(notches, places) and are_apart(notches, wall)
+  claim result or every index, found in notches {
+    if found is none {
+      every place in places[index] { is_blocked(place, notches, wall) }
+    }
+  }
+
+  var has_changed = false
   for index, seat in seats {
     invariant are_from(notches, places) and are_apart(notches, wall)
-    invariant every done in 0..index {
+    invariant has_changed or every done in 0..index {
       if notches[done] is none {
         every place in places[done] { is_blocked(place, notches, wall) }
       }
     }
 
-    if notches[index] is none {
-      notches[index] = choose(places[index], seat.pocket, notches, wall)
+    var others = copy notches
+    others[index] = none
+    best = choose(still_free(places[index], others, wall), seat.pocket, wall) else continue
+    if notches[index] is some(current)
+        and Int(damage(current, seat.pocket, wall)) <= Int(damage(best, seat.pocket, wall)) {
+      continue
     }
+
+    notches[index] = best
+    has_changed = true
   }
 
-  notches
+  has_changed
 }
 
 // Every notch for a seat that keeps clear of the edge and the other pockets. A tool lifts most
@@ -213,21 +240,41 @@ fn clashes(notch: Rect, other: Rect?, wall: Size) -> Bool {
   notch.is_near(nearest.x, nearest.y, wall)
 }
 
-// The first place that's clear of the notches so far, preferring one that leaves no sliver.
-fn choose(places: [Rect], pocket: Shape, notches: [Rect?], wall: Size) -> Rect? {
+// The places that are clear of the notches so far.
+fn still_free(places: [Rect], notches: [Rect?], wall: Size) -> List<Rect> {
   proved require have_squares(places)
   proved require every found in notches {
     if found is some(taken) { taken.has_a_square() }
   }
 
-  claim if result is some(place) {
-    places.has(place) and not is_blocked(place, notches, wall)
-  } else {
-    every place in places { is_blocked(place, notches, wall) }
+  claim every place: Rect {
+    result.has(place) == (places.has(place) and not is_blocked(place, notches, wall))
   }
 
-  free = places.filter(place => not notches.any(other => clashes(place, other, wall)))
-  free.first_where(place => not adds_sliver(place, pocket, wall)) else free.first()
+  places.filter(place => not notches.any(other => clashes(place, other, wall)))
+}
+
+// The first of the places that do the least damage.
+fn choose(places: [Rect], pocket: Shape, wall: Size) -> Rect? {
+  claim if result is some(place) { places.has(place) } else { places.is_empty() }
+
+  var best = places.first(), least = Damage.sliver
+  for place in places {
+    done = damage(place, pocket, wall)
+    if done is :harmless { return place }
+    if Int(done) < Int(least) { (best, least) = (place, done) }
+  }
+
+  best
+}
+
+// What a notch does to the foam round its own pocket, from best to worst.
+type Damage = harmless | loose_foam | sliver
+
+fn damage(notch: Rect, pocket: Shape, wall: Size) -> Damage {
+  if adds_sliver(notch, pocket, wall) { return :sliver }
+  cut = pocket.joined(notch)
+  if foam.without_islands(cut) == cut { :harmless } else { :loose_foam }
 }
 
 fn adds_sliver(notch: Rect, pocket: Shape, wall: Size) -> Bool {
@@ -238,13 +285,8 @@ fn adds_sliver(notch: Rect, pocket: Shape, wall: Size) -> Bool {
 }
 
 // Finds a seat a notch by moving the ones in its way, if each of those has somewhere else to go.
-fn make_room(
-  seats: [Seat],
-  places: [List<Rect>],
-  notches: [Rect?],
-  index: Size,
-  wall: Size,
-) -> List<Rect?>? {
+// Damage is too slow to weigh in every trial, so that's left to `improve`.
+fn make_room(places: [List<Rect>], notches: [Rect?], index: Size, wall: Size) -> List<Rect?>? {
   proved require are_from(notches, places) and are_apart(notches, wall)
   proved require every own in places { have_squares(own) }
   claim if result is some(moved) { are_from(moved, places) and are_apart(moved, wall) }
@@ -253,11 +295,11 @@ fn make_room(
     var trial = notches.map(other => if clashes(place, other, wall) { none } else { other })
     trial[index] = place
     var is_anyone_left_out = false
-    for other, seat in seats {
+    for other, own in places {
       invariant are_from(trial, places) and are_apart(trial, wall)
 
       if notches[other] is none or trial[other] is not none { continue }
-      trial[other] = choose(places[other], seat.pocket, trial, wall)
+      trial[other] = still_free(own, trial, wall).first()
       if trial[other] is none { is_anyone_left_out = true }
     }
 
