@@ -128,7 +128,7 @@ fn labels_in(picture: Str, square_mm: Int) -> List<Label> {
 }
 
 fn half_squares(element: Str, attribute: Str, square_mm: Int) -> Int {
-  mm = between(element, " {attribute}=\"", "\"").to_float() else panic("it isn't a number")
+  mm = number_in(element, attribute)
   (2.0 * mm / F64(square_mm)).round().to_int() else panic("it isn't finite")
 }
 
@@ -182,4 +182,22 @@ test "a whole template, for a tool that's stuck and too near the edge" {
     </svg>
 
     """
+}
+
+fn number_in(element: Str, attribute: Str) -> F64 {
+  between(element, " {attribute}=\"", "\"").to_float() else panic("it isn't a number")
+}
+
+// 2.5 mm is 7 points.
+fn expect_to_be_readable(picture: Str) {
+  for element in picture.split('<') {
+    if element.contains(" font-size=") { expect number_in(element, "font-size") >= 2.5 }
+  }
+}
+
+test "the name of a thin tool that lies on a slant can be read" {
+  var made = drawer_of(sizes.usual, [])
+  scriber = Shape.select(Rect.at(10, 10, 21, 20), (x, y) => 0 <= x - y <= 1)
+  made.put(0, "Scriber, carbide tip", scriber)
+  expect_to_be_readable(svg(Layout.new(made)))
 }
