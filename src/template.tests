@@ -201,3 +201,14 @@ test "the name of a thin tool that lies on a slant can be read" {
   made.put(0, "Scriber, carbide tip", scriber)
   expect_to_be_readable(svg(Layout.new(made)))
 }
+
+test "every name is on the template, and can be read" (sample: Sample, length: u8) {
+  var made = sample.drawer()
+  for index, tool in copy made.tools {
+    made.put(index, tool.name + "n".repeat(length), tool.silhouette)
+  }
+
+  picture = svg(Layout.new(made))
+  expect_to_be_readable(picture)
+  for tool in made.tools { expect picture.contains(tool.name) }
+}
