@@ -30,6 +30,7 @@
 - Each tool and wrong pocket has one mix-up. Its fit avoids the notch if it can, and then a flip.
 - The problems screen scrolls to the fit or the marks, even in a pocket that's larger than the screen.
 - On the template, a name is centered on its tool's longest row or column, with any "(no notch)".
+  If that needs letters under 2.5 mm, the tool gets a number, and the words go below the sheet.
 - Two tools can't have the same name, even in different cases.
 - Sizes are whole squares. A square is 1 to 100 mm, the drawer up to 1,000 squares each way, the
   clearance 0 to 50, and the thickness and the notch 1 to 50.

@@ -1,5 +1,7 @@
 // The cutting template: an SVG picture at true size, whose unit is a millimeter.
 import markup
+import unicode
+import ./drawer { Tool }
 import ./fit { Placement }
 import ./grid { Rect, Shape }
 import ./layout { Layout }
@@ -9,13 +11,22 @@ import ./problems
 const margin = 10
 const caption_width = 180
 const caption_height = 12
+const caption_letters = 4
+const line_height = 6
+const smallest_letters = 2.5
 const largest_letters = 7.0
+
+// Words that are too long for their tool go below the sheet, in `key_line`.
+data Lettering { on_tool: Html, key_line: Text? }
 
 pub fn svg(laid_out: Layout) -> Text {
   chosen = laid_out.drawer.sizes
   (width, depth, square_mm) = (chosen.in_mm(:width), chosen.in_mm(:depth), chosen.square_mm)
-  page_width = max(width, caption_width) + 2 * margin
-  page_height = depth + caption_height + 2 * margin
+  labels = List.filled_by(laid_out.cuts.size, index => label(laid_out, index))
+  key = labels.filter_map(made => made.key_line)
+  key_width = key.map(line => caption_length(line)).max() else 0
+  page_width = max(width, max(caption_width, key_width)) + 2 * margin
+  page_height = depth + caption_height + key.size * line_height + 2 * margin
   cuts = laid_out.cuts.map(cut => path(cut.opening, square_mm))
   thin_spots = laid_out.thin_spots.map(spot => path(spot.marked, square_mm))
   summary = problems.summary(problems.list(laid_out))
@@ -27,11 +38,11 @@ pub fn svg(laid_out: Layout) -> Text {
     <rect width="{width}" height="{depth}"/>{cuts}
     </g>
     <g id="labels" fill="blue" text-anchor="middle" dominant-baseline="central">
-    {labels(laid_out)}
+    {labels.map(made => made.on_tool)}
     </g>
-    <g id="caption" font-size="4">
+    <g id="caption" font-size="{caption_letters}">
     <text y="{depth + 8}">Print at 100%, and check that the sheet is {width} x {depth} mm. Cut on the red lines.</text>
-    <text y="{depth + 14}">{summary}. Any thin spots are orange.</text>
+    <text y="{depth + 14}">{summary}. Any thin spots are orange.</text>{lines_below(depth + 14, key)}
     </g>
     </svg>
 
@@ -48,16 +59,23 @@ fn path(shape: Shape, square_mm: Int) -> Html {
   "<path d=\"{steps.join("")}\"/>"
 }
 
-fn labels(laid_out: Layout) -> List<Html> {
-  List.filled_by(laid_out.cuts.size, index => {
-    tool = laid_out.drawer.tools[index]
-    warning = if laid_out.cuts[index].notch is none { " (no notch)" } else { "" }
-    label(tool.name + warning, tool.silhouette, F64(laid_out.drawer.sizes.square_mm))
-  })
+fn lines_below(top: Int, lines: [Text]) -> List<Html> {
+  List.filled_by(
+    lines.size,
+    row => "<text y=\"{top + (row + 1) * line_height}\">{lines[row]}</text>",
+  )
 }
 
-// Writes the words along the tool's longest row or column.
-fn label(words: Str, tool: Shape, square_mm: F64) -> Html {
+// How long the words are in letters 1 mm tall. A letter is about 0.6 times as wide as it's tall.
+fn length(words: Str) -> F64 { 0.6 * F64(unicode.display_width(words)) }
+
+// This allows for the widest letters, so that the page never cuts a name short.
+fn caption_length(line: Str) -> Int { line.char_count() * caption_letters }
+
+// Writes a tool's name along its longest row or column, or its number if the name won't fit.
+fn label(laid_out: Layout, index: Size) -> Lettering {
+  Tool { name, silhouette: tool } = laid_out.drawer.tools[index]
+  square_mm = F64(laid_out.drawer.sizes.square_mm)
   across = longest_run(tool)
 
   // A pose turns about the middle of the square at 0, 0, and SVG about its corner, so dx makes up
@@ -67,9 +85,16 @@ fn label(words: Str, tool: Shape, square_mm: F64) -> Html {
   x = F64(run.left + run.right) / 2.0 * square_mm
   y = (F64(run.top) + 0.5) * square_mm
 
-  // A letter is about 0.6 times as wide as it's tall.
-  size = min(largest_letters, F64(run.width()) * square_mm / (0.6 * F64(words.char_count())))
-  "<text transform=\"rotate({angle})\" x=\"{x}\" y=\"{y}\" font-size=\"{size.to_fixed(1)}\">{words}</text>"
+  room = F64(run.width()) * square_mm
+  words = if laid_out.cuts[index].notch is none { "{name} (no notch)" } else { name }
+  number = "[{index + 1}]"
+  is_too_long = length(words) * smallest_letters > room
+  shown = if is_too_long { number } else { words }
+  size = (room / length(shown)).clamp(smallest_letters, largest_letters).to_fixed(1)
+  Lettering {
+    on_tool: "<text transform=\"rotate({angle})\" x=\"{x}\" y=\"{y}\" font-size=\"{size}\">{shown}</text>",
+    key_line: if is_too_long { "{number} {words}" } else { none },
+  }
 }
 
 // The longest unbroken row of squares. Of several, it's the middle one.

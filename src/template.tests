@@ -120,11 +120,22 @@ fn labels_in(picture: Str, square_mm: Int) -> List<Label> {
     expect turn == "rotate(0)" or turn == "rotate(-90)"
     is_upright = turn == "rotate(-90)"
     Label {
-      words: between(element, ">", "<"),
+      words: spelled_out(between(element, ">", "<"), picture),
       middle: if is_upright { (y, -x) } else { (x, y) },
       is_upright,
     }
   })
+}
+
+// Looks a number up in the key, whose line for it has to be on the page.
+fn spelled_out(shown: Str, picture: Str) -> Text {
+  if not shown.starts_with("[") { return shown }
+  caption = between(picture, `id="caption"`, "</g>")
+  line = caption.split('<').first_where(element => element.contains(">{shown} "))
+    else panic("the key lacks {shown}")
+  page = between(picture, `viewBox="`, `"`).words().filter_map(word => word.to_float())
+  expect number_in(line, "y") < page[1] + page[3]
+  between(line, ">{shown} ", "<")
 }
 
 fn half_squares(element: Str, attribute: Str, square_mm: Int) -> Int {
@@ -210,5 +221,18 @@ test "every name is on the template, and can be read" (sample: Sample, length: u
 
   picture = svg(Layout.new(made))
   expect_to_be_readable(picture)
-  for tool in made.tools { expect picture.contains(tool.name) }
+  found = labels_in(picture, made.sizes.square_mm)
+  for index, tool in made.tools {
+    expect found[index].words.trim_suffix(" (no notch)") == tool.name
+  }
+}
+
+test "names that are too long for their tools are listed below the sheet, on a larger page" {
+  var made = drawer_of(small, [drawn("####", 8, 5)])
+  made.put(1, "Bit & holder", drawn("#", 3, 5))
+  made.put(2, "W".repeat(96), drawn("#", 16, 5))
+  picture = svg(Layout.new(made))
+  expect [">A<", ">[2]<", ">[3]<"].all(shown => picture.contains(shown))
+  expect picture.contains(`<text y="80">[2] Bit &amp; holder</text><text y="86">[3] WWW`)
+  expect picture.contains(`width="420mm" height="104mm"`)
 }
