@@ -47,6 +47,11 @@ fn User.cells(self) -> List<List<Cell>> {
   })))
 }
 
+pub fn User.sees(self, ink: Ink) -> Bool {
+  color: Color = :numbered(ink.shade)
+  @cells().any(row => row.any(cell => cell.upper == color or cell.lower == color))
+}
+
 // Checks the color of every square in the first 50 columns and 15 rows of the sheet's picture. At
 // the normal zoom, a thin spot takes up both halves of its character.
 pub fn User.expect_to_see(self, ink_at: fn(Int, Int) -> Ink) {

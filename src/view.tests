@@ -1,4 +1,5 @@
 import ./drawer_file
+import ./grid { Shape }
 import ./samples { Sample, drawer_of, drawn, small }
 import ./sizes { Sizes }
 import ./user { User }
@@ -96,4 +97,12 @@ test "the title counts the problems, and each tool is listed with its worst" (sa
 test "a tool whose only problem is its notch is listed as stuck" {
   leader = User.new(drawer_of(Sizes { ..small, finger: 11 }, [drawn("###", 5, 5)]))
   expect leader.screen.lines()[2].contains("stuck")
+}
+
+test "a try square that's larger than the screen is in view when it's chosen or redrawn" {
+  square = Shape.select(Rect.at(20, 20, 200, 150), (x, y) => x < 40 or y < 40)
+  var leader =
+    User.new(drawer_of(Sizes { ..small, square_mm: 1, width: 400, depth: 300 }, [square]))
+  leader.press(each("", "d"))
+  expect leader.sees(:chosen_tool)
 }
