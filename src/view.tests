@@ -106,3 +106,19 @@ test "a try square that's larger than the screen is in view when it's chosen or 
   leader.press(each("", "d"))
   expect leader.sees(:chosen_tool)
 }
+
+// These are all the shapes that a square's sides can make: bars, Ls, Us and a frame.
+test "some of the chosen tool is in view at every zoom, whatever its shape and size" {
+  (sides, size) = (each(1..16), each(10, 45, 120))
+  area = Rect.at(50, 50, size, size)
+  tool = Shape.select(area, (x, y) => {
+    is_on = [x == area.left, y == area.top, x == area.right - 1, y == area.bottom - 1]
+    [0, 1, 2, 3].any(side => is_on[side] and ((sides >> side) & 1) == 1)
+  })
+
+  var leader = User.new(drawer_of(Sizes { ..small, width: 300, depth: 300 }, [tool]))
+  for keys in ["", "L", "z", "r", "z", "d"] {
+    leader.press(keys)
+    expect leader.sees(:chosen_tool)
+  }
+}
