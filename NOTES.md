@@ -28,7 +28,7 @@
 - Pockets may be too close, or overlap. That's marked, on the template too, and never refused.
 - A silhouette can't leave the drawer, and the drawer can't shrink past one. It may be in pieces.
 - Each tool and wrong pocket has one mix-up. Its fit avoids the notch if it can, and then a flip.
-- The problems screen scrolls to the fit or the marks, even in a pocket that's larger than the screen.
+- The screens scroll to the chosen tool, the fit or the marks, even in a pocket that's too large to show.
 - On the template, a name is centered on its tool's longest row or column, with any "(no notch)".
   If that needs letters under 2.5 mm, the tool gets a number, and the words go below the sheet.
 - Two tools can't have the same name, even in different cases.

@@ -147,6 +147,12 @@ pub fn Shape.squares(self) -> List<Square> {
   squares
 }
 
+// Its nearest square to the middle of its bounds, which may be blank.
+pub fn Shape.middle(self) -> Square {
+  Square { x, y } = @bounds.middle()
+  @squares().min_by(at => (at.x - x).abs() + (at.y - y).abs()) else panic("the shape has a square")
+}
+
 // The same squares with no blank margin in its bounds, or none if it has no squares.
 pub fn Shape.trimmed(self) -> Shape? {
   claim (result is not none) == @has_a_square()

@@ -19,7 +19,7 @@ pub fn Sketch.blank(sheet: Rect, near: Square) -> Sketch {
 }
 
 pub fn Sketch.of(sheet: Rect, drawing: Shape) -> Sketch {
-  Sketch { drawing, cursor: drawing.bounds.middle(), sheet }
+  Sketch { drawing, cursor: drawing.middle(), sheet }
 }
 
 // The square under the cursor, or all of the box.

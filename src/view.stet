@@ -48,16 +48,10 @@ fn arranging_screen(edit state: App) {
   drawer_keys(edit state)
 
   (laid_out, selected) = (state.layout, state.selected)
-  focus = if laid_out.cuts.get(selected) is some(cut) {
-    cut.pocket.bounds.grown(laid_out.drawer.sizes.finger + laid_out.drawer.sizes.wall)
-  } else {
-    Rect.at(0, 0, 1, 1)
-  }
-
   widgets.sheet_with_panel(
     edit state.camera,
     laid_out.drawer.sheet(),
-    [focus],
+    areas_to_show(laid_out.value, selected),
     (edit shown) => widgets.paint_layout(edit shown, laid_out.value, selected),
     "Tools",
     () => tool_list(laid_out.value, selected),
@@ -65,6 +59,15 @@ fn arranging_screen(edit state: App) {
 
   if not laid_out.cuts.is_empty() { widgets.key_hints(tool_hints) }
   widgets.key_hints(drawer_hints)
+}
+
+// The pocket with room for its notch, and a part of the tool, since the first may not fit on the
+// screen.
+fn areas_to_show(laid_out: Layout, selected: Size) -> List<Rect> {
+  cut = laid_out.cuts.get(selected) else return [Rect.at(0, 0, 1, 1)]
+  middle = laid_out.drawer.tools[selected].silhouette.middle()
+  room = laid_out.drawer.sizes.finger + laid_out.drawer.sizes.wall
+  [cut.pocket.bounds.grown(room), Rect.at(middle.x, middle.y, 1, 1).grown(5)]
 }
 
 fn tool_list(laid_out: Layout, selected: Size) {
