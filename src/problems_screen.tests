@@ -1,5 +1,6 @@
 import ./drawer { Drawer }
 import ./fit { Pose }
+import ./grid { Shape }
 import ./samples { Sample, drawer_of, drawn, pair_of_hooks, small }
 import ./sizes { Sizes }
 import ./user { User }
@@ -96,4 +97,13 @@ test "a thin spot is in view even if its marks are further apart than the screen
   expect_to_show_each_problem(drawer_of(Sizes { ..small, width: 202 }, [
     drawn("#".repeat(200), 1, 5),
   ]))
+}
+
+test "a round socket's sliver is blamed on its notch, since its drawing has no gap" {
+  socket =
+    Shape.select(Rect.at(50, 50, 20, 20), (x, y) => (F64(x) - 59.5).hypot(F64(y) - 59.5) <= 10.0)
+  fine = Sizes { square_mm: 1, width: 400, depth: 300, clearance: 2, wall: 10, finger: 20 }
+  var leader = User.new(drawer_of(fine, [socket]))
+  leader.press("p")
+  expect leader.panel().contains("notch") and not leader.panel().contains("Fill in")
 }
