@@ -4,6 +4,7 @@ import ./grid { Shape }
 import ./samples { Sample, drawer_of, drawn, pair_of_hooks, small }
 import ./sizes { Sizes }
 import ./user { User }
+import ./foam
 
 test "a mix-up is shown with the tool lying in the wrong pocket" {
   tools = [drawn("####", 3, 3), drawn("# # # # #", 12, 3)]
@@ -99,11 +100,36 @@ test "a thin spot is in view even if its marks are further apart than the screen
   ]))
 }
 
+fn disc(across: Int) -> Shape {
+  radius = F64(across) / 2.0
+  middle = 49.5 + radius
+  Shape.select(
+    Rect.at(50, 50, across, across),
+    (x, y) => (F64(x) - middle).hypot(F64(y) - middle) <= radius,
+  )
+}
+
 test "a round socket's sliver is blamed on its notch, since its drawing has no gap" {
-  socket =
-    Shape.select(Rect.at(50, 50, 20, 20), (x, y) => (F64(x) - 59.5).hypot(F64(y) - 59.5) <= 10.0)
   fine = Sizes { square_mm: 1, width: 400, depth: 300, clearance: 2, wall: 10, finger: 20 }
-  var leader = User.new(drawer_of(fine, [socket]))
+  var leader = User.new(drawer_of(fine, [disc(20)]))
   leader.press("p")
   expect leader.panel().contains("notch") and not leader.panel().contains("Fill in")
+}
+
+test "she's only told to fill in a gap if the pocket has that sliver without its notch" {
+  (round, is_slotted) = (disc(each(6..=16)), each(false, true))
+  tool = Shape.select(round.bounds, (x, y) => round.has(x, y) and not (is_slotted and x == 53))
+  chosen = Sizes {
+    ..sizes.usual,
+    width: 100,
+    depth: 100,
+    clearance: each(0, 2),
+    finger: each(4, 10, 16),
+  }
+
+  var leader = User.new(drawer_of(chosen, [tool]))
+  leader.press("p")
+  own = foam.slivers(leader.state.layout.cuts[0].pocket, chosen.wall).squares()
+  has_gap = leader.state.layout.thin_spots.any(spot => own.any(at => spot.marked.has(at.x, at.y)))
+  expect leader.panel().contains("Fill in") == has_gap
 }
