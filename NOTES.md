@@ -7,6 +7,16 @@
   wrench's jaws? We say yes, since foam tears there too.
 - **Is one notch enough for a tool?** We say yes.
 - **Are two identical tools a mix-up?** We follow the spec to the letter, and report them.
+- **May a tool's only notch be in a hole in the tool?** We say yes, as for a roll of tape. But if a
+  solid tool is drawn as an outline and not filled, its notch goes inside, so the template has none
+  and nothing warns. The alternative is to keep every notch outside.
+- **Should a drawing in several pieces get a warning?** We give none. A stray square counts as part of
+  the tool, so it can hide a real mix-up.
+- **Should the search move a whole chain of notches?** We only move those that are directly in the
+  way. So in a tight row of four sockets, the last one drawn can be flagged as having no notch, though
+  all four get one if they're drawn in the other order. A fuller search would slow each move.
+- **May a notch be widened to remove its own sliver?** We keep it square and mark the sliver. So on a
+  1 mm grid, a round 20 mm socket has a thin spot with a 20 mm notch, and none with an 18 mm one.
 
 ## Rules that must always hold
 1. Every tool goes into its own pocket, with the clearance that I chose all round it.
@@ -35,5 +45,6 @@
 - Sizes are whole squares. A square is 1 to 100 mm, the drawer up to 1,000 squares each way, the
   clearance 0 to 50, and the thickness and the notch 1 to 50.
 - Esc keeps a drawing, as Enter does, and one that's unfinished is saved too. Undo lasts for one run.
+- A box isn't part of a drawing until `b` or `d` fills it, so Enter drops one that's still open.
 - If someone else changes drawer.json during a run, it isn't written over. Work that can't be saved
   is flagged on the screen, and printed as JSON at the end, with exit code 1.

@@ -19,10 +19,12 @@ squares at a time.
 1. `s` sets the sizes: the drawer, the clearance, the foam's thickness, the notch and the grid.
    Choose the grid first, since the others and your drawings are measured in its squares.
 2. `n` names a new tool and starts its drawing. Space inks a square, `d` puts the pen down or lifts
-   it, `b` draws a box, `f` fills an outline and `e` erases. Enter finishes.
+   it, `b` starts a box and then fills it, `f` fills an outline and `e` erases. Enter finishes. Fill
+   a solid tool's outline, or it's taken for a ring, and may get its notch inside.
 3. Tab chooses a tool, the arrows move it, `r` turns it, and `f` and `v` flip it. `z` zooms, and `u`
    undoes. Pockets are brown or yellow, notches are green, and thin spots are a red `!`.
 4. `p` goes through the problems. For a mix-up, it shows the tool lying in the wrong pocket.
+   On a terminal without colors, press `z` until the view is close, to tell the two apart.
 
 ## What's proved
 These hold for every layout that the program works out, at any size. The main claims are on `Layout`
@@ -34,10 +36,11 @@ in src/layout.stet, and on `list` in src/problems.stet.
   foam's edge, that square is marked. So is the foam between two squares of the same cut that are
   that near, if they're in one row or column, or have only foam in the rectangle between them.
   Nothing else is marked, and each mark has the right tool and cause.
-- **Notches.** Each is a finger-sized square that lies against its tool's side, and not under the
-  tool. It keeps the chosen thickness from the edge, and from other tools' pockets and notches. A
-  tool only goes without if no such place is left, with the other notches where they are. This
-  doesn't count the foam that falls out when a notch closes a jaw, but a thin spot there is marked.
+- **Notches.** Each is a finger-sized square that isn't under its tool, and lies against at least
+  one square of it, perhaps in a hole. It keeps the chosen thickness from the edge, and from other
+  tools' pockets and notches. A tool only goes without if no such place is left, with the other
+  notches where they are. This doesn't count the foam that falls out when a notch closes a jaw, but a
+  thin spot there is marked.
 - **Mix-ups.** If a tool fits wholly in another's cut, at any quarter turn, flipped or not, and at any
   position on the grid, that's found. Each fit puts all of the tool inside the other's pocket, or
   inside its whole cut if it says that it uses the notch.
@@ -58,15 +61,18 @@ Most of these run on generated drawers: crowded ones of 20 by 12 squares, and la
 
 - **The template** is read back. Its lines follow each cut's outline once and go nowhere else, at
   true size on all 100 grids, and for every shape of up to 4 by 4 squares. Each label is centered on
-  its tool, and says if that has no notch. No test draws it with an SVG viewer.
+  its tool, in letters of at least 2.5 mm, and says if that has no notch. A name that won't fit is
+  listed below the sheet by its number. No test draws it with an SVG viewer.
 - **The words and counts.** Each problem is counted once, and names the right tools. Turning a tool
   as the words say gives the fit, in all eight poses. The pictures in mix-ups.txt read back as the fits.
-- **The screens** show each cut, tool, mark and fit on the right squares, and scroll to each problem.
-  The zoom that shows the whole drawer only has a few examples. Warnings are fresh after any keys.
+- **The screens** show each cut, tool, mark and fit on the right squares, and scroll to each problem
+  and to the chosen tool. The zoom that shows the whole drawer only has a few examples.
+  Warnings are fresh after any keys.
 - That foam which a pocket or a notch encloses is counted as cut away.
-- Which of its places a notch takes, and moving one aside. The search doesn't try every combination,
-  so in a tight drawer it may flag a tool that could have had a notch.
+- Which of its places a notch takes, and moving one aside. It only closes a jaw or leaves a sliver if
+  every free place would. The search doesn't try every combination, so in a tight drawer it may flag
+  a tool that could have had a notch.
 - Drawing, undo, and that a tool keeps its shape when it's moved or turned.
 - Saving, including a failing disk, a kill, a damaged file and several runs on one drawer.
 
-With 40 tools, a move takes about 0.01 s on the usual 5 mm grid, and 0.4 s on a 1 mm one.
+With 40 tools, a move takes about 0.01 s on the usual 5 mm grid, and 0.5 s on a 1 mm one.
