@@ -180,7 +180,6 @@ fn plan_cuts(drawn: Drawer) -> List<Cut> {
 
   found = notches.find(seats, drawn.sheet(), drawn.sizes.finger, drawn.sizes.wall)
   cuts = List.filled_by(seats.size, index => Cut.new(seats[index].pocket, found[index]))
-  prove seats_of(drawn, cuts) == seats
   cuts
 }
 

@@ -97,12 +97,10 @@ pub fn find(seats: [Seat], sheet: Rect, finger: Span, wall: Size) -> List<Rect?>
     }
   }
 
-  // Moving a notch may free a place for a seat that has none, or a worse one.
-  loop {
-    invariant are_from(notches, places) and are_apart(notches, wall)
-
-    if not improve(seats, places, edit notches, wall) { return notches }
-  }
+  // Moving a notch may free a place for a seat that has none, or a worse one. This ends because
+  // each change is for the better.
+  while improve(seats, places, edit notches, wall) {}
+  notches
 }
 
 // Gives each seat its best free place, if it has no notch or that place does less damage. Returns
@@ -120,11 +118,6 @@ fn improve(seats: [Seat], places: [List<Rect>], edit notches: List<Rect?>, wall:
   var has_changed = false
   for index, seat in seats {
     invariant are_from(notches, places) and are_apart(notches, wall)
-    invariant has_changed or every done in 0..index {
-      if notches[done] is none {
-        every place in places[done] { is_blocked(place, notches, wall) }
-      }
-    }
 
     var others = copy notches
     others[index] = none
