@@ -1,20 +1,11 @@
 # Notes
 
 ## Open questions about the spec
-- **Is a notch part of its pocket when looking for mix-ups?** We say yes, since a longer wrench can
-  lie with its end in a shorter one's notch. Such a mix-up is reported as using the notch.
-- **Does the chosen thickness also apply at the foam's edge, and inside one pocket,** as between a
-  wrench's jaws? We say yes, since foam tears there too.
-- **Is one notch enough for a tool?** We say yes.
-- **Are two identical tools a mix-up?** We follow the spec to the letter, and report them.
 - **May a tool's only notch be in a hole in the tool?** We say yes, as for a roll of tape. But if a
   solid tool is drawn as an outline and not filled, its notch goes inside, so the template has none
   and nothing warns. The alternative is to keep every notch outside.
 - **Should a drawing in several pieces get a warning?** We give none. A stray square counts as part of
   the tool, so it can hide a real mix-up.
-- **Should the search move a whole chain of notches?** We only move those that are directly in the
-  way. So in a tight row of four sockets, the last one drawn can be flagged as having no notch, though
-  all four get one if they're drawn in the other order. A fuller search would slow each move.
 - **May a notch be widened to remove its own sliver?** We keep it square and mark the sliver. So on a
   1 mm grid, a round 20 mm socket has a thin spot with a 20 mm notch, and none with an 18 mm one.
 
@@ -29,14 +20,19 @@
 
 ## Other rules
 - Distances are straight lines between the nearest points of two squares.
+- The chosen thickness also applies at the foam's edge, and inside one pocket, as between jaws.
 - Cuts go right through, so foam that one encloses, as inside a ring, counts as cut away.
+- One notch is enough for a tool.
 - A notch is measured from the tool's side, so it includes the clearance. It goes as near as it can
   to where the tool balances, without leaving a sliver or closing a jaw.
 - If every free place does one or the other, a notch closes a jaw before it leaves a sliver. The foam
   behind it then counts as cut away, so another tool that lies there is marked as a thin spot.
-- A notch is moved aside if that gives another tool its only place, and nobody loses theirs.
+- A notch is moved aside if that gives another tool its only place, and nobody loses theirs. The
+  search needn't move a chain of notches, since it errs toward a warning.
 - Pockets may be too close, or overlap. That's marked, on the template too, and never refused.
 - A silhouette can't leave the drawer, and the drawer can't shrink past one. It may be in pieces.
+- A notch counts in a mix-up, which is then reported as using the notch.
+- Two identical tools are reported as mix-ups.
 - Each tool and wrong pocket has one mix-up. Its fit avoids the notch if it can, and then a flip.
 - The screens scroll to the chosen tool, the fit or the marks, even in a pocket that's too large to show.
 - On the template, a name is centered on its tool's longest row or column, with any "(no notch)".
