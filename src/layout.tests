@@ -1,5 +1,6 @@
 import ./grid { Square }
-import ./samples { Sample, drawer_of, drawn, small }
+import ./problems
+import ./samples { Sample, drawer_of, drawn, erased, hollow, small, solid }
 import ./sizes { Sizes }
 
 fn pairs(made: Layout) -> List<(Size, Size, Bool)> {
@@ -173,4 +174,19 @@ test "no notch does needless damage, wherever two tools lie in a tight drawer" {
 fn everywhere_in(area: Rect, picture: Str) -> List<Shape> {
   corners = Shape.select(area, (_, _) => true).squares()
   corners.map(at => drawn(picture, at.x, at.y)).filter(shape => area.holds(shape.bounds))
+}
+
+test "a meter that's drawn as an outline, even with a gap, gets its notch outside" {
+  whole = hollow(Rect.at(10, 7, 16, 8))
+  meter = each(whole, erased(whole, Rect.at(10, 10, 1, 1)))
+  made = Layout.new(drawer_of(Sizes { ..sizes.usual, width: 40, depth: 22 }, [meter]))
+  expect problems.list(made).is_empty()
+  expect made.cuts[0].opening.squares().size == 192
+  expect made.cuts[0].opening == solid(Rect.at(9, 6, 18, 10)).joined(Rect.at(16, 3, 4, 3))
+}
+
+test "a clearance that's as wide as a finger needs nothing more cut" {
+  roomy = Sizes { ..sizes.usual, width: 40, depth: 30, clearance: 4 }
+  made = Layout.new(drawer_of(roomy, [solid(Rect.at(12, 12, 10, 2))]))
+  expect problems.list(made).is_empty() and made.cuts[0].opening == made.cuts[0].pocket
 }

@@ -10,6 +10,15 @@ pub fn drawn(picture: Str, left: Int = 0, top: Int = 0) -> Shape {
   Shape.from_picture(left, top, picture.words().map(row => "{row}"))
 }
 
+pub fn solid(area: Rect) -> Shape { Shape.select(area, (_, _) => true) }
+
+// The squares along a rectangle's four sides.
+pub fn hollow(area: Rect) -> Shape { Shape.select(area, (x, y) => not area.grown(-1).has(x, y)) }
+
+pub fn erased(shape: Shape, area: Rect) -> Shape {
+  Shape.select(shape.bounds, (x, y) => shape.has(x, y) and not area.has(x, y))
+}
+
 pub fn picture_of(shape: Shape) -> Text { shape.picture().join(" ") }
 
 pub type Small = Int where 0 <= it <= 3

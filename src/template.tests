@@ -1,4 +1,4 @@
-import ./samples { Sample, drawer_of, drawn, small }
+import ./samples { Sample, drawer_of, drawn, hollow, small }
 import ./sizes { Sizes }
 
 type Loop = List<(Int, Int)>
@@ -235,4 +235,12 @@ test "names that are too long for their tools are listed below the sheet, on a l
   expect [">A<", ">[2]<", ">[3]<"].all(shown => picture.contains(shown))
   expect picture.contains(`<text y="80">[2] Bit &amp; holder</text><text y="86">[3] WWW`)
   expect picture.contains(`width="420mm" height="104mm"`)
+}
+
+test "an outline with no room for a notch outside it is labeled and counted as having none" {
+  var made = drawer_of(Sizes { ..sizes.usual, width: 22, depth: 14 }, [])
+  made.put(0, "Meter", hollow(Rect.at(3, 3, 16, 8)))
+  picture = svg(Layout.new(made))
+  expect picture.contains(">Meter (no notch)<")
+  expect picture.contains(">0 thin spots, 1 tool without a notch, 0 mix-ups.")
 }
