@@ -17,6 +17,14 @@ pub spec fn is_snug(cut: Shape, tool: Shape, clearance: Int) -> Bool {
   }
 }
 
+// The pocket has all the foam that the tool and its clearance go round.
+pub spec fn has_no_islands(cut: Shape, tool: Shape, clearance: Int) -> Bool {
+  opaque
+  every hole: Shape {
+    if is_snug(hole, tool, clearance) { cut.includes(hole) }
+  }
+}
+
 // Whether a square is cut away, and has foam on one of its four sides.
 pub spec fn is_on_rim(cut: Shape, x: Int, y: Int) -> Bool {
   cut.covers(x, y)
@@ -29,6 +37,7 @@ pub spec fn is_on_rim(cut: Shape, x: Int, y: Int) -> Bool {
 pub fn pocket(silhouette: Shape, clearance: Size) -> Shape {
   claim gives_clearance(result, silhouette, clearance)
   claim is_snug(result, silhouette, clearance)
+  claim has_no_islands(result, silhouette, clearance)
 
   without_islands(silhouette.grown(clearance))
 }

@@ -23,12 +23,14 @@ pub type Layout {
   pub readonly thin_spots: List<ThinSpot>,
   pub readonly mix_ups: List<MixUp>,
 }
-  // Each pocket has just its clearance, and each notch reaches its tool. The opening has all of
-  // both, and nothing else but what they enclose.
+  // Each pocket has just its clearance and what that encloses, and each notch reaches its tool. The
+  // opening has all of both, and nothing else but what they enclose.
   claim has_a_cut_for_each_tool(@drawer, @cuts)
   // Each notch keeps the chosen thickness from the edge, and from other pockets and notches. A tool
   // only goes without if there's no such place left.
   claim has_good_notches(@drawer, @cuts)
+  // A notch takes away foam that would be there without it, unless the clearance is wide enough.
+  claim every cut in @cuts { cut.notch is none or cut.has_room_for_a_finger(@drawer) }
   // A square is marked exactly if the foam is too thin there: between two cuts, inside one or at
   // the edge. Each mark names the right tool and cause.
   claim marks_just_what_is_thin(@thin_spots, @drawer, @cuts)
@@ -46,6 +48,7 @@ spec fn has_a_cut_for_each_tool(drawn: Drawer, cuts: [Cut]) -> Bool {
   cuts.size == drawn.tools.size and every tool, cut in cuts {
     foam.gives_clearance(cut.pocket, drawn.tools[tool].silhouette, drawn.sizes.clearance)
       and foam.is_snug(cut.pocket, drawn.tools[tool].silhouette, drawn.sizes.clearance)
+      and foam.has_no_islands(cut.pocket, drawn.tools[tool].silhouette, drawn.sizes.clearance)
       and cut.is_all_open()
       and cut.opens_no_more()
       and if cut.notch is some(notch) {
@@ -79,6 +82,12 @@ spec fn Cut.is_all_open(self) -> Bool {
         every y in notch.top..notch.bottom { @opening.covers(x, y) }
       }
     }
+}
+
+spec fn Cut.has_room_for_a_finger(self, drawn: Drawer) -> Bool {
+  drawn.sizes.clearance >= drawn.sizes.finger or any x: Int, y: Int {
+    @notch is some(notch) and notch.has(x, y) and @opening.covers(x, y) and not @pocket.covers(x, y)
+  }
 }
 
 // The opening only meets foam at the pocket and the notch.

@@ -190,3 +190,29 @@ test "a clearance that's as wide as a finger needs nothing more cut" {
   made = Layout.new(drawer_of(roomy, [solid(Rect.at(12, 12, 10, 2))]))
   expect problems.list(made).is_empty() and made.cuts[0].opening == made.cuts[0].pocket
 }
+
+// The real tool may be solid wherever its drawing is hollow.
+fn expect_room_for_a_finger(made: Layout) {
+  chosen = made.drawer.sizes
+  if chosen.clearance >= chosen.finger { return }
+  for index, tool in made.drawer.tools {
+    notch = made.cuts[index].notch else continue
+    filled = foam.without_islands(tool.silhouette)
+    expect not notch.has_any((x, y) => filled.has(x, y))
+    expect notch.has_any((x, y) => not filled.is_near(x, y, chosen.clearance))
+    expect made.cuts[index].opening.squares().size > made.cuts[index].pocket.squares().size
+  }
+}
+
+test "each notch gives a finger room outside its tool" (sample: Sample) {
+  expect_room_for_a_finger(Layout.new(sample.drawer()))
+}
+
+// Generated drawers seldom have a ring.
+test "a ring's notch gives a finger room outside it, whatever the sizes" {
+  ring = erased(hollow(Rect.at(10, 10, 14, each(3..=12))), Rect.at(12, 10, each(0..=3), 1))
+  chosen = Sizes { ..sizes.usual, clearance: each(0..=2), finger: each(1..=5) }
+  made = Layout.new(drawer_of(chosen, [ring]))
+  expect made.cuts[0].notch is not none
+  expect_room_for_a_finger(made)
+}
