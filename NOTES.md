@@ -1,9 +1,6 @@
 # Notes
 
 ## Open questions about the spec
-- **May a tool's only notch be in a hole in the tool?** We say yes, as for a roll of tape. But if a
-  solid tool is drawn as an outline and not filled, its notch goes inside, so the template has none
-  and nothing warns. The alternative is to keep every notch outside.
 - **Should a drawing in several pieces get a warning?** We give none. A stray square counts as part of
   the tool, so it can hide a real mix-up.
 - **May a notch be widened to remove its own sliver?** We keep it square and mark the sliver. So on a
@@ -12,7 +9,8 @@
 ## Rules that must always hold
 1. Every tool goes into its own pocket, with the clearance that I chose all round it.
 2. Pockets and notches leave the thickness of foam that I chose, or the thin spot is marked.
-3. Every tool has a notch where my finger reaches its side, or I'm told that it can't be lifted out.
+3. Every tool has room for my finger at its side, which the template really cuts, or I'm told that
+   it can't be lifted out.
 4. If a tool fits in another's pocket, however it's turned or flipped, I'm told.
 5. Every mix-up that I'm shown is real: the tool lies wholly inside that pocket.
 6. The template cuts exactly what was checked, at its true size.
@@ -23,6 +21,8 @@
 - The chosen thickness also applies at the foam's edge, and inside one pocket, as between jaws.
 - Cuts go right through, so foam that one encloses, as inside a ring, counts as cut away.
 - One notch is enough for a tool.
+- If the notch is larger than the clearance, it has a square outside its own pocket, even for a real
+  ring. Foam that the pocket encloses counts as pocket. A tool with no such place has no notch.
 - A notch is measured from the tool's side, so it includes the clearance. It goes as near as it can
   to where the tool balances, without leaving a sliver or closing a jaw.
 - If every free place does one or the other, a notch closes a jaw before it leaves a sliver. The foam

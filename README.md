@@ -19,8 +19,7 @@ squares at a time.
 1. `s` sets the sizes: the drawer, the clearance, the foam's thickness, the notch and the grid.
    Choose the grid first, since the others and your drawings are measured in its squares.
 2. `n` names a new tool and starts its drawing. Space inks a square, `d` puts the pen down or lifts
-   it, `b` starts a box and then fills it, `f` fills an outline and `e` erases. Enter finishes. Fill
-   a solid tool's outline, or it's taken for a ring, and may get its notch inside.
+   it, `b` starts a box and then fills it, `f` fills an outline and `e` erases. Enter finishes.
 3. Tab chooses a tool, the arrows move it, `r` turns it, and `f` and `v` flip it. `z` zooms, and `u`
    undoes. Pockets are brown or yellow, notches are green, and thin spots are a red `!`.
 4. `p` goes through the problems. For a mix-up, it shows the tool lying in the wrong pocket.
@@ -30,17 +29,18 @@ squares at a time.
 These hold for every layout that the program works out, at any size. The main claims are on `Layout`
 in src/layout.stet, and on `list` in src/problems.stet.
 
-- **Pockets.** Each holds its tool, with the chosen clearance all round. Nothing is cut away beyond
-  that, the notch, and any foam that those enclose.
+- **Pockets.** Each holds its tool, with the chosen clearance all round, and any foam that those
+  enclose. Nothing is cut away beyond that, the notch, and any foam that it encloses.
 - **Thin foam.** Wherever one tool's cut is nearer than the chosen thickness to another's, or to the
   foam's edge, that square is marked. So is the foam between two squares of the same cut that are
   that near, if they're in one row or column, or have only foam in the rectangle between them.
   Nothing else is marked, and each mark has the right tool and cause.
 - **Notches.** Each is a finger-sized square that isn't under its tool, and lies against at least
-  one square of it, perhaps in a hole. It keeps the chosen thickness from the edge, and from other
-  tools' pockets and notches. A tool only goes without if no such place is left, with the other
-  notches where they are. This doesn't count the foam that falls out when a notch closes a jaw, but a
-  thin spot there is marked.
+  one square of it. If it's larger than the clearance, it cuts at least one square outside its pocket,
+  so it's never hidden in a ring. It keeps the chosen thickness from the edge, and from other tools'
+  pockets and notches. A tool only goes without if no such place is left, with the other notches
+  where they are. This doesn't count the foam that falls out when a notch closes a jaw, but a thin
+  spot there is marked.
 - **Mix-ups.** If a tool fits wholly in another's cut, at any quarter turn, flipped or not, and at any
   position on the grid, that's found. Each fit puts all of the tool inside the other's pocket, or
   inside its whole cut if it says that it uses the notch.

@@ -5,6 +5,8 @@ import ./foam
 import ./grid { Rect, Shape }
 import ./notches { Seat }
 
+part proofs/layout
+
 // `opening` is all that's cut away for one tool: its pocket, its notch and any foam they enclose.
 pub data Cut { pocket: Shape, notch: Rect?, opening: Shape }
 
@@ -71,8 +73,11 @@ spec fn has_good_notches(drawn: Drawer, cuts: [Cut]) -> Bool {
 spec fn seats_of(drawn: Drawer, cuts: [Cut]) -> [Seat] {
   require cuts.size == drawn.tools.size
 
-  range_list(0, cuts.size)
-    .map(tool => Seat { silhouette: drawn.tools[tool].silhouette, pocket: cuts[tool].pocket })
+  range_list(0, cuts.size).map(tool => Seat {
+    silhouette: drawn.tools[tool].silhouette,
+    pocket: cuts[tool].pocket,
+    clearance: drawn.sizes.clearance,
+  })
 }
 
 spec fn Cut.is_all_open(self) -> Bool {
@@ -158,6 +163,10 @@ pub fn Layout.new(drawn: Drawer) -> Layout {
   claim result.drawer == drawn
 
   cuts = plan_cuts(drawn)
+  prove every tool, cut in cuts { cut.notch is none or cut.has_room_for_a_finger(drawn) } by {
+    good_notch_has_room(drawn, cuts, tool)
+  }
+
   Layout {
     drawer: drawn,
     thin_spots: find_thin_spots(drawn, cuts),
@@ -185,6 +194,7 @@ fn plan_cuts(drawn: Drawer) -> List<Cut> {
   seats = drawn.tools.map(tool => Seat {
     silhouette: tool.silhouette,
     pocket: foam.pocket(tool.silhouette, drawn.sizes.clearance),
+    clearance: drawn.sizes.clearance,
   })
 
   found = notches.find(seats, drawn.sheet(), drawn.sizes.finger, drawn.sizes.wall)

@@ -84,12 +84,14 @@ test "a square of a cut is marked exactly when a ruler finds too little foam" (s
   }
 }
 
-// Whether a finger there would touch the tool's side, and leave enough foam around it.
+// Whether a finger there would have room, touch the tool's side, and leave enough foam around it.
 fn Layout.is_good_notch(self, tool: Size, notch: Rect) -> Bool {
   wall = @drawer.sizes.wall
   if not @drawer.tools[tool].silhouette.bounds.grown(notch.width()).holds(notch) { return false }
   finger = Shape.select(notch, (_, _) => true).squares()
   if finger.any(at => @gap_to_edge(at) < wall) { return false }
+  is_hidden = finger.all(at => @cuts[tool].pocket.has(at.x, at.y))
+  if is_hidden and @drawer.sizes.finger > @drawer.sizes.clearance { return false }
   body = @drawer.tools[tool].silhouette.squares()
   steps = finger.flat_map(a => body.map(b => (a.x - b.x).abs() + (a.y - b.y).abs()))
   if steps.min() != 1 { return false }
@@ -178,11 +180,13 @@ fn everywhere_in(area: Rect, picture: Str) -> List<Shape> {
 
 test "a meter that's drawn as an outline, even with a gap, gets its notch outside" {
   whole = hollow(Rect.at(10, 7, 16, 8))
-  meter = each(whole, erased(whole, Rect.at(10, 10, 1, 1)))
+
+  // The gap is above the middle, so it tips the balance toward the bottom.
+  (meter, top) = each((whole, 3), (erased(whole, Rect.at(10, 10, 1, 1)), 16))
   made = Layout.new(drawer_of(Sizes { ..sizes.usual, width: 40, depth: 22 }, [meter]))
   expect problems.list(made).is_empty()
   expect made.cuts[0].opening.squares().size == 192
-  expect made.cuts[0].opening == solid(Rect.at(9, 6, 18, 10)).joined(Rect.at(16, 3, 4, 3))
+  expect made.cuts[0].opening == solid(Rect.at(9, 6, 18, 10)).joined(Rect.at(16, top, 4, 3))
 }
 
 test "a clearance that's as wide as a finger needs nothing more cut" {

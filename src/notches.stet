@@ -6,7 +6,7 @@ import ./sizes { Span }
 
 part proofs/notches
 
-pub data Seat { silhouette: Shape, pocket: Shape }
+pub data Seat { silhouette: Shape, pocket: Shape, clearance: Size }
 
 // Whether a finger-sized notch is clear of the tool, and shares a side with one of its squares.
 pub spec fn lets_finger_reach(notch: Rect, tool: Shape, finger: Int) -> Bool {
@@ -22,6 +22,12 @@ spec fn is_beside(notch: Rect, tool: Shape) -> Bool {
 
 spec fn steps_from(area: Rect, x: Int, y: Int) -> Int {
   max(max(area.left - x, x - area.right + 1), 0) + max(max(area.top - y, y - area.bottom + 1), 0)
+}
+
+// A notch that's all in the pocket cuts nothing, which will only do if the clearance has the room.
+pub spec fn gives_room(notch: Rect, seat: Seat, finger: Int) -> Bool {
+  finger <= seat.clearance
+    or any x: Int, y: Int { notch.has(x, y) and not seat.pocket.covers(x, y) }
 }
 
 // Whether the notch leaves a wall's thickness of foam at the sheet's edge.
@@ -52,6 +58,7 @@ spec fn is_place(
   opaque
   0 <= index < seats.size
     and lets_finger_reach(notch, seats[index].silhouette, finger)
+    and gives_room(notch, seats[index], finger)
     and keeps_off_edge(notch, sheet, wall)
     and every other, seat in seats { other == index or keeps_off_pocket(notch, seat.pocket, wall) }
 }
@@ -143,7 +150,7 @@ fn places_for(seats: [Seat], index: Size, sheet: Rect, finger: Span, wall: Size)
 
   claim have_squares(result)
 
-  tool = seats[index].silhouette
+  Seat { silhouette: tool, pocket, clearance } = seats[index]
   prove every at: Rect {
     if is_place(at, seats, index, sheet, finger, wall) {
       at.right == at.left + finger
@@ -165,6 +172,7 @@ fn places_for(seats: [Seat], index: Size, sheet: Rect, finger: Span, wall: Size)
       notch = Rect.at(left, top, finger, finger)
       if sheet.grown(-wall).holds(notch)
           and lies_against(notch, tool)
+          and (finger <= clearance or notch.has_any((x, y) => not pocket.has(x, y)))
           and clears_other_pockets(notch, seats, index, wall) {
         places.push(notch)
       }

@@ -1,7 +1,7 @@
 import ./samples { drawn }
 
 fn seats_of(tools: [Shape], clearance: Size = 0) -> List<Seat> {
-  tools.map(tool => Seat { silhouette: tool, pocket: foam.pocket(tool, clearance) })
+  tools.map(tool => Seat { silhouette: tool, pocket: foam.pocket(tool, clearance), clearance })
 }
 
 test "a notch lies against the tool's side, where it balances" {
