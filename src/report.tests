@@ -1,6 +1,7 @@
+import ./drawer { Drawer }
 import ./fit { Pose }
 import ./grid { Rect, Shape, Square }
-import ./samples { Sample, drawer_of, drawn, pair_of_hooks, small }
+import ./samples { Sample, drawer_of, drawn, erased, pair_of_hooks, punch_and_chisel, small }
 import ./sizes { Sizes }
 
 test "each mix-up has a picture of the fit" {
@@ -72,4 +73,27 @@ test "the report has every problem, and each picture reads back as the fit" (sam
 
 test "the report shows a fit in each of the eight poses" {
   expect_to_read_back(Layout.new(pair_of_hooks(each(Pose.all))))
+}
+
+fn sentences(made: Drawer) -> List<Text> {
+  entries_in(text(Layout.new(made))).map(lines => lines[0])
+}
+
+test "a stray square is reported, and once it's erased, so is the mix-up that it hid" {
+  var made = punch_and_chisel()
+  expect sentences(made) == [
+    "0 thin spots, 0 tools without a notch, 0 mix-ups, 1 tool in pieces.",
+    "Punch is drawn in 2 pieces, so a mix-up may be missed.",
+  ]
+  made.put(0, "Punch", erased(made.tools[0].silhouette, Rect.at(8, 18, 1, 1)))
+  expect sentences(made) == [
+    "0 thin spots, 0 tools without a notch, 1 mix-up.",
+    "Punch fits in the pocket for Chisel, as it lies.",
+  ]
+}
+
+test "a scriber whose squares touch only at their corners is in one piece" {
+  scriber = Shape.select(Rect.at(10, 8, 12, 12), (x, y) => x - y == 2)
+  expect sentences(drawer_of(Sizes { ..sizes.usual, width: 40, depth: 30 }, [scriber]))
+    == ["0 thin spots, 0 tools without a notch, 0 mix-ups."]
 }

@@ -110,6 +110,14 @@ pub fn Sample.drawer(self) -> Drawer {
   if each(true, false) { @jumble.drawer() } else { large_drawer(@seed) }
 }
 
+// A punch that would fit in the chisel's pocket, but for its stray square at 8, 18.
+pub fn punch_and_chisel() -> Drawer {
+  var made = Drawer.new(Sizes { ..sizes.usual, width: 60, depth: 30 })
+  made.put(0, "Punch", solid(Rect.at(8, 8, 10, 2)).joined(Rect.at(8, 18, 1, 1)))
+  made.put(1, "Chisel", solid(Rect.at(35, 8, 14, 2)))
+  made
+}
+
 // Two hooks, of which A fits in B's pocket in this pose and no other.
 pub fn pair_of_hooks(pose: Pose) -> Drawer {
   posed = Placement { pose }.apply(drawn("#. #. ##"))
