@@ -2,6 +2,7 @@
 import ./fit
 import ./grid
 import ./layout { Layout, MixUp, ThinCause, ThinSpot }
+import ./pieces
 
 pub type Problem = thin(ThinSpot) | no_notch(tool: Size) | mix_up(MixUp)
 
@@ -25,6 +26,11 @@ pub fn list(laid_out: Layout) -> List<Problem> {
         }
       }
     }
+  }
+
+  // She's never told that all is well while a drawing is in pieces.
+  claim every tool in laid_out.drawer.tools {
+    if pieces.is_in_pieces(tool.silhouette) { not result.is_empty() }
   }
 
   var found = thin_places(laid_out)

@@ -1,6 +1,6 @@
 import ./fit { Pose }
 import ./grid { Shape }
-import ./samples { Sample, pair_of_hooks }
+import ./samples { Sample, pair_of_hooks, slow_pieces }
 
 // Does to a picture what a person would do to the tool, on reading these words.
 fn follow(words: Str, tool: Shape) -> List<Text> {
@@ -71,5 +71,26 @@ test "each problem's words name its tools, and its thickness or its pose" (sampl
       :no_notch(tool) => expect named == [tool]
       :mix_up(mix_up) => expect_true_words(mix_up, laid_out)
     }
+  }
+}
+
+test "just the drawings that are in pieces are listed, first and in order" (sample: Sample) {
+  laid_out = Layout.new(sample.drawer())
+  var expected = List<Text>()
+  for tool in laid_out.drawer.tools {
+    count = slow_pieces(tool.silhouette).size
+    if count > 1 {
+      expected.push("{tool.name} is drawn in {count} pieces, so a mix-up may be missed.")
+    }
+  }
+
+  sentences = list(laid_out).map(problem => problem.describe(laid_out))
+  expect sentences.first_items(expected.size) == expected
+  expect sentences.count(sentence => sentence.contains("pieces")) == expected.size
+  counts = summary(list(laid_out))
+  match expected.size {
+    0 => expect not counts.contains("pieces")
+    1 => expect counts.ends_with(", 1 tool in pieces")
+    else => expect counts.ends_with(", {expected.size} tools in pieces")
   }
 }

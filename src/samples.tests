@@ -2,7 +2,7 @@
 import random { Rng }
 import ./drawer { Drawer }
 import ./fit { Placement, Pose }
-import ./grid { Rect, Shape }
+import ./grid { Rect, Shape, Square }
 import ./sizes { Sizes }
 
 // A picture whose rows are separated by spaces, as in "#. ##".
@@ -20,6 +20,25 @@ pub fn erased(shape: Shape, area: Rect) -> Shape {
 }
 
 pub fn picture_of(shape: Shape) -> Text { shape.picture().join(" ") }
+
+// A drawing's pieces, found the slow way: each square merges all the groups that it touches.
+pub fn slow_pieces(drawing: Shape) -> List<List<Square>> {
+  var groups = List<List<Square>>()
+  for next in drawing.squares() {
+    var merged: List<Square> = [next], others = List<List<Square>>()
+    for group in take groups {
+      if group.any(at => (at.x - next.x).abs() <= 1 and (at.y - next.y).abs() <= 1) {
+        merged.append(group)
+      } else {
+        others.push(group)
+      }
+    }
+
+    groups = others + [merged]
+  }
+
+  groups
+}
 
 pub type Small = Int where 0 <= it <= 3
 
