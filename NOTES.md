@@ -1,8 +1,6 @@
 # Notes
 
 ## Open questions about the spec
-- **Should a drawing in several pieces get a warning?** We give none. A stray square counts as part of
-  the tool, so it can hide a real mix-up.
 - **May a notch be widened to remove its own sliver?** We keep it square and mark the sliver. So on a
   1 mm grid, a round 20 mm socket has a thin spot with a 20 mm notch, and none with an 18 mm one.
 
@@ -15,6 +13,7 @@
 5. Every mix-up that I'm shown is real: the tool lies wholly inside that pocket.
 6. The template cuts exactly what was checked, at its true size.
 7. My drawings aren't lost, and a file that the program can't read is never written over.
+8. I'm told of every drawing that's in pieces, and of no other.
 
 ## Other rules
 - Distances are straight lines between the nearest points of two squares.
@@ -30,7 +29,13 @@
 - A notch is moved aside if that gives another tool its only place, and nobody loses theirs. The
   search needn't move a chain of notches, since it errs toward a warning.
 - Pockets may be too close, or overlap. That's marked, on the template too, and never refused.
-- A silhouette can't leave the drawer, and the drawer can't shrink past one. It may be in pieces.
+- A silhouette can't leave the drawer, and the drawer can't shrink past one.
+- Squares that touch at a side or a corner are one piece. A drawing in several is a problem, but is
+  still saved, cut and checked as drawn. These problems come first, in the tools' order, and the
+  screen scrolls to a smallest piece.
+- The list of tools gives the first word that applies of "pieces", "thin", "stuck" and "mix-up".
+- The counts end with the tools in pieces, only if there are any. To make room for the counts, the
+  title cuts the drawer's size short, and a narrow drawer's template gets a wider page.
 - A notch counts in a mix-up, which is then reported as using the notch.
 - Two identical tools are reported as mix-ups.
 - Each tool and wrong pocket has one mix-up. Its fit avoids the notch if it can, and then a flip.

@@ -2,7 +2,8 @@
 
 Lays out tool-shaped pockets in a drawer's foam, on a terminal. You draw each tool on a grid and
 move it into place. The program adds clearance, finds a place for each finger notch, marks foam
-that's too thin, and tries every tool in every other pocket, turned and flipped.
+that's too thin, and tries every tool in every other pocket, turned and flipped. It also warns of a
+drawing that's in several pieces, since a stray square can hide a mix-up.
 
     stet build
     tmp/main tmp/top-drawer                      # start a drawer, or carry on with it
@@ -44,8 +45,9 @@ in src/layout.stet, and on `list` in src/problems.stet.
 - **Mix-ups.** If a tool fits wholly in another's cut, at any quarter turn, flipped or not, and at any
   position on the grid, that's found. Each fit puts all of the tool inside the other's pocket, or
   inside its whole cut if it says that it uses the notch.
-- **The list of problems** has every thin spot, every tool without a notch and every mix-up, and
-  nothing else. The count, the problems screen and mix-ups.txt are made from that list.
+- **The list of problems** has every drawing that's in pieces, every thin spot, every tool without a
+  notch and every mix-up, and nothing else. The count, the problems screen and mix-ups.txt are made
+  from that list.
 - **Drawings.** One that's put in the drawer keeps all its squares. Adding, changing, moving or
   removing a tool leaves the others as they were, and a change that's refused alters nothing.
 - **Files.** Only the code that saves the drawer, and the code that writes the two outputs, can change
@@ -68,7 +70,8 @@ Most of these run on generated drawers: crowded ones of 20 by 12 squares, and la
 - **The screens** show each cut, tool, mark and fit on the right squares, and scroll to each problem
   and to the chosen tool. The zoom that shows the whole drawer only has a few examples.
   Warnings are fresh after any keys.
-- That foam which a pocket or a notch encloses is counted as cut away.
+- How many pieces a drawing is in, which is the smallest, and that these problems come first.
+- That foam which a notch encloses is counted as cut away.
 - Which of its places a notch takes, and moving one aside. It only closes a jaw or leaves a sliver if
   every free place would. The search doesn't try every combination, so in a tight drawer it may flag
   a tool that could have had a notch.

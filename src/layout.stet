@@ -2,13 +2,17 @@
 import ./drawer { Drawer }
 import ./fit { Placement, Probe }
 import ./foam
-import ./grid { Rect, Shape }
+import ./grid { Rect, Shape, Square }
 import ./notches { Seat }
+import ./pieces
 
 part proofs/layout
 
 // `opening` is all that's cut away for one tool: its pocket, its notch and any foam they enclose.
 pub data Cut { pocket: Shape, notch: Rect?, opening: Shape }
+
+// A drawing that's in `count` pieces. `smallest` has the squares of the smallest one.
+pub data BrokenDrawing { tool: Size, count: Size, smallest: List<Square> }
 
 pub type ThinCause = neighbor(Size) | edge | sliver
 
@@ -22,6 +26,7 @@ pub data MixUp { tool: Size, host: Size, placement: Placement, needs_notch: Bool
 pub type Layout {
   pub readonly drawer: Drawer,
   pub readonly cuts: List<Cut>,
+  pub readonly broken_drawings: List<BrokenDrawing>,
   pub readonly thin_spots: List<ThinSpot>,
   pub readonly mix_ups: List<MixUp>,
 }
@@ -33,6 +38,8 @@ pub type Layout {
   claim has_good_notches(@drawer, @cuts)
   // A notch takes away foam that would be there without it, unless the clearance is wide enough.
   claim every cut in @cuts { cut.notch is none or cut.has_room_for_a_finger(@drawer) }
+  // Every drawing that's in pieces is reported, and no other.
+  claim names_just_what_is_in_pieces(@broken_drawings, @drawer)
   // A square is marked exactly if the foam is too thin there: between two cuts, inside one or at
   // the edge. Each mark names the right tool and cause.
   claim marks_just_what_is_thin(@thin_spots, @drawer, @cuts)
@@ -104,6 +111,12 @@ spec fn Cut.opens_no_more(self) -> Bool {
   }
 }
 
+spec fn names_just_what_is_in_pieces(found: [BrokenDrawing], drawn: Drawer) -> Bool {
+  (every broken in found { broken.tool < drawn.tools.size }) and every index, tool in drawn.tools {
+    pieces.is_in_pieces(tool.silhouette) == any broken in found { broken.tool == index }
+  }
+}
+
 pub spec fn is_marked(spots: [ThinSpot], tool: Int, cause: ThinCause, x: Int, y: Int) -> Bool {
   any spot in spots {
     spot.tool == tool and spot.cause == cause and spot.marked.covers(x, y)
@@ -169,6 +182,7 @@ pub fn Layout.new(drawn: Drawer) -> Layout {
 
   Layout {
     drawer: drawn,
+    broken_drawings: find_broken_drawings(drawn),
     thin_spots: find_thin_spots(drawn, cuts),
     mix_ups: find_mix_ups(drawn, cuts),
     cuts,
@@ -208,6 +222,26 @@ fn Cut.new(pocket: Shape, notch: Rect?) -> Cut {
 
   area = notch else return Cut { pocket, notch, opening: pocket }
   Cut { pocket, notch, opening: foam.without_islands(pocket.joined(area)) }
+}
+
+fn find_broken_drawings(drawn: Drawer) -> List<BrokenDrawing> {
+  claim names_just_what_is_in_pieces(result, drawn)
+
+  var found = List<BrokenDrawing>()
+  for index, tool in drawn.tools {
+    invariant every broken in found { broken.tool < index }
+    invariant every done in 0..index {
+      pieces.is_in_pieces(drawn.tools[done].silhouette)
+        == any broken in found { broken.tool == done }
+    }
+
+    parts = pieces.find(tool.silhouette)
+    if parts.size < 2 { continue }
+    smallest = parts.min_by(piece => piece.size) else panic("there are pieces")
+    found.push(BrokenDrawing { tool: index, count: parts.size, smallest })
+  }
+
+  found
 }
 
 // A thin wall between two cuts is marked on both of its sides.

@@ -1,4 +1,3 @@
-import ./grid { Square }
 import ./problems
 import ./samples { Sample, drawer_of, drawn, erased, hollow, small, solid }
 import ./sizes { Sizes }

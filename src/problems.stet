@@ -1,10 +1,10 @@
 // A layout's problems as one list, in words.
 import ./fit
 import ./grid
-import ./layout { Layout, MixUp, ThinCause, ThinSpot }
+import ./layout { BrokenDrawing, Layout, MixUp, ThinCause, ThinSpot }
 import ./pieces
 
-pub type Problem = thin(ThinSpot) | no_notch(tool: Size) | mix_up(MixUp)
+pub type Problem = in_pieces(BrokenDrawing) | thin(ThinSpot) | no_notch(tool: Size) | mix_up(MixUp)
 
 pub fn list(laid_out: Layout) -> List<Problem> {
   // Nothing is made up.
@@ -28,12 +28,13 @@ pub fn list(laid_out: Layout) -> List<Problem> {
     }
   }
 
-  // She's never told that all is well while a drawing is in pieces.
-  claim every tool in laid_out.drawer.tools {
-    if pieces.is_in_pieces(tool.silhouette) { not result.is_empty() }
+  // A drawing is listed exactly if it's in pieces.
+  claim every index, tool in laid_out.drawer.tools {
+    pieces.is_in_pieces(tool.silhouette) == lists_pieces(result, index)
   }
 
-  var found = thin_places(laid_out)
+  var found = laid_out.broken_drawings.map(broken => Problem.in_pieces(broken))
+  found.append(thin_places(laid_out))
   for tool, cut in laid_out.cuts {
     if cut.notch is none { found.push(:no_notch(tool)) }
   }
@@ -79,10 +80,15 @@ spec fn lists_all_thin_foam(found: [Problem], laid_out: Layout) -> Bool {
 
 spec fn Problem.is_in(self, laid_out: Layout) -> Bool {
   match self {
+    :in_pieces(broken) => laid_out.broken_drawings.has(broken)
     :thin(spot) => laid_out.thin_spots.has(spot)
     :no_notch(tool) => tool < laid_out.cuts.size and laid_out.cuts[tool].notch is none
     :mix_up(mix_up) => laid_out.mix_ups.has(mix_up)
   }
+}
+
+spec fn lists_pieces(found: [Problem], tool: Int) -> Bool {
+  any problem in found { problem is :in_pieces(broken) and broken.tool == tool }
 }
 
 spec fn lists_thin(found: [Problem], tool: Int, cause: ThinCause) -> Bool {
@@ -114,6 +120,8 @@ proof fn wall_is_marked_from_the_other_side(
 pub fn Problem.describe(self, laid_out: Layout) -> Text {
   tools = laid_out.drawer.tools
   match self {
+    :in_pieces(broken) =>
+      "{tools[broken.tool].name} is drawn in {broken.count} pieces, so a mix-up may be missed."
     :thin(spot) => {
       name = tools[spot.tool].name
       place = match spot.cause {
@@ -137,5 +145,7 @@ pub fn summary(found: [Problem]) -> Text {
   thin = found.count(problem => problem is :thin(_)).with_noun("thin spot", "thin spots")
   stuck = found.count(problem => problem is :no_notch(_)).with_noun("tool", "tools")
   mix_ups = found.count(problem => problem is :mix_up(_)).with_noun("mix-up", "mix-ups")
-  "{thin}, {stuck} without a notch, {mix_ups}"
+  counts = "{thin}, {stuck} without a notch, {mix_ups}"
+  broken = found.count(problem => problem is :in_pieces(_))
+  if broken == 0 { counts } else { "{counts}, {broken.with_noun("tool", "tools")} in pieces" }
 }

@@ -43,11 +43,13 @@ test "each problem is counted once" (sample: Sample) {
   laid_out = Layout.new(sample.drawer())
   walls = laid_out.thin_spots.count(spot => spot.cause is :neighbor(_)) / 2
   found = list(laid_out)
-  expect summary(found).words().filter_map(word => word.to_int()) == [
+  var counts: List<Int> = [
     laid_out.thin_spots.size - walls,
     laid_out.cuts.count(cut => cut.notch is none),
     laid_out.mix_ups.size,
   ]
+  if not laid_out.broken_drawings.is_empty() { counts.push(laid_out.broken_drawings.size) }
+  expect summary(found).words().filter_map(word => word.to_int()) == counts
   expect Set.of(found.map(problem => problem.describe(laid_out))).size == found.size
 }
 
@@ -60,6 +62,7 @@ test "each problem's words name its tools, and its thickness or its pose" (sampl
       .words()
       .filter_map(word => tools.find_where(tool => tool.name == word))
     match problem {
+      :in_pieces(broken) => expect named == [broken.tool]
       :thin(spot) => {
         expect sentence.starts_with("Less than {chosen.wall * chosen.square_mm} mm")
         if spot.cause is :neighbor(other) {

@@ -48,6 +48,7 @@ pub fn show(edit state: App, chosen: Size) {
 // The tool whose pocket has the problem.
 fn tool_at_fault(problem: Problem) -> Size {
   match problem {
+    :in_pieces(broken) => broken.tool
     :thin(spot) => spot.tool
     :no_notch(tool) => tool
     :mix_up(mix_up) => mix_up.host
@@ -59,12 +60,13 @@ fn tool_at_fault(problem: Problem) -> Size {
 fn areas_to_show(problem: Problem, laid_out: Layout) -> List<Rect> {
   opening = laid_out.cuts[tool_at_fault(problem)].opening
   subject = match problem {
-    :thin(spot) => spot.marked
-    :no_notch(_) => opening
-    :mix_up(mix_up) => laid_out.stray_tool(mix_up)
+    :in_pieces(broken) => broken.smallest
+    :thin(spot) => spot.marked.squares()
+    :no_notch(_) => opening.squares()
+    :mix_up(mix_up) => laid_out.stray_tool(mix_up).squares()
   }
 
-  squares = subject.squares().filter(at => laid_out.drawer.sheet().has(at.x, at.y))
+  squares = subject.filter(at => laid_out.drawer.sheet().has(at.x, at.y))
   whole = Rect.around(squares) else return [opening.bounds]
   middle = squares[squares.size / 2]
   [opening.bounds, whole, Rect.at(middle.x, middle.y, 1, 1)]
@@ -81,6 +83,7 @@ fn paint(edit shown: Picture, problem: Problem, laid_out: Layout) {
 
 fn advice(problem: Problem, laid_out: Layout) -> Str {
   match problem {
+    :in_pieces(_) => "Its smallest piece is in view. Erase it, or join it to the rest."
     :thin(spot) if spot.cause is :sliver => if is_left_by_notch(spot, laid_out) {
       "It's marked with !. Choose a smaller notch, or leave it more room."
     } else {

@@ -1,7 +1,7 @@
 import ./drawer { Drawer }
 import ./fit { Pose }
-import ./grid { Shape }
-import ./samples { Sample, drawer_of, drawn, pair_of_hooks, small }
+import ./grid { Shape, Square }
+import ./samples { Sample, drawer_of, drawn, pair_of_hooks, slow_pieces, small, solid }
 import ./sizes { Sizes }
 import ./user { User }
 import ./foam
@@ -47,6 +47,12 @@ fn User.panel(self) -> Text {
   @screen.lines().filter_map(line => line.split_text("│").get(1)?.trim()).join(" ")
 }
 
+fn smallest_pieces(drawing: Shape) -> Shape {
+  parts = slow_pieces(drawing)
+  smallest = parts.filter(piece => parts.all(other => piece.size <= other.size))
+  Shape.select(drawing.bounds, (x, y) => smallest.any(piece => piece.has(Square { x, y })))
+}
+
 fn expect_to_show_each_problem(made: Drawer) {
   var leader = User.new(made)
   laid_out = copy leader.state.layout.value
@@ -56,6 +62,7 @@ fn expect_to_show_each_problem(made: Drawer) {
     expect leader.screen.contains("Problem {index + 1} of {found.size}")
     expect leader.panel().starts_with(problem.describe(laid_out))
     match problem {
+      :in_pieces(broken) => leader.expect_to_see((x, y) => leader.ink_of_layout(broken.tool, x, y))
       :thin(spot) => leader.expect_to_see((x, y) => leader.ink_of_layout(spot.tool, x, y))
       :no_notch(tool) => leader.expect_to_see((x, y) => leader.ink_of_layout(tool, x, y))
       :mix_up(mix_up) => {
@@ -70,6 +77,7 @@ fn expect_to_show_each_problem(made: Drawer) {
 
     // The sheet is scrolled to it, unless all of it is over the edge.
     subject = match problem {
+      :in_pieces(broken) => smallest_pieces(made.tools[broken.tool].silhouette)
       :thin(spot) => spot.marked
       :no_notch(tool) => laid_out.cuts[tool].opening
       :mix_up(mix_up) => laid_out.stray_tool(mix_up)
@@ -100,6 +108,15 @@ test "a thin spot is in view even if its marks are further apart than the screen
   ]))
 }
 
+test "a stray square is in view however far it is from its tool, and she's told what to do" {
+  stray = Rect.at(each(5, 150, 290), each(5, 290), 1, 1)
+  tool = solid(Rect.at(100, 150, 100, 3)).joined(stray)
+  var leader = User.new(drawer_of(Sizes { ..small, width: 300, depth: 300 }, [tool]))
+  leader.press("p")
+  expect Rect.at(leader.state.camera.left, leader.state.camera.top, 54, 34).holds(stray)
+  expect leader.sees(:chosen_tool) and leader.panel().contains("Erase it, or join it")
+}
+
 fn disc(across: Int) -> Shape {
   radius = F64(across) / 2.0
   middle = 49.5 + radius
@@ -128,7 +145,9 @@ test "she's only told to fill in a gap if the pocket has that sliver without its
   }
 
   var leader = User.new(drawer_of(chosen, [tool]))
-  leader.press("p")
+
+  // The slot cuts the disc in two, and that's listed first.
+  leader.press(if is_slotted { "pj" } else { "p" })
   own = foam.slivers(leader.state.layout.cuts[0].pocket, chosen.wall).squares()
   has_gap = leader.state.layout.thin_spots.any(spot => own.any(at => spot.marked.has(at.x, at.y)))
   expect leader.panel().contains("Fill in") == has_gap

@@ -9,7 +9,7 @@ import ./outline
 import ./problems
 
 const margin = 10
-const caption_width = 180
+const least_caption_width = 180
 const caption_height = 12
 const caption_letters = 4
 const line_height = 6
@@ -25,11 +25,11 @@ pub fn svg(laid_out: Layout) -> Text {
   labels = List.filled_by(laid_out.cuts.size, index => label(laid_out, index))
   key = labels.filter_map(made => made.key_line)
   key_width = key.map(line => caption_length(line)).max() else 0
-  page_width = max(width, max(caption_width, key_width)) + 2 * margin
+  counts = "{problems.summary(problems.list(laid_out))}. Any thin spots are orange."
+  page_width = max(max(width, key_width), caption_width(counts)) + 2 * margin
   page_height = depth + caption_height + key.size * line_height + 2 * margin
   cuts = laid_out.cuts.map(cut => path(cut.opening, square_mm))
   thin_spots = laid_out.thin_spots.map(spot => path(spot.marked, square_mm))
-  summary = problems.summary(problems.list(laid_out))
   page: Html = """
     <svg xmlns="http://www.w3.org/2000/svg" width="{page_width}mm" height="{page_height}mm"
       viewBox="{-margin} {-margin} {page_width} {page_height}" font-family="sans-serif">
@@ -42,7 +42,7 @@ pub fn svg(laid_out: Layout) -> Text {
     </g>
     <g id="caption" font-size="{caption_letters}">
     <text y="{depth + 8}">Print at 100%, and check that the sheet is {width} x {depth} mm. Cut on the red lines.</text>
-    <text y="{depth + 14}">{summary}. Any thin spots are orange.</text>{lines_below(depth + 14, key)}
+    <text y="{depth + 14}">{counts}</text>{lines_below(depth + 14, key)}
     </g>
     </svg>
 
@@ -68,6 +68,12 @@ fn lines_below(top: Int, lines: [Text]) -> List<Html> {
 
 // How long the words are in letters 1 mm tall. A letter is about 0.6 times as wide as it's tall.
 fn length(words: Str) -> F64 { 0.6 * F64(unicode.display_width(words)) }
+
+// The line of counts may run into the margin, but not off the page.
+fn caption_width(counts: Str) -> Int {
+  needed = (length(counts) * F64(caption_letters)).ceil().to_int() else panic("it's finite")
+  max(least_caption_width, needed - margin)
+}
 
 // This allows for the widest letters, so that the page never cuts a name short.
 fn caption_length(line: Str) -> Int { line.char_count() * caption_letters }

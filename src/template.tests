@@ -244,3 +244,9 @@ test "an outline with no room for a notch outside it is labeled and counted as h
   expect picture.contains(">Meter (no notch)<")
   expect picture.contains(">0 thin spots, 1 tool without a notch, 0 mix-ups.")
 }
+
+test "a narrow drawer's page grows to hold the count of tools in pieces" {
+  picture = svg(Layout.new(drawer_of(small, [drawn("#.#", 5, 5)])))
+  expect picture.contains("0 mix-ups, 1 tool in pieces. Any thin spots are orange.<")
+  expect picture.contains(`width="236mm"`)
+}

@@ -35,8 +35,9 @@ pub fn show(edit state: App) {
 fn title_bar(laid_out: Layout) {
   (chosen, found) = (laid_out.drawer.sizes, problems.list(laid_out))
   ui.row(gap: 2, () => {
-    ui.label("Drawer {chosen.in_mm(:width)} x {chosen.in_mm(:depth)} mm", style: widgets.heading)
-    ui.spacer()
+    // The size gives way if there's no room for all of the counts.
+    size = "Drawer {chosen.in_mm(:width)} x {chosen.in_mm(:depth)} mm"
+    ui.label(size, style: widgets.heading, width: :fill)
     style = if found.is_empty() { widgets.good } else { widgets.bad }
     ui.label(problems.summary(found), style: style)
   })
@@ -85,6 +86,7 @@ fn tool_list(laid_out: Layout, selected: Size) {
 }
 
 fn worst_problem(laid_out: Layout, tool: Size) -> Str {
+  if laid_out.broken_drawings.any(broken => broken.tool == tool) { return "pieces" }
   if laid_out.thin_spots.any(spot => spot.tool == tool) { return "thin" }
   if laid_out.cuts[tool].notch is none { return "stuck" }
   if laid_out.mix_ups.any(mix_up => mix_up.tool == tool) { "mix-up" } else { "" }

@@ -1,6 +1,6 @@
 import ./drawer_file
 import ./grid { Shape }
-import ./samples { Sample, drawer_of, drawn, small }
+import ./samples { Sample, drawer_of, drawn, slow_pieces, small }
 import ./sizes { Sizes }
 import ./user { User }
 
@@ -85,6 +85,7 @@ test "the title counts the problems, and each tool is listed with its worst" (sa
   expect lines[0].ends_with(problems.summary(problems.list(laid_out)))
   for index, tool in laid_out.drawer.tools {
     var words: List<Text> = [tool.name]
+    if slow_pieces(tool.silhouette).size > 1 { words.push("pieces") }
     if laid_out.thin_spots.any(spot => spot.tool == index) { words.push("thin") }
     if laid_out.cuts[index].notch is none { words.push("stuck") }
     if laid_out.mix_ups.any(mix_up => mix_up.tool == index) { words.push("mix-up") }

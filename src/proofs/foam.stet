@@ -1,4 +1,4 @@
-// Terms and lemmas that only the proofs in foam.stet use.
+// Terms and lemmas for the proofs in foam.stet.
 part of foam
 
 spec fn are_side_by_side(x: Int, y: Int, u: Int, v: Int) -> Bool {
@@ -6,7 +6,7 @@ spec fn are_side_by_side(x: Int, y: Int, u: Int, v: Int) -> Bool {
 }
 
 // Reads a table that has a flag for each square of `area`.
-spec fn is_set(flags: [List<Bool>], area: Rect, x: Int, y: Int) -> Bool {
+pub spec fn is_set(flags: [List<Bool>], area: Rect, x: Int, y: Int) -> Bool {
   (column, row) = (x - area.left, y - area.top)
   0 <= row < flags.size and 0 <= column < flags[row].size and flags[row][column]
 }
