@@ -1,5 +1,5 @@
 import ./problems
-import ./samples { Sample, drawer_of, drawn, erased, hollow, small, solid }
+import ./samples { Sample, disc, drawer_of, drawn, erased, fine, hollow, small, solid }
 import ./sizes { Sizes }
 
 fn pairs(made: Layout) -> List<(Size, Size, Bool)> {
@@ -218,4 +218,23 @@ test "a ring's notch gives a finger room outside it, whatever the sizes" {
   made = Layout.new(drawer_of(chosen, [ring]))
   expect made.cuts[0].notch is not none
   expect_room_for_a_finger(made)
+}
+
+test "a round socket's notch takes the slivers at its foot with it" {
+  made = Layout.new(drawer_of(fine, [disc(20, 35, 35)]))
+  expect problems.list(made).is_empty()
+  cut = made.cuts[0]
+  notch = cut.notch else panic("there's room for a notch")
+  plain = cut.pocket.joined(notch)
+  extra = cut.opening.squares().filter(at => not plain.has(at.x, at.y))
+  expect extra == foam.slivers(plain, fine.wall).squares()
+  expect extra.size == 16 and extra.count(at => at.x < 45) == 8
+}
+
+test "the sliver in a fork's jaw stays uncut, and is marked" {
+  fork = erased(solid(Rect.at(10, 10, 20, 7)), Rect.at(10, 12, 6, 3))
+  made = Layout.new(drawer_of(Sizes { ..sizes.usual, width: 40, depth: 30 }, [fork]))
+  jaw = Rect.at(9, 13, 6, 1)
+  expect made.thin_spots.map(spot => spot.marked.squares()) == [solid(jaw).squares()]
+  expect not jaw.has_any((x, y) => made.cuts[0].opening.has(x, y))
 }

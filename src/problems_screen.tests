@@ -1,7 +1,7 @@
 import ./drawer { Drawer }
 import ./fit { Pose }
 import ./grid { Shape, Square }
-import ./samples { Sample, drawer_of, drawn, pair_of_hooks, slow_pieces, small, solid }
+import ./samples { Sample, disc, drawer_of, drawn, pair_of_hooks, slow_pieces, small, solid }
 import ./sizes { Sizes }
 import ./user { User }
 import ./foam
@@ -117,24 +117,15 @@ test "a stray square is in view however far it is from its tool, and she's told 
   expect leader.sees(:chosen_tool) and leader.panel().contains("Erase it, or join it")
 }
 
-fn disc(across: Int) -> Shape {
-  radius = F64(across) / 2.0
-  middle = 49.5 + radius
-  Shape.select(
-    Rect.at(50, 50, across, across),
-    (x, y) => (F64(x) - middle).hypot(F64(y) - middle) <= radius,
-  )
-}
-
 test "a round socket's sliver is blamed on its notch, since its drawing has no gap" {
   fine = Sizes { square_mm: 1, width: 400, depth: 300, clearance: 2, wall: 10, finger: 20 }
-  var leader = User.new(drawer_of(fine, [disc(20)]))
+  var leader = User.new(drawer_of(fine, [disc(20, 50, 50)]))
   leader.press("p")
   expect leader.panel().contains("notch") and not leader.panel().contains("Fill in")
 }
 
 test "she's only told to fill in a gap if the pocket has that sliver without its notch" {
-  (round, is_slotted) = (disc(each(6..=16)), each(false, true))
+  (round, is_slotted) = (disc(each(6..=16), 50, 50), each(false, true))
   tool = Shape.select(round.bounds, (x, y) => round.has(x, y) and not (is_slotted and x == 53))
   chosen = Sizes {
     ..sizes.usual,

@@ -15,6 +15,15 @@ pub fn solid(area: Rect) -> Shape { Shape.select(area, (_, _) => true) }
 // The squares along a rectangle's four sides.
 pub fn hollow(area: Rect) -> Shape { Shape.select(area, (x, y) => not area.grown(-1).has(x, y)) }
 
+// The squares of a box whose centers are less than half its side from its center.
+pub fn disc(across: Int, left: Int, top: Int) -> Shape {
+  radius = F64(across) / 2.0
+  Shape.select(
+    Rect.at(left, top, across, across),
+    (x, y) => (F64(x - left) + 0.5 - radius).hypot(F64(y - top) + 0.5 - radius) < radius,
+  )
+}
+
 pub fn erased(shape: Shape, area: Rect) -> Shape {
   Shape.select(shape.bounds, (x, y) => shape.has(x, y) and not area.has(x, y))
 }
@@ -54,6 +63,7 @@ pub fn Blot.shape(self, left: Int = 0, top: Int = 0) -> Shape {
 }
 
 pub const small = Sizes { square_mm: 5, width: 20, depth: 12, clearance: 1, wall: 1, finger: 2 }
+pub const fine = Sizes { square_mm: 1, width: 90, depth: 90, clearance: 1, wall: 10, finger: 20 }
 
 // The tools are called A, B and so on.
 pub fn drawer_of(chosen: Sizes, silhouettes: [Shape]) -> Drawer {
