@@ -158,6 +158,16 @@ pub spec fn is_sliver(cut: Shape, x: Int, y: Int, wall: Int) -> Bool {
     and any a: Square, b: Square { are_facing(cut, a, b, wall) and is_between(a, b, x, y) }
 }
 
+// Whether x, y is a sliver in a cut, but not in its pocket alone.
+spec fn is_new_sliver(cut: Shape, bare_pocket: Shape, x: Int, y: Int, wall: Int) -> Bool {
+  is_sliver(cut, x, y, wall) and not is_sliver(bare_pocket, x, y, wall)
+}
+
+pub spec fn has_no_new_sliver(cut: Shape, bare_pocket: Shape, wall: Int) -> Bool {
+  opaque
+  every x: Int, y: Int { not is_new_sliver(cut, bare_pocket, x, y, wall) }
+}
+
 spec fn are_facing(cut: Shape, a: Square, b: Square, wall: Int) -> Bool {
   cut.covers(a.x, a.y)
     and cut.covers(b.x, b.y)

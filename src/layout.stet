@@ -38,6 +38,10 @@ pub type Layout {
   claim has_good_notches(@drawer, @cuts)
   // A notch takes away foam that would be there without it, unless the clearance is wide enough.
   claim every cut in @cuts { cut.notch is none or cut.has_room_for_a_finger(@drawer) }
+  // No notch leaves a sliver in its own cut: any that's there would be there without the notch.
+  claim every cut in @cuts {
+    foam.has_no_new_sliver(cut.opening, cut.pocket, @drawer.sizes.wall)
+  }
   // Every drawing that's in pieces is reported, and no other.
   claim names_just_what_is_in_pieces(@broken_drawings, @drawer)
   // A square is marked exactly if the foam is too thin there: between two cuts, inside one or at

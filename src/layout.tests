@@ -238,3 +238,8 @@ test "the sliver in a fork's jaw stays uncut, and is marked" {
   expect made.thin_spots.map(spot => spot.marked.squares()) == [solid(jaw).squares()]
   expect not jaw.has_any((x, y) => made.cuts[0].opening.has(x, y))
 }
+
+test "no round socket has a problem when it's alone in a roomy drawer" {
+  roomy = Sizes { ..fine, width: 140, depth: 140, clearance: each(0..=3) }
+  expect problems.list(Layout.new(drawer_of(roomy, [disc(each(12..=40), 50, 50)]))).is_empty()
+}
