@@ -1,8 +1,7 @@
 # Notes
 
 ## Open questions about the spec
-- **May a notch be widened to remove its own sliver?** We keep it square and mark the sliver. So on a
-  1 mm grid, a round 20 mm socket has a thin spot with a 20 mm notch, and none with an 18 mm one.
+There are none.
 
 ## Rules that must always hold
 1. Every tool goes into its own pocket, with the clearance that I chose all round it.
@@ -14,6 +13,7 @@
 6. The template cuts exactly what was checked, at its true size.
 7. My drawings aren't lost, and a file that the program can't read is never written over.
 8. I'm told of every drawing that's in pieces, and of no other.
+9. A widened notch hides no thin spot and no mix-up.
 
 ## Other rules
 - Distances are straight lines between the nearest points of two squares.
@@ -26,6 +26,12 @@
   to where the tool balances, without leaving a sliver or closing a jaw.
 - If every free place does one or the other, a notch closes a jaw before it leaves a sliver. The foam
   behind it then counts as cut away, so another tool that lies there is marked as a thin spot.
+- A sliver that the chosen notch leaves in its own cut is cut away as part of the notch. So is any
+  sliver or enclosed foam that this leaves, and nothing more.
+- Squares that would be a sliver without any notch stay uncut and are marked. But if a notch or its
+  widening encloses them, they fall out, and then they're no longer a thin spot.
+- The widened cut is what's shown, cut, tried for mix-ups and measured. Notches are placed as plain
+  squares, so a widening can come too near another cut, and is then marked.
 - A notch is moved aside if that gives another tool its only place, and nobody loses theirs. The
   search needn't move a chain of notches, since it errs toward a warning.
 - Pockets may be too close, or overlap. That's marked, on the template too, and never refused.

@@ -31,7 +31,7 @@ These hold for every layout that the program works out, at any size. The main cl
 in src/layout.stet, and on `list` in src/problems.stet.
 
 - **Pockets.** Each holds its tool, with the chosen clearance all round, and any foam that those
-  enclose. Nothing is cut away beyond that, the notch, and any foam that it encloses.
+  enclose. Nothing is cut away beyond that, the notch, its widening, and any foam that those enclose.
 - **Thin foam.** Wherever one tool's cut is nearer than the chosen thickness to another's, or to the
   foam's edge, that square is marked. So is the foam between two squares of the same cut that are
   that near, if they're in one row or column, or have only foam in the rectangle between them.
@@ -40,8 +40,11 @@ in src/layout.stet, and on `list` in src/problems.stet.
   one square of it. If it's larger than the clearance, it cuts at least one square outside its pocket,
   so it's never hidden in a ring. It keeps the chosen thickness from the edge, and from other tools'
   pockets and notches. A tool only goes without if no such place is left, with the other notches
-  where they are. This doesn't count the foam that falls out when a notch closes a jaw, but a thin
-  spot there is marked.
+  where they are. This doesn't count a notch's widening, or the foam that falls out when it closes a
+  jaw, but a thin spot there is marked.
+- **Widening.** Any sliver that's left in a cut would be there without its notch. A notch is only
+  widened by slivers that the pocket alone doesn't have, round after round, and by what they enclose.
+  Thin foam and mix-ups are judged on the widened cut.
 - **Mix-ups.** If a tool fits wholly in another's cut, at any quarter turn, flipped or not, and at any
   position on the grid, that's found. Each fit puts all of the tool inside the other's pocket, or
   inside its whole cut if it says that it uses the notch.
@@ -71,8 +74,8 @@ Most of these run on generated drawers: crowded ones of 20 by 12 squares, and la
   and to the chosen tool. The zoom that shows the whole drawer only has a few examples.
   Warnings are fresh after any keys.
 - How many pieces a drawing is in, which is the smallest, and that these problems come first.
-- That foam which a notch encloses is counted as cut away.
-- Which of its places a notch takes, and moving one aside. It only closes a jaw or leaves a sliver if
+- That foam which a notch or its widening encloses is counted as cut away.
+- Which of its places a notch takes, and moving one aside. It only closes a jaw or needs widening if
   every free place would. The search doesn't try every combination, so in a tight drawer it may flag
   a tool that could have had a notch.
 - Drawing, undo, and that a tool keeps its shape when it's moved or turned.

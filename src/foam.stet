@@ -158,16 +158,6 @@ pub spec fn is_sliver(cut: Shape, x: Int, y: Int, wall: Int) -> Bool {
     and any a: Square, b: Square { are_facing(cut, a, b, wall) and is_between(a, b, x, y) }
 }
 
-// Whether x, y is a sliver in a cut, but not in its pocket alone.
-spec fn is_new_sliver(cut: Shape, bare_pocket: Shape, x: Int, y: Int, wall: Int) -> Bool {
-  is_sliver(cut, x, y, wall) and not is_sliver(bare_pocket, x, y, wall)
-}
-
-pub spec fn has_no_new_sliver(cut: Shape, bare_pocket: Shape, wall: Int) -> Bool {
-  opaque
-  every x: Int, y: Int { not is_new_sliver(cut, bare_pocket, x, y, wall) }
-}
-
 spec fn are_facing(cut: Shape, a: Square, b: Square, wall: Int) -> Bool {
   cut.covers(a.x, a.y)
     and cut.covers(b.x, b.y)
@@ -318,4 +308,70 @@ fn facing_squares(cut: Shape, from: Square, direction: Int, wall: Size) -> List<
   }
 
   found
+}
+
+// Whether x, y is a sliver in a cut, but not in its pocket alone.
+spec fn is_new_sliver(cut: Shape, bare_pocket: Shape, x: Int, y: Int, wall: Int) -> Bool {
+  opaque
+  is_sliver(cut, x, y, wall) and not is_sliver(bare_pocket, x, y, wall)
+}
+
+pub spec fn has_no_new_sliver(cut: Shape, bare_pocket: Shape, wall: Int) -> Bool {
+  opaque
+  every x: Int, y: Int { not is_new_sliver(cut, bare_pocket, x, y, wall) }
+}
+
+// Whether `wider` adds nothing to a cut but its new slivers, and what those enclose.
+spec fn is_one_round_wider(wider: Shape, cut: Shape, bare_pocket: Shape, wall: Int) -> Bool {
+  opaque
+  every x: Int, y: Int {
+    if is_on_rim(wider, x, y) {
+      cut.covers(x, y) or is_new_sliver(cut, bare_pocket, x, y, wall)
+    }
+  }
+}
+
+spec data Widening { stages: List<Shape> }
+
+spec fn Widening.leads(self, from: Shape, to: Shape, bare_pocket: Shape, wall: Int) -> Bool {
+  @stages.first() == from and @stages.last() == to and every round in 1..@stages.size {
+    is_one_round_wider(@stages[round], @stages[round - 1], bare_pocket, wall)
+  }
+}
+
+// Whether some number of such rounds, perhaps none, lead from the cut to `wider`.
+pub spec fn is_widened_from(wider: Shape, cut: Shape, bare_pocket: Shape, wall: Int) -> Bool {
+  opaque
+  any widening: Widening { widening.leads(cut, wider, bare_pocket, wall) }
+}
+
+// Cuts away the slivers that a notch has left in a cut, and then any slivers or enclosed foam that
+// this leaves. The slivers that the pocket has by itself stay, unless they're enclosed.
+pub fn widened(cut: Shape, bare_pocket: Shape, wall: Size) -> Shape {
+  claim result.includes(cut) and has_no_new_sliver(result, bare_pocket, wall)
+  claim is_widened_from(result, cut, bare_pocket, wall)
+
+  var wider = cut
+  spec var widening = Widening { stages: [cut] }
+  while new_slivers(wider, bare_pocket, wall) is some(extra) {
+    invariant wider.includes(cut) and widening.leads(cut, wider, bare_pocket, wall)
+
+    next = without_islands(Shape.select(wider.bounds, (x, y) => wider.has(x, y) or extra.has(x, y)))
+    prove is_one_round_wider(next, wider, bare_pocket, wall)
+    wider = next
+    spec widening = Widening { stages: widening.stages + [wider] }
+  }
+
+  wider
+}
+
+// Returns none if there aren't any.
+fn new_slivers(cut: Shape, bare_pocket: Shape, wall: Size) -> Shape? {
+  claim every x: Int, y: Int {
+    is_new_sliver(cut, bare_pocket, x, y, wall) == (result is some(found) and found.covers(x, y))
+  }
+
+  thin = try slivers(cut, wall).trimmed()
+  own = slivers(bare_pocket, wall)
+  Shape.select(thin.bounds, (x, y) => thin.has(x, y) and not own.has(x, y)).trimmed()
 }

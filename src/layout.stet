@@ -8,8 +8,9 @@ import ./pieces
 
 part proofs/layout
 
-// `opening` is all that's cut away for one tool: its pocket, its notch and any foam they enclose.
-pub data Cut { pocket: Shape, notch: Rect?, opening: Shape }
+// `opening` is all that's cut away for one tool. `unwidened` is its pocket, its notch and any foam
+// they enclose, and the rest is where the notch was widened so as to leave no sliver.
+pub data Cut { pocket: Shape, notch: Rect?, unwidened: Shape, opening: Shape }
 
 // A drawing that's in `count` pieces. `smallest` has the squares of the smallest one.
 pub data BrokenDrawing { tool: Size, count: Size, smallest: List<Square> }
@@ -31,7 +32,7 @@ pub type Layout {
   pub readonly mix_ups: List<MixUp>,
 }
   // Each pocket has just its clearance and what that encloses, and each notch reaches its tool. The
-  // opening has all of both, and nothing else but what they enclose.
+  // opening has all of both, and nothing else but the notch's slivers and what those all enclose.
   claim has_a_cut_for_each_tool(@drawer, @cuts)
   // Each notch keeps the chosen thickness from the edge, and from other pockets and notches. A tool
   // only goes without if there's no such place left.
@@ -63,7 +64,7 @@ spec fn has_a_cut_for_each_tool(drawn: Drawer, cuts: [Cut]) -> Bool {
       and foam.is_snug(cut.pocket, drawn.tools[tool].silhouette, drawn.sizes.clearance)
       and foam.has_no_islands(cut.pocket, drawn.tools[tool].silhouette, drawn.sizes.clearance)
       and cut.is_all_open()
-      and cut.opens_no_more()
+      and cut.opens_no_more(drawn.sizes.wall)
       and if cut.notch is some(notch) {
         notches.lets_finger_reach(notch, drawn.tools[tool].silhouette, drawn.sizes.finger)
       }
@@ -106,10 +107,10 @@ spec fn Cut.has_room_for_a_finger(self, drawn: Drawer) -> Bool {
   }
 }
 
-// The opening only meets foam at the pocket and the notch.
-spec fn Cut.opens_no_more(self) -> Bool {
-  every x: Int, y: Int {
-    if foam.is_on_rim(@opening, x, y) {
+// Until it's widened, the cut only meets foam at the pocket and the notch.
+spec fn Cut.opens_no_more(self, wall: Int) -> Bool {
+  foam.is_widened_from(@opening, @unwidened, @pocket, wall) and every x: Int, y: Int {
+    if foam.is_on_rim(@unwidened, x, y) {
       @pocket.covers(x, y) or (@notch is some(notch) and notch.has(x, y))
     }
   }
@@ -208,6 +209,9 @@ pub fn Layout.stray_tool(self, mix_up: MixUp) -> Shape {
 fn plan_cuts(drawn: Drawer) -> List<Cut> {
   claim has_a_cut_for_each_tool(drawn, result)
   claim has_good_notches(drawn, result)
+  claim every cut in result {
+    foam.has_no_new_sliver(cut.opening, cut.pocket, drawn.sizes.wall)
+  }
 
   seats = drawn.tools.map(tool => Seat {
     silhouette: tool.silhouette,
@@ -216,16 +220,24 @@ fn plan_cuts(drawn: Drawer) -> List<Cut> {
   })
 
   found = notches.find(seats, drawn.sheet(), drawn.sizes.finger, drawn.sizes.wall)
-  cuts = List.filled_by(seats.size, index => Cut.new(seats[index].pocket, found[index]))
+  cuts = List.filled_by(
+    seats.size,
+    index => Cut.new(seats[index].pocket, found[index], drawn.sizes.wall),
+  )
   cuts
 }
 
-fn Cut.new(pocket: Shape, notch: Rect?) -> Cut {
+fn Cut.new(pocket: Shape, notch: Rect?, wall: Size) -> Cut {
   claim result.pocket == pocket and result.notch == notch
-  claim result.is_all_open() and result.opens_no_more()
+  claim result.is_all_open() and result.opens_no_more(wall)
+  claim foam.has_no_new_sliver(result.opening, pocket, wall)
 
-  area = notch else return Cut { pocket, notch, opening: pocket }
-  Cut { pocket, notch, opening: foam.without_islands(pocket.joined(area)) }
+  unwidened = if notch is some(area) { foam.without_islands(pocket.joined(area)) } else { pocket }
+  Cut { pocket, notch, unwidened, opening: foam.widened(unwidened, pocket, wall) }
+}
+
+pub fn Cut.is_widened_at(self, x: Int, y: Int) -> Bool {
+  @opening.has(x, y) and not @unwidened.has(x, y)
 }
 
 fn find_broken_drawings(drawn: Drawer) -> List<BrokenDrawing> {

@@ -34,8 +34,8 @@ test "a tool that lies inside another's ring is marked" {
 
 test "a notch that closes a jaw cuts away the foam behind it" {
   jaw = drawn("##### #...# #...# #...# ##.##", 1, 1)
-  pocket = Cut.new(jaw, none).opening
-  closed = Cut.new(jaw, Rect.at(3, 5, 1, 1)).opening
+  pocket = Cut.new(jaw, none, 1).opening
+  closed = Cut.new(jaw, Rect.at(3, 5, 1, 1), 1).opening
   expect pocket == jaw and closed == drawn("##### ".repeat(5), 1, 1)
 }
 
@@ -130,8 +130,8 @@ fn Layout.has_a_harmless_place(self, tool: Size) -> Bool {
   pocket.bounds.grown(finger).has_any((x, y) => {
     place = Rect.at(x, y, finger, finger)
     if not @is_good_notch(tool, place) { return false }
-    cut = Cut.new(pocket, place)
-    not cut.loses_foam() and foam.slivers(cut.opening, @drawer.sizes.wall).is_empty()
+    cut = Cut.new(pocket, place, @drawer.sizes.wall)
+    not cut.loses_foam() and foam.slivers(cut.unwidened, @drawer.sizes.wall).is_empty()
   })
 }
 
@@ -140,7 +140,7 @@ fn Layout.has_a_harmless_place(self, tool: Size) -> Bool {
 fn expect_no_needless_damage(made: Layout) {
   wall = made.drawer.sizes.wall
   for tool, cut in made.cuts {
-    (before, after) = (foam.slivers(cut.pocket, wall), foam.slivers(cut.opening, wall))
+    (before, after) = (foam.slivers(cut.pocket, wall), foam.slivers(cut.unwidened, wall))
     is_damaged = cut.loses_foam() or after.squares().any(at => not before.has(at.x, at.y))
     expect not (is_damaged and made.has_a_harmless_place(tool))
   }
@@ -242,4 +242,31 @@ test "the sliver in a fork's jaw stays uncut, and is marked" {
 test "no round socket has a problem when it's alone in a roomy drawer" {
   roomy = Sizes { ..fine, width: 140, depth: 140, clearance: each(0..=3) }
   expect problems.list(Layout.new(drawer_of(roomy, [disc(each(12..=40), 50, 50)]))).is_empty()
+}
+
+test "foam that a widened notch encloses is cut away, even in a narrow jaw" {
+  jaw = drawn("###. #... ####")
+  expect Cut.new(jaw, Rect.at(4, 0, 3, 3), 2).opening == solid(Rect.at(0, 0, 7, 3))
+}
+
+test "a sliver that the widening leaves is cut away too" {
+  cut = Cut.new(drawn("#### ##.. ##.."), Rect.at(4, 1, 1, 1), 2)
+  expect not foam.slivers(cut.unwidened, 2).has(2, 1)
+  expect cut.opening == drawn("##### ##### ##...")
+}
+
+test "a widened notch that comes too near another cut is marked, on both sides" {
+  tools = [drawn(".### ###. #.## ####", 8, 5), drawn(".##. .#.# #.## #...", 4, 0)]
+  made = Layout.new(drawer_of(Sizes { ..small, clearance: 0, wall: 2, finger: 4 }, tools))
+  expect foam.too_near(made.cuts[1].unwidened, made.cuts[0].opening, 2).is_empty()
+  expect made.has_mark(1, :neighbor(0), Square { x: 6, y: 4 })
+  expect made.has_mark(0, :neighbor(1), Square { x: 8, y: 6 })
+}
+
+test "a tool that only fits because a notch was widened is a mix-up" {
+  (socket, roomy) = (disc(20, 35, 35), Sizes { ..fine, width: 200 })
+  cut = Layout.new(drawer_of(roomy, [socket])).cuts[0]
+  plug = Placement { pose: :as_drawn, dx: 100 }.apply(cut.opening)
+  expect Probe.new(plug).fit_in(cut.unwidened) is none
+  expect pairs(Layout.new(drawer_of(roomy, [socket, plug]))).has((1, 0, true))
 }

@@ -73,7 +73,7 @@ pub fn Picture.paint(edit self, shape: Shape, ink: Ink) {
   @paint_where(shape.bounds, ink, (x, y) => shape.has(x, y))
 }
 
-fn Picture.paint_where(edit self, area: Rect, ink: Ink, is_in: fn(Int, Int) -> Bool) {
+pub fn Picture.paint_where(edit self, area: Rect, ink: Ink, is_in: fn(Int, Int) -> Bool) {
   shown = area.overlap(@visible)
   for y in shown.top..shown.bottom {
     for x in shown.left..shown.right {

@@ -1,9 +1,8 @@
 // The screen that lists the problems, and shows each one in the drawer.
 import extra/term_ui as ui
 import ./app { App }
-import ./foam
 import ./grid { Rect }
-import ./layout { Layout, ThinSpot }
+import ./layout { Layout }
 import ./picture { Picture }
 import ./problems { Problem }
 import ./widgets
@@ -31,7 +30,7 @@ pub fn show(edit state: App, chosen: Size) {
     () => {
       ui.text(problem.describe(laid_out.value), style: widgets.heading)
       ui.separator()
-      ui.text(advice(problem, laid_out.value))
+      ui.text(advice(problem))
     },
   )
   _ = ui.list(
@@ -81,23 +80,13 @@ fn paint(edit shown: Picture, problem: Problem, laid_out: Layout) {
   shown.paint(laid_out.stray_tool(mix_up), :stray_tool)
 }
 
-fn advice(problem: Problem, laid_out: Layout) -> Str {
+fn advice(problem: Problem) -> Str {
   match problem {
     :in_pieces(_) => "Its smallest piece is in view. Erase it, or join it to the rest."
-    :thin(spot) if spot.cause is :sliver => if is_left_by_notch(spot, laid_out) {
-      "It's marked with !. Choose a smaller notch, or leave it more room."
-    } else {
-      "It's marked with !. Fill in that gap in the drawing."
-    }
+    :thin(spot) if spot.cause is :sliver => "It's marked with !. Fill in that gap in the drawing."
     :thin(_) => "It's marked with !. Move or turn the tool."
     :no_notch(_) => "Leave more room beside this tool, or choose a smaller notch."
     :mix_up(_) =>
       "It's shown lying there. Try less clearance, or keep one of them in another drawer."
   }
-}
-
-// Whether none of a sliver would be there without the notch.
-fn is_left_by_notch(sliver: ThinSpot, laid_out: Layout) -> Bool {
-  own = foam.slivers(laid_out.cuts[sliver.tool].pocket, laid_out.drawer.sizes.wall)
-  not own.bounds.has_any((x, y) => own.has(x, y) and sliver.marked.has(x, y))
 }

@@ -117,11 +117,11 @@ test "a stray square is in view however far it is from its tool, and she's told 
   expect leader.sees(:chosen_tool) and leader.panel().contains("Erase it, or join it")
 }
 
-test "a round socket's sliver is blamed on its notch, since its drawing has no gap" {
+test "a round socket's notch leaves her no sliver to deal with" {
   fine = Sizes { square_mm: 1, width: 400, depth: 300, clearance: 2, wall: 10, finger: 20 }
   var leader = User.new(drawer_of(fine, [disc(20, 50, 50)]))
   leader.press("p")
-  expect leader.panel().contains("notch") and not leader.panel().contains("Fill in")
+  expect leader.screen.contains("There are no problems.")
 }
 
 test "she's only told to fill in a gap if the pocket has that sliver without its notch" {

@@ -1,4 +1,4 @@
-import ./samples { Sample, drawer_of, drawn, hollow, small }
+import ./samples { Sample, disc, drawer_of, drawn, fine, hollow, small }
 import ./sizes { Sizes }
 
 type Loop = List<(Int, Int)>
@@ -88,6 +88,10 @@ test "the template cuts exactly the openings, and marks exactly the thin spots" 
 test "the template is at true size on every grid" {
   chosen = Sizes { ..small, square_mm: each(1..=100) }
   expect_true_size(Layout.new(drawer_of(chosen, [drawn("#.. ###", 1, 4), drawn("##", 6, 5)])))
+}
+
+test "the template cuts a widened notch" {
+  expect_true_size(Layout.new(drawer_of(fine, [disc(20, 35, 35)])))
 }
 
 test "every shape of up to 4 by 4 squares is cut exactly" {

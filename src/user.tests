@@ -87,6 +87,7 @@ pub fn User.expect_to_see(self, ink_at: fn(Int, Int) -> Ink) {
 pub fn User.ink_of_cuts(self, chosen: Size, x: Int, y: Int) -> Ink {
   cuts = @state.layout.cuts
   if cuts.any(cut => cut.notch is some(notch) and notch.has(x, y)) { return :notch }
+  if cuts.any(cut => cut.opening.has(x, y) and not cut.unwidened.has(x, y)) { return :notch }
   if cuts.get(chosen) is some(own) and own.opening.has(x, y) { return :chosen_pocket }
   if cuts.any(cut => cut.opening.has(x, y)) { :pocket } else { :foam }
 }

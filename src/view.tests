@@ -1,6 +1,6 @@
 import ./drawer_file
 import ./grid { Shape }
-import ./samples { Sample, drawer_of, drawn, slow_pieces, small }
+import ./samples { Sample, disc, drawer_of, drawn, slow_pieces, small }
 import ./sizes { Sizes }
 import ./user { User }
 
@@ -77,6 +77,14 @@ test "the screen shows each cut, tool and thin spot where it is" (sample: Sample
     leader.press(keys)
     leader.expect_to_see((x, y) => leader.ink_of_layout(leader.state.selected, x, y))
   }
+}
+
+// Generated drawers seldom have one.
+test "a widened notch is shown as a notch" {
+  chosen = Sizes { ..sizes.usual, wall: 3, finger: 12 }
+  leader = User.new(drawer_of(chosen, [disc(10, 20, 16)]))
+  expect leader.state.layout.cuts[0].opening != leader.state.layout.cuts[0].unwidened
+  leader.expect_to_see((x, y) => leader.ink_of_layout(0, x, y))
 }
 
 test "the title counts the problems, and each tool is listed with its worst" (sample: Sample) {

@@ -70,6 +70,7 @@ pub fn paint_cuts(edit shown: Picture, laid_out: Layout, chosen: Size?) {
   for index, cut in laid_out.cuts {
     shown.paint(cut.opening, if index == chosen { :chosen_pocket } else { :pocket })
     if cut.notch is some(notch) { shown.fill(notch, :notch) }
+    shown.paint_where(cut.opening.bounds, :notch, (x, y) => cut.is_widened_at(x, y))
   }
 }
 
