@@ -1,6 +1,6 @@
 import ./drawer_file
 import ./grid { Shape }
-import ./samples { Sample, disc, drawer_of, drawn, slow_pieces, small }
+import ./samples { Sample, disc, drawer_of, drawn, fine, slow_pieces, small, solid }
 import ./sizes { Sizes }
 import ./user { User }
 
@@ -97,8 +97,7 @@ test "the title counts the problems, and each tool is listed with its worst" (sa
     if laid_out.thin_spots.any(spot => spot.tool == index) { words.push("thin") }
     if laid_out.cuts[index].notch is none { words.push("stuck") }
     if laid_out.mix_ups.any(mix_up => mix_up.tool == index) { words.push("mix-up") }
-    listed = lines[2 + index].split_text("│").list()[1]
-    expect listed.words().list().join(" ") == words.first_items(2).join(" ")
+    expect leader.listed(index) == words.first_items(2).join(" ")
   }
 }
 
@@ -130,4 +129,21 @@ test "some of the chosen tool is in view at every zoom, whatever its shape and s
     leader.press(keys)
     expect leader.sees(:chosen_tool)
   }
+}
+
+// A tool's row in the list, with single spaces.
+fn User.listed(self, tool: Size) -> Text {
+  @screen.lines()[2 + tool].split_text("│").list()[1].words().list().join(" ")
+}
+
+test "two long names can be told apart, and a long bar is seen to move" {
+  var made = drawer_of(Sizes { ..fine, width: 560, depth: 500, clearance: 2 }, [])
+  made.put(0, "Combination wrench, long, 13 mm", solid(Rect.at(100, 100, 250, 20)))
+  made.put(1, "Combination wrench, long, 15 mm", solid(Rect.at(100, 200, 250, 20)))
+  var leader = User.new(made)
+  leader.session.resize(each((80, 24), (120, 40)))
+  leader.press("\x1b[C".repeat(8))
+  expect leader.listed(0).ends_with("13 mm mix-up") and leader.listed(1).ends_with("15 mm mix-up")
+  expect leader.screen.contains("Combination wrench, long, 13 mm")
+  expect leader.screen.contains("108 mm from the left, 100 mm from the top")
 }
