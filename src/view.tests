@@ -1,3 +1,4 @@
+import unicode
 import ./drawer_file
 import ./grid { Shape }
 import ./samples { Sample, disc, drawer_of, drawn, fine, slow_pieces, small, solid }
@@ -146,4 +147,35 @@ test "two long names can be told apart, and a long bar is seen to move" {
   expect leader.listed(0).ends_with("13 mm mix-up") and leader.listed(1).ends_with("15 mm mix-up")
   expect leader.screen.contains("Combination wrench, long, 13 mm")
   expect leader.screen.contains("108 mm from the left, 100 mm from the top")
+}
+
+test "the screen says which tool is chosen and where it is, after each key" (sample: Sample) {
+  var leader = User.new(sample.drawer())
+  for keys in ["", "l", "\t", "K", "z", "r", "u"] {
+    leader.press(keys)
+    tool = leader.state.selected_tool() else continue
+    (squares, square_mm) = (tool.silhouette.squares(), leader.state.layout.drawer.sizes.square_mm)
+    left = squares.map(at => at.x * square_mm).sorted()[0]
+    top = squares.map(at => at.y * square_mm).sorted()[0]
+    lines = leader.screen.lines().map(line => line.trim())
+    expect lines.has(tool.name) and lines.has("{left} mm from the left, {top} mm from the top")
+  }
+}
+
+// The letters are narrow, wide, or made of two code points. With 30 tools, the list scrolls.
+test "any name is listed with its start and its last six letters, and shown whole if it fits" {
+  (letter, length, count) = (each("n", "工", "e\u{301}"), each(1..=74), each(1, 2, 30))
+  end = "{letter.repeat(5)}Z"
+  name = "Q{letter.repeat(length)}{end}"
+  var made = drawer_of(Sizes { ..small, width: 200 }, [])
+  for index in 0..count {
+    made.put(index, if index == 0 { name } else { "{index}" }, drawn("#", 5 + 6 * index, 5))
+  }
+
+  leader = User.new(made)
+  expect leader.listed(0).starts_with("Q{letter}")
+  expect leader.listed(0).ends_with(if count == 1 { end } else { "{end} mix-up" })
+  expect leader.listed(0).contains(name) or leader.listed(0).count("…") == 1
+  expect leader.screen.contains(name) == (unicode.display_width(name) <= 80)
+  expect leader.screen.contains("25 mm from the left, 25 mm from the top")
 }
