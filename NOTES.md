@@ -46,6 +46,10 @@ There are none.
 - Two identical tools are reported as mix-ups.
 - Each tool and wrong pocket has one mix-up. Its fit avoids the notch if it can, and then a flip.
 - The screens scroll to the chosen tool, the fit or the marks, even in a pocket that's too large to show.
+- A name that's too long for the list of tools loses its middle, and keeps at least six characters
+  at its end.
+- While I arrange, the chosen tool's whole name is shown, if the screen is wide enough, and always its
+  position: from the drawer's edges to the silhouette's leftmost and topmost squares.
 - On the template, a name is centered on its tool's longest row or column, with any "(no notch)".
   If that needs letters under 2.5 mm, the tool gets a number, and the words go below the sheet.
 - Two tools can't have the same name, even in different cases.

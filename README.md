@@ -22,7 +22,8 @@ squares at a time.
 2. `n` names a new tool and starts its drawing. Space inks a square, `d` puts the pen down or lifts
    it, `b` starts a box and then fills it, `f` fills an outline and `e` erases. Enter finishes.
 3. Tab chooses a tool, the arrows move it, `r` turns it, and `f` and `v` flip it. `z` zooms, and `u`
-   undoes. Pockets are brown or yellow, notches are green, and thin spots are a red `!`.
+   undoes. Pockets are brown or yellow, notches are green, and thin spots are a red `!`. The chosen
+   tool's name and position are below the sheet.
 4. `p` goes through the problems. For a mix-up, it shows the tool lying in the wrong pocket.
    On a terminal without colors, press `z` until the view is close, to tell the two apart.
 
@@ -72,7 +73,7 @@ Most of these run on generated drawers: crowded ones of 20 by 12 squares, and la
   as the words say gives the fit, in all eight poses. The pictures in mix-ups.txt read back as the fits.
 - **The screens** show each cut, tool, mark and fit on the right squares, and scroll to each problem
   and to the chosen tool. The zoom that shows the whole drawer only has a few examples.
-  Warnings are fresh after any keys.
+  Warnings are fresh after any keys. The chosen tool's position is right, and a long name's end shows.
 - How many pieces a drawing is in, which is the smallest, and that these problems come first.
 - That foam which a notch or its widening encloses is counted as cut away.
 - Which of its places a notch takes, and moving one aside. It only closes a jaw or needs widening if

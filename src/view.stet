@@ -1,7 +1,9 @@
 // The main screen, on which the pockets are arranged.
+import unicode
 import extra/term_ui as ui
 import extra/tui { Style }
 import ./app { App }
+import ./drawer { Tool }
 import ./drawing_screen
 import ./grid { Rect }
 import ./layout { Layout }
@@ -58,8 +60,32 @@ fn arranging_screen(edit state: App) {
     () => tool_list(laid_out.value, selected),
   )
 
-  if not laid_out.cuts.is_empty() { widgets.key_hints(tool_hints) }
+  if state.selected_tool() is some(tool) {
+    name_and_position(tool, laid_out.drawer.sizes.square_mm)
+    widgets.key_hints(tool_hints)
+  }
+
   widgets.key_hints(drawer_hints)
+}
+
+fn name_and_position(tool: Tool, square_mm: Int) {
+  bounds = tool.silhouette.bounds
+  name_label(tool.name, widgets.heading)
+  ui.text("{bounds.left * square_mm} mm from the left, {bounds.top * square_mm} mm from the top")
+}
+
+fn name_label(name: Str, style: Style = Style {}) {
+  ui.with_size(height: :fixed(1), (columns, _) => ui.label(shortened(name, columns), style: style))
+}
+
+const ending_letters = 6
+
+// Names often differ only in a size at their end, so one that's too long loses its middle.
+fn shortened(name: Str, columns: Int) -> Text {
+  if unicode.display_width(name) <= columns { return name }
+  ending = unicode.graphemes(name).list().last_items(ending_letters).join("")
+  kept = unicode.truncate_start(name, max(columns / 2, unicode.display_width(ending)), ellipsis: "")
+  unicode.truncate(name, columns - unicode.display_width(kept)) + kept
 }
 
 // The pocket with room for its notch, and a part of the tool, since the first may not fit on the
@@ -79,7 +105,7 @@ fn tool_list(laid_out: Layout, selected: Size) {
 
   _ = ui.list("tools", tools.size, selected, takes_focus: false, index => {
     ui.row(gap: 1, () => {
-      ui.label(tools[index].name, width: :fill)
+      name_label(tools[index].name)
       ui.label(worst_problem(laid_out, index), style: widgets.bad)
     })
   })

@@ -1,4 +1,3 @@
-import unicode
 import ./drawer_file
 import ./grid { Shape }
 import ./samples { Sample, disc, drawer_of, drawn, fine, slow_pieces, small, solid }
@@ -132,9 +131,9 @@ test "some of the chosen tool is in view at every zoom, whatever its shape and s
   }
 }
 
-// A tool's row in the list, with single spaces.
+// A tool's row in the list, with single spaces and no scroll bar.
 fn User.listed(self, tool: Size) -> Text {
-  @screen.lines()[2 + tool].split_text("│").list()[1].words().list().join(" ")
+  @screen.lines()[2 + tool].split_text("│").list()[1].trim_suffix("┃").words().list().join(" ")
 }
 
 test "two long names can be told apart, and a long bar is seen to move" {
