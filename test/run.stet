@@ -76,7 +76,22 @@ fn check_largest_drawer() {
   check_file("top/template.svg", "M480,960 500,960 500,978 942,978 942,983 38,983 38,978 480,978Z")
 }
 
+// No drawing can be in more pieces than this one.
+fn check_most_pieces() {
+  sizes = `{"square_mm": 1, "width": 1000, "depth": 1000, "clearance": 1, "wall": 10, "finger": 20}`
+  rows = List.filled(500, "\"{"#.".repeat(500)}\", \"\"").join(",")
+  dots = "\{\"name\": \"Dots\", \"left\": 0, \"top\": 0, \"picture\": [{rows}]}"
+  io.save("top/drawer.json", "\{\"sizes\": {sizes}, \"tools\": [{dots}]}")
+  run_session([
+    ("l", "1 mm from the left, 0 mm from the top"),
+    ("p", "Dots is drawn in 250000 pieces, so a mix-up may be missed."),
+    ("pt", "Wrote template.svg"),
+  ])
+  check_file("top/mix-ups.txt", "0 mix-ups, 1 tool in pieces.")
+}
+
 fn main() {
   check_two_sessions()
   check_largest_drawer()
+  check_most_pieces()
 }
