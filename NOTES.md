@@ -1,7 +1,10 @@
 # Notes
 
 ## Open questions about the spec
-There are none.
+- **When the clearance is as wide as the notch, may the notch still be inside an outline?** We say
+  yes, since the clearance has room for a finger. But if the edge or other pockets crowd that
+  clearance on every side, the outline only gets a thin spot, where a solid tool is also reported as
+  having no notch.
 
 ## Rules that must always hold
 1. Every tool goes into its own pocket, with the clearance that I chose all round it.

@@ -38,11 +38,12 @@ in src/layout.stet, and on `list` in src/problems.stet.
   that near, if they're in one row or column, or have only foam in the rectangle between them.
   Nothing else is marked, and each mark has the right tool and cause.
 - **Notches.** Each is a finger-sized square that isn't under its tool, and lies against at least
-  one square of it. If it's larger than the clearance, it cuts at least one square outside its pocket,
-  so it's never hidden in a ring. It keeps the chosen thickness from the edge, and from other tools'
-  pockets and notches. A tool only goes without if no such place is left, with the other notches
-  where they are. This doesn't count a notch's widening, or the foam that falls out when it closes a
-  jaw, but a thin spot there is marked.
+  one square of it. If it's larger than the clearance, it cuts at least one square outside its
+  pocket, so it isn't hidden in a ring. Otherwise it may be, and the clearance is taken to have room
+  for a finger. It keeps the chosen thickness from the edge, and from other tools' pockets and
+  notches. A tool only goes without if no such place is left, with the other notches where they are.
+  This doesn't count a notch's widening, or the foam that falls out when it closes a jaw, but a thin
+  spot there is marked.
 - **Widening.** Any sliver that's left in a cut would be there without its notch. A notch is only
   widened by slivers that the pocket alone doesn't have, round after round, and by what they enclose.
   Thin foam and mix-ups are judged on the widened cut.
