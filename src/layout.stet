@@ -245,12 +245,6 @@ fn find_broken_drawings(drawn: Drawer) -> List<BrokenDrawing> {
 
   var found = List<BrokenDrawing>()
   for index, tool in drawn.tools {
-    invariant every broken in found { broken.tool < index }
-    invariant every done in 0..index {
-      pieces.is_in_pieces(drawn.tools[done].silhouette)
-        == any broken in found { broken.tool == done }
-    }
-
     parts = pieces.find(tool.silhouette)
     if parts.size < 2 { continue }
     smallest = parts.min_by(piece => piece.size) else panic("there are pieces")

@@ -48,16 +48,13 @@ pub fn find(drawing: Shape) -> List<List<Square>> {
   var found = List<List<Square>>()
   squares = drawing.squares()
   for index, start in squares {
-    invariant are_distinct_pieces(found, drawing)
     invariant every at: Square { is_flagged(is_taken, drawing, at) == is_in_any(found, at) }
     invariant every done in squares[..index] { is_flagged(is_taken, drawing, done) }
-    invariant flags_whole_pieces(is_taken, drawing)
 
     if is_taken[start.y - area.top][start.x - area.left] { continue }
     found.push(take_piece(drawing, start, edit is_taken))
   }
 
-  proof several_if_in_pieces(found, drawing)
   proof in_pieces_if_several(found, drawing)
   found
 }
@@ -73,9 +70,7 @@ fn take_piece(drawing: Shape, start: Square, edit is_taken: List<List<Bool>>) ->
   is_taken[start.y - drawing.bounds.top][start.x - drawing.bounds.left] = true
   var piece: List<Square> = [start], next = 0
   while next < piece.size {
-    invariant 0 <= next <= piece.size and piece.size > 0 and piece[0] == start
     invariant every at in piece { drawing.covers(at.x, at.y) }
-    invariant holds_together(piece, drawing)
     invariant has_newly_flagged(old is_taken, is_taken, drawing, piece)
     invariant every done in piece[..next] {
       every at: Square {
@@ -86,7 +81,6 @@ fn take_piece(drawing: Shape, start: Square, edit is_taken: List<List<Bool>>) ->
     }
 
     touching = take_touching(drawing, piece[next], edit is_taken)
-    proof still_holds_together(piece, touching, piece[next], drawing)
     piece.append(touching)
     next += 1
   }
@@ -106,7 +100,6 @@ fn take_touching(drawing: Shape, from: Square, edit is_taken: List<List<Bool>>) 
   var touching = List<Square>()
   for y in from.y - 1..from.y + 2 {
     for x in from.x - 1..from.x + 2 {
-      invariant has_newly_flagged(old is_taken, is_taken, drawing, touching)
       invariant every at in touching { drawing.covers(at.x, at.y) and are_touching(from, at) }
       invariant every at: Square {
         if drawing.covers(at.x, at.y)

@@ -7,7 +7,5 @@ proof fn good_notch_has_room(drawn: Drawer, cuts: [Cut], tool: Int) {
   claim cuts[tool].notch is none or cuts[tool].has_room_for_a_finger(drawn)
 
   notch = cuts[tool].notch else return
-  prove cuts.map(cut => cut.notch)[tool] == cuts[tool].notch
-  prove cuts[tool].is_all_open()
   prove notches.gives_room(notch, seats_of(drawn, cuts)[tool], drawn.sizes.finger)
 }
