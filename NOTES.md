@@ -1,10 +1,9 @@
 # Notes
 
 ## Open questions about the spec
-- **When the clearance is as wide as the notch, may the notch still be inside an outline?** We say
-  yes, since the clearance has room for a finger. But if the edge or other pockets crowd that
-  clearance on every side, the outline only gets a thin spot, where a solid tool is also reported as
-  having no notch.
+- **Should a tool that's renamed by hand in drawer.json keep its acceptances?** They go by name
+  there, so it only does if they're edited too. We drop any that names no tool, as if that tool had
+  been removed, and its mix-ups are open again.
 
 ## Rules that must always hold
 1. Every tool goes into its own pocket, with the clearance that I chose all round it.
@@ -17,6 +16,10 @@
 7. My drawings aren't lost, and a file that the program can't read is never written over.
 8. I'm told of every drawing that's in pieces, and of no other.
 9. A widened notch hides no thin spot and no mix-up.
+10. A mix-up shows as accepted only if I accepted that tool in that pocket, with the same drawings,
+    square and clearance, and it's no more dangerous now.
+11. I'm told that the drawer can look full exactly when it can.
+12. Ranking and accepting never drop a mix-up or change a cut.
 
 ## Other rules
 - Distances are straight lines between the nearest points of two squares.
@@ -25,6 +28,8 @@
 - One notch is enough for a tool.
 - If the notch is larger than the clearance, it has a square outside its own pocket, even for a real
   ring. Foam that the pocket encloses counts as pocket. A tool with no such place has no notch.
+- If the clearance is as wide as the notch, it has room for a finger, so the notch may be inside an
+  outline. An outline that's crowded on every side then gets a thin spot, and still has its notch.
 - A notch is measured from the tool's side, so it includes the clearance. It goes as near as it can
   to where the tool balances, without leaving a sliver or closing a jaw.
 - If every free place does one or the other, a notch closes a jaw before it leaves a sliver. The foam
@@ -43,11 +48,34 @@
   still saved, cut and checked as drawn. These problems come first, in the tools' order, and the
   screen scrolls to a smallest piece.
 - The list of tools gives the first word that applies of "pieces", "thin", "stuck" and "mix-up".
+  The last is only for the stray tool of an open mix-up.
 - The counts end with the tools in pieces, only if there are any. To make room for the counts, the
-  title cuts the drawer's size short, and a narrow drawer's template gets a wider page.
+  title cuts the drawer's size short, and a narrow drawer's template gets a wider page. Counts
+  that are wider than the screen take a second row.
+- The counts say "8 mix-ups (3 accepted)", with the brackets only if there are any. They lose their
+  warning color once the only problems are accepted mix-ups.
 - A notch counts in a mix-up, which is then reported as using the notch.
 - Two identical tools are reported as mix-ups.
 - Each tool and wrong pocket has one mix-up. Its fit avoids the notch if it can, and then a flip.
+- A mix-up can look full if the displaced tool fits another pocket, and so on round, until one fills
+  the stray tool's. Accepted mix-ups count in a round, and so do those that use a notch.
+- Likeness is the smaller pocket's squares as a percentage of the larger's, rounded down. Notches
+  don't count, and foam that a pocket encloses does.
+- Mix-ups follow the other problems. Open ones come first, then those that can look full, then higher
+  likeness, and then the tools' order, by the stray tool and then the pocket.
+- Below its sentence, a mix-up gives its likeness, and a shortest round or "It leaves a pocket empty."
+  If the screen is short of room, the advice gives way, then the round, and then the reason, with "…".
+- On the problems screen, `a` accepts an open mix-up, one way round, or withdraws an acceptance for
+  good. `A` accepts the chosen open mix-up and every open one after it, and is refused on one that can
+  look full or is accepted. Each is one step for undo, and leaves the same row number chosen.
+- A reason is trimmed, and refused if it's blank or, like a name, can't be printed. The last one that
+  was used in this run is offered, even after an undo.
+- An accepted mix-up is open again, as "Changed since it was accepted", while either drawing, the
+  square or the clearance differs from then, or it can look full and couldn't then. Moving, turning
+  and flipping are no difference.
+- An acceptance is kept, even while its fit is gone, until it's withdrawn or replaced or either tool
+  is removed. A renamed tool keeps its acceptances, and a copy or a new tool has none.
+- Acceptances are saved with the drawer, and an older drawer opens with none.
 - The screens scroll to the chosen tool, the fit or the marks, even in a pocket that's too large to show.
 - A name that's too long for the list of tools loses its middle, and keeps at least six characters
   at its end.
