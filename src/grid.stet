@@ -147,6 +147,9 @@ pub fn Shape.squares(self) -> List<Square> {
   squares
 }
 
+// How many squares it has.
+pub fn Shape.area(self) -> Int { @rows.value.sum(row => row.count(is_in => is_in)) }
+
 // Its nearest square to the middle of its bounds, which may be blank.
 pub fn Shape.middle(self) -> Square {
   Square { x, y } = @bounds.middle()

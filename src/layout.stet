@@ -1,4 +1,5 @@
 // The cuts that a drawer needs, and everything that's wrong with them.
+import ./chains
 import ./drawer { Drawer }
 import ./fit { Placement, Probe }
 import ./foam
@@ -21,7 +22,18 @@ pub type ThinCause = neighbor(Size) | edge | sliver
 pub data ThinSpot { tool: Size, cause: ThinCause, marked: Shape }
 
 // `placement` lays the silhouette of `tool` in the cut that's meant for `host`.
-pub data MixUp { tool: Size, host: Size, placement: Placement, needs_notch: Bool }
+pub data MixUp {
+  tool: Size,
+  host: Size,
+  placement: Placement,
+  needs_notch: Bool,
+  // The smaller of their pockets, as a percentage of the larger.
+  likeness: Int,
+  // If the drawer can look full, tools from `host` to `tool` that each go in the next one's cut.
+  round: List<Size>?,
+}
+
+pub fn MixUp.can_look_full(self) -> Bool { @round is not none }
 
 // Tools are known by their positions in the drawer's list, and `cuts` is in the same order.
 pub type Layout {
@@ -302,17 +314,40 @@ fn find_mix_ups(drawn: Drawer, cuts: [Cut]) -> List<MixUp> {
 
   claim every mix_up in result { mix_up.is_real(drawn, cuts) }
 
+  fits = List.filled_by(cuts.size, tool => find_fits(tool, drawn.tools[tool].silhouette, cuts))
+  hosts = fits.map(own => own.map(found => found.host))
+  chains_from = List.filled_by(cuts.size, start => chains.shortest_from(hosts, start))
+  areas = cuts.map(cut => cut.pocket.area())
   var mix_ups = List<MixUp>()
-  for tool, guest in drawn.tools {
-    probe = Probe.new(guest.silhouette)
-    for host, cut in cuts {
-      if host == tool { continue }
-      in_opening = probe.fit_in(cut.opening) else continue
-      in_pocket = probe.fit_in(cut.pocket)
-      placement = in_pocket else in_opening
-      mix_ups.push(MixUp { tool, host, placement, needs_notch: in_pocket is none })
+  for tool, own in fits {
+    for Fit { host, placement, needs_notch } in own {
+      mix_ups.push(MixUp {
+        tool,
+        host,
+        placement,
+        needs_notch,
+        likeness: 100 * min(areas[tool], areas[host]) / max(areas[tool], areas[host]),
+        round: chains_from[host][tool],
+      })
     }
   }
 
   mix_ups
+}
+
+// How a tool lies in another's cut.
+data Fit { host: Size, placement: Placement, needs_notch: Bool }
+
+fn find_fits(tool: Size, silhouette: Shape, cuts: [Cut]) -> List<Fit> {
+  probe = Probe.new(silhouette)
+  var fits = List<Fit>()
+  for host, cut in cuts {
+    if host == tool { continue }
+    in_opening = probe.fit_in(cut.opening) else continue
+    in_pocket = probe.fit_in(cut.pocket)
+    placement = in_pocket else in_opening
+    fits.push(Fit { host, placement, needs_notch: in_pocket is none })
+  }
+
+  fits
 }

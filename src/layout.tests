@@ -270,3 +270,23 @@ test "a tool that only fits because a notch was widened is a mix-up" {
   expect Probe.new(plug).fit_in(cut.unwidened) is none
   expect pairs(Layout.new(drawer_of(roomy, [socket, plug]))).has((1, 0, true))
 }
+
+// How many displaced tools it takes to fill the stray one's pocket, found the slow way.
+fn fewest_moves(made: Layout, mix_up: MixUp) -> Int? {
+  var displaced = Set.of([mix_up.host])
+  for moves in 1..made.cuts.size {
+    displaced = Set.of(made.mix_ups.filter(next => displaced.has(next.tool)).map(next => next.host))
+    if displaced.has(mix_up.tool) { return moves }
+  }
+
+  none
+}
+
+test "each mix-up has its pockets' likeness, and a shortest round if there's any" (sample: Sample) {
+  made = Layout.new(sample.drawer())
+  for mix_up in made.mix_ups {
+    areas = [mix_up.tool, mix_up.host].map(tool => made.cuts[tool].pocket.squares().size).sorted()
+    expect mix_up.likeness * areas[1] <= 100 * areas[0] < (mix_up.likeness + 1) * areas[1]
+    expect mix_up.round.map(round => round.size - 1) == fewest_moves(made, mix_up)
+  }
+}

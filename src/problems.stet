@@ -141,6 +141,15 @@ pub fn Problem.describe(self, laid_out: Layout) -> Text {
   }
 }
 
+// The line below a mix-up's sentence, which says how easily it could be missed.
+pub fn danger(mix_up: MixUp, laid_out: Layout) -> Text {
+  likeness = "Likeness {mix_up.likeness}%."
+  round = mix_up.round else return "{likeness} It leaves a pocket empty."
+  names = round.map(tool => laid_out.drawer.tools[tool].name)
+  moves = List.filled_by(names.size - 1, at => "{names[at]} goes in the pocket for {names[at + 1]}")
+  "{likeness} The drawer can look full: {moves.join(", ")}."
+}
+
 pub fn summary(found: [Problem]) -> Text {
   thin = found.count(problem => problem is :thin(_)).with_noun("thin spot", "thin spots")
   stuck = found.count(problem => problem is :no_notch(_)).with_noun("tool", "tools")

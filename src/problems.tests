@@ -1,6 +1,6 @@
 import ./fit { Pose }
 import ./grid { Shape }
-import ./samples { Sample, pair_of_hooks, slow_pieces }
+import ./samples { Sample, four_bars, pair_of_hooks, slow_pieces }
 
 // Does to a picture what a person would do to the tool, on reading these words.
 fn follow(words: Str, tool: Shape) -> List<Text> {
@@ -96,4 +96,19 @@ test "just the drawings that are in pieces are listed, first and in order" (samp
     1 => expect counts.ends_with(", 1 tool in pieces")
     else => expect counts.ends_with(", {expected.size} tools in pieces")
   }
+}
+
+fn danger_of(tool: Size, host: Size) -> Text? {
+  laid_out = Layout.new(four_bars())
+  found = try laid_out.mix_ups.first_where(mix_up => mix_up.tool == tool and mix_up.host == host)
+  danger(found, laid_out)
+}
+
+test "a mix-up says how alike its pockets are, and how the drawer can look full" {
+  expect danger_of(1, 2)
+    == "Likeness 87%. The drawer can look full: Chisel goes in the pocket for Drift."
+  expect danger_of(0, 2)
+    == "Likeness 75%. The drawer can look full: "
+      + "Chisel goes in the pocket for Drift, Drift goes in the pocket for Punch."
+  expect danger_of(0, 3) == "Likeness 63%. It leaves a pocket empty."
 }

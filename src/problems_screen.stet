@@ -29,6 +29,7 @@ pub fn show(edit state: App, chosen: Size) {
     "Problem {chosen + 1} of {found.size}",
     () => {
       ui.text(problem.describe(laid_out.value), style: widgets.heading)
+      if problem is :mix_up(mix_up) { ui.text(problems.danger(mix_up, laid_out.value)) }
       ui.separator()
       ui.text(advice(problem))
     },

@@ -66,6 +66,7 @@ fn expect_to_show_each_problem(made: Drawer) {
       :thin(spot) => leader.expect_to_see((x, y) => leader.ink_of_layout(spot.tool, x, y))
       :no_notch(tool) => leader.expect_to_see((x, y) => leader.ink_of_layout(tool, x, y))
       :mix_up(mix_up) => {
+        expect leader.panel().contains(problems.danger(mix_up, laid_out))
         stray = laid_out.stray_tool(mix_up)
         leader.expect_to_see((x, y) => if stray.has(x, y) {
           :stray_tool

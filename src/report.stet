@@ -11,7 +11,9 @@ pub fn text(laid_out: Layout) -> Text {
   if not laid_out.mix_ups.is_empty() { written.add("{legend}\n") }
   for problem in found {
     written.add("\n{problem.describe(laid_out)}\n")
-    if problem is :mix_up(mix_up) { written.add(picture(mix_up, laid_out)) }
+    :mix_up(mix_up) = problem else continue
+    written.add("{problems.danger(mix_up, laid_out)}\n")
+    written.add(picture(mix_up, laid_out))
   }
 
   written

@@ -11,11 +11,13 @@ test "each mix-up has a picture of the fit" {
     {legend}
 
     A fits in the pocket for B, as it lies, using the notch.
+    Likeness 100%. The drawer can look full: B goes in the pocket for A.
           # #
           # #
         . . . .
 
     B fits in the pocket for A, turned right, using the notch.
+    Likeness 100%. The drawer can look full: A goes in the pocket for B.
         # o
         # o
         # .
@@ -42,7 +44,8 @@ fn squares_with(symbols: Str, rows: [Text], area: Rect) -> List<Square> {
 fn entries_in(written: Str) -> List<List<Text>> {
   var entries = List<List<Text>>()
   for line in written.lines() {
-    if not (line.is_empty() or line.starts_with(" ") or line == legend) { entries.push([]) }
+    is_below = [" ", "Likeness "].any(start => line.starts_with(start))
+    if not (line.is_empty() or is_below or line == legend) { entries.push([]) }
     entries[entries.size - 1].push(line)
   }
 
@@ -58,7 +61,8 @@ fn expect_to_read_back(laid_out: Layout) {
     expect lines[0] == problem.describe(laid_out)
     :mix_up(mix_up) = problem else continue
     cut = laid_out.cuts[mix_up.host]
-    (rows, area) = (lines[1..], cut.opening.bounds)
+    expect lines[1] == problems.danger(mix_up, laid_out)
+    (rows, area) = (lines[2..], cut.opening.bounds)
     stray = laid_out.stray_tool(mix_up)
     expect squares_with("#", rows, area) == stray.squares()
     expect squares_with(".", rows, area)

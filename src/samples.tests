@@ -120,7 +120,7 @@ fn crossed_bars(edit rng: Rng, area: Rect) -> Shape {
     bars.push(somewhere_in(edit rng, area, width, height))
   }
 
-  Shape.select(area, (x, y) => bars.any(bar => bar.has(x, y)))
+  Shape.select(area, (x, y) => bars.any(placed => placed.has(x, y)))
 }
 
 // A rectangle inside the area, whose sides are from half of these up to all of them, if they fit.
@@ -152,4 +152,17 @@ pub fn pair_of_hooks(pose: Pose) -> Drawer {
   posed = Placement { pose }.apply(drawn("#. #. ##"))
   tools = [drawn("#. #. ##", 4, 4), Shape.from_picture(13, 5, posed.picture())]
   drawer_of(Sizes { ..small, clearance: 0 }, tools)
+}
+
+// A solid bar that's 2 squares deep, with its left end in column 8.
+pub fn bar(length: Int, top: Int) -> Shape { solid(Rect.at(8, top, length, 2)) }
+
+// They have eight mix-ups. Five can look full, and the other three are in the pocket for File.
+pub fn four_bars() -> Drawer {
+  var made = Drawer.new(Sizes { ..sizes.usual, width: 40, depth: 70 })
+  for index, (name, length) in [("Punch", 10), ("Drift", 12), ("Chisel", 14), ("File", 17)] {
+    made.put(index, name, bar(length, 8 + 12 * index))
+  }
+
+  made
 }
