@@ -35,6 +35,9 @@ pub data MixUp {
 
 pub fn MixUp.can_look_full(self) -> Bool { @round is not none }
 
+// Mix-ups are listed in this order, so that the most dangerous come first.
+fn MixUp.rank(self) -> (Bool, Int, Size, Size) { (not @can_look_full(), -@likeness, @tool, @host) }
+
 // Tools are known by their positions in the drawer's list, and `cuts` is in the same order.
 pub type Layout {
   pub readonly drawer: Drawer,
@@ -332,6 +335,7 @@ fn find_mix_ups(drawn: Drawer, cuts: [Cut]) -> List<MixUp> {
     }
   }
 
+  mix_ups.sort_by(mix_up => mix_up.rank())
   mix_ups
 }
 

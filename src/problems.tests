@@ -112,3 +112,19 @@ test "a mix-up says how alike its pockets are, and how the drawer can look full"
       + "Chisel goes in the pocket for Drift, Drift goes in the pocket for Punch."
   expect danger_of(0, 3) == "Likeness 63%. It leaves a pocket empty."
 }
+
+test "mix-ups that can look full come first, and then the most alike" {
+  laid_out = Layout.new(four_bars())
+  (found, tools) = (list(laid_out), laid_out.drawer.tools)
+  expect summary(found) == "0 thin spots, 0 tools without a notch, 8 mix-ups"
+  ranked = found.map(problem => {
+    :mix_up(mix_up) = problem else panic("there are only mix-ups")
+    "{tools[mix_up.tool].name} in {tools[mix_up.host].name} {mix_up.likeness}"
+  })
+
+  expect ranked == [
+    "Drift in Chisel 87", "Chisel in Drift 87", "Punch in Drift 85", "Drift in Punch 85",
+    "Punch in Chisel 75", "Chisel in File 84", "Drift in File 73", "Punch in File 63",
+  ]
+  for row, mix_up in laid_out.mix_ups { expect mix_up.can_look_full() == (row < 5) }
+}
