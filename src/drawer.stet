@@ -1,11 +1,20 @@
 // What the team leader has drawn and chosen. Pockets, notches and warnings are worked out from it.
 import unicode
+import ./fingerprint
 import ./fit { Placement, Pose }
 import ./grid { Rect, Shape }
 import ./sizes { Sizes }
 
 // The silhouette is where it lies in the drawer, whose top left square is 0, 0.
-pub data Tool { name: Text, silhouette: Shape }
+pub type Tool {
+  pub readonly name: Text,
+  pub readonly silhouette: Shape,
+  pub readonly fingerprint: Text,
+}
+
+fn Tool.new(name: Str, silhouette: Shape) -> Tool {
+  Tool { name, silhouette, fingerprint: fingerprint.of(silhouette) }
+}
 
 pub type Refusal = bad_name | name_taken(Text) | nothing_drawn(Text) | outside(Text)
 
@@ -66,7 +75,7 @@ pub fn Drawer.put(edit self, index: Size, typed_name: Str, drawing: Shape) {
   name = @checked_name(index, typed_name)
   silhouette = drawing.trimmed() else fail Refusal.nothing_drawn(name)
   if not @sheet().holds(silhouette.bounds) { fail Refusal.outside(name) }
-  tool = Tool { name, silhouette }
+  tool = Tool.new(name, silhouette)
   if index == @tools.size { @tools.push(tool) } else { @tools[index] = tool }
 }
 

@@ -7,7 +7,7 @@ test "a tool needs a square, a place in the drawer and a name of its own" {
   expect drawer.put(1, " a ", drawn("#")) fails :name_taken("A")
   expect drawer.put(1, each("", "  ", "a\x1b[2J", "a\nb", "a\tb"), drawn("#")) fails :bad_name
   drawer.put(0, " a ", drawn(".#"))
-  expect drawer.tools == [Tool { name: "a", silhouette: drawn("#", 1, 0) }]
+  expect drawer.tools == [Tool.new("a", drawn("#", 1, 0))]
 }
 
 test "a tool stops at the drawer's sides" {

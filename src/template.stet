@@ -80,7 +80,7 @@ fn caption_length(line: Str) -> Int { line.char_count() * caption_letters }
 
 // Writes a tool's name along its longest row or column, or its number if the name won't fit.
 fn label(laid_out: Layout, index: Size) -> Lettering {
-  Tool { name, silhouette: tool } = laid_out.drawer.tools[index]
+  Tool { name, silhouette: tool, .. } = laid_out.drawer.tools[index]
   square_mm = F64(laid_out.drawer.sizes.square_mm)
   across = longest_run(tool)
 
