@@ -3,7 +3,7 @@ import unicode
 import ./fingerprint
 import ./fit { Placement, Pose }
 import ./grid { Rect, Shape }
-import ./sizes { Sizes }
+import ./sizes { Clearance, Sizes, SquareMm }
 
 // The silhouette is where it lies in the drawer, whose top left square is 0, 0.
 pub type Tool {
@@ -16,7 +16,16 @@ fn Tool.new(name: Str, silhouette: Shape) -> Tool {
   Tool { name, silhouette, fingerprint: fingerprint.of(silhouette) }
 }
 
-pub type Refusal = bad_name | name_taken(Text) | nothing_drawn(Text) | outside(Text)
+// What she judged a mix-up by: the two drawings' fingerprints, and the sizes that make their
+// pockets.
+pub data Basis { tool_drawing: Text, host_drawing: Text, square_mm: SquareMm, clearance: Clearance }
+
+pub data Acceptance { reason: Text, basis: Basis, could_look_full: Bool }
+
+// A mix-up is `changed` if it has an acceptance that doesn't cover it now, and then it's open too.
+pub type Standing = undecided | accepted(reason: Text) | changed(reason: Text)
+
+pub type Refusal = bad_name | name_taken(Text) | nothing_drawn(Text) | outside(Text) | bad_reason
 
 pub fn Refusal.message(self) -> Text {
   match self {
@@ -24,10 +33,16 @@ pub fn Refusal.message(self) -> Text {
     :name_taken(name) => "There's already a tool called {name}."
     :nothing_drawn(name) => "{name} needs at least one square."
     :outside(name) => "{name} would stick out of the drawer."
+    :bad_reason => "An acceptance needs a reason that isn't blank, and can be printed."
   }
 }
 
-pub type Drawer { pub readonly sizes: Sizes, pub readonly tools: List<Tool> }
+pub type Drawer {
+  pub readonly sizes: Sizes,
+  pub readonly tools: List<Tool>,
+  // A key is the stray tool's position in `tools`, and then that of the one whose pocket it's in.
+  pub readonly acceptances: Map<(Size, Size), Acceptance>,
+}
   // No tool sticks out of the drawer.
   claim every tool in @tools { sheet_of(@sizes).holds(tool.silhouette.bounds) }
   // No drawing is blank.
@@ -42,7 +57,9 @@ spec fn Drawer.differs_only_at(self, before: Drawer, index: Int) -> Bool {
 
 fn sheet_of(chosen: Sizes) -> Rect { Rect.at(0, 0, chosen.width, chosen.depth) }
 
-pub fn Drawer.new(chosen: Sizes) -> Drawer { Drawer { sizes: chosen, tools: [] } }
+pub fn Drawer.new(chosen: Sizes) -> Drawer {
+  Drawer { sizes: chosen, tools: [], acceptances: Map() }
+}
 
 // The sheet of foam, which fills the drawer.
 pub fn Drawer.sheet(self) -> Rect {
@@ -51,11 +68,16 @@ pub fn Drawer.sheet(self) -> Rect {
   sheet_of(@sizes)
 }
 
+// Trims a name or a reason. Returns none if it's blank, or can't be printed.
+fn tidied(typed: Str) -> Str? {
+  words = unicode.trim(typed)
+  if words.is_empty() or words.chars.any(char => char.is_unsafe_to_print()) { none } else { words }
+}
+
 // Tidies a name for the tool at `index`, which may be one past the last. Warnings go by name, so no
 // two tools may share one.
 pub fn Drawer.checked_name(self, index: Size, typed: Str) -> Text {
-  name = unicode.trim(typed)
-  if name.is_empty() or name.chars.any(char => char.is_unsafe_to_print()) { fail Refusal.bad_name }
+  name = tidied(typed) else fail Refusal.bad_name
   key = unicode.name_key(name)
   for other, tool in @tools {
     if other != index and unicode.name_key(tool.name) == key { fail Refusal.name_taken(tool.name) }
@@ -83,6 +105,18 @@ pub fn Drawer.remove(edit self, index: Size) {
   claim @sizes == old @sizes and @tools == (old @tools).without(index)
 
   _ = @tools.remove(index)
+  var kept = Map<(Size, Size), Acceptance>()
+  for (tool, host), acceptance in @acceptances {
+    if tool == index or host == index { continue }
+    kept[(renumbered(tool, index), renumbered(host, index))] = acceptance
+  }
+
+  @acceptances = kept
+}
+
+// A tool's position once another has been removed.
+fn renumbered(tool: Size, removed: Size) -> Size {
+  if tool > removed { tool - 1 } else { tool }
 }
 
 // Slides a shape, and stops it at the drawer's sides.
@@ -119,4 +153,40 @@ pub fn Drawer.resize(edit self, chosen: Sizes) {
   }
 
   @sizes = chosen
+}
+
+fn Drawer.basis(self, tool: Size, host: Size) -> Basis {
+  Basis {
+    tool_drawing: @tools[tool].fingerprint,
+    host_drawing: @tools[host].fingerprint,
+    square_mm: @sizes.square_mm,
+    clearance: @sizes.clearance,
+  }
+}
+
+// Accepts `tool` in the pocket for `host`, as things are now.
+pub fn Drawer.accept(edit self, tool: Size, host: Size, can_look_full: Bool, reason: Str) {
+  basis = @basis(tool, host)
+  @put_acceptance(tool, host, Acceptance { reason, basis, could_look_full: can_look_full })
+}
+
+// Keeps an acceptance, with its reason tidied, in place of any earlier one.
+pub fn Drawer.put_acceptance(edit self, tool: Size, host: Size, acceptance: Acceptance) {
+  require tool < @tools.size and host < @tools.size
+
+  reason = tidied(acceptance.reason) else fail Refusal.bad_reason
+  @acceptances[(tool, host)] = Acceptance { ..acceptance, reason }
+}
+
+pub fn Drawer.withdraw(edit self, tool: Size, host: Size) {
+  @acceptances.retain((pair, _) => pair != (tool, host))
+}
+
+pub fn Drawer.standing(self, tool: Size, host: Size, can_look_full: Bool) -> Standing {
+  given = @acceptances.get((tool, host)) else return :undecided
+  if given.basis == @basis(tool, host) and (given.could_look_full or not can_look_full) {
+    :accepted(given.reason)
+  } else {
+    :changed(given.reason)
+  }
 }

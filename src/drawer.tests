@@ -1,4 +1,4 @@
-import ./samples { Blot, Sample, drawer_of, drawn, small }
+import ./samples { Blot, Sample, bar, drawer_of, drawn, four_bars, small }
 
 test "a tool needs a square, a place in the drawer and a name of its own" {
   var drawer = drawer_of(small, [drawn("##")])
@@ -49,4 +49,49 @@ test "sliding or turning a tool keeps all of its drawing" (
     expect moved.name == tool.name
     expect moved.silhouette.picture() == Placement { pose }.apply(tool.silhouette).picture()
   }
+}
+
+fn with_drift_accepted_in_file() -> Drawer {
+  var drawer = four_bars()
+  drawer.accept(1, 3, false, "\u{a0} Red ")
+  drawer
+}
+
+test "an acceptance is one way round, needs a reason, and can be replaced or withdrawn" {
+  var drawer = with_drift_accepted_in_file()
+  expect drawer.accept(1, 3, false, each("", "   ", "\u{3000}", "a\nb")) fails :bad_reason
+  expect drawer.standing(1, 3, false) == :accepted("Red")
+  expect drawer.standing(3, 1, false) == :undecided
+  expect drawer.standing(1, 3, true) == :changed("Red")
+  drawer.accept(1, 3, true, "Stamped")
+  expect drawer.standing(1, 3, each(true, false)) == :accepted("Stamped")
+  drawer.withdraw(1, 3)
+  expect drawer == four_bars()
+}
+
+test "an acceptance lapses while either drawing differs, but not for a move, a turn or a name" {
+  var drawer = with_drift_accepted_in_file()
+  index = each(1, 3)
+  original = copy drawer.tools[index].silhouette
+  drawer.put(index, "Renamed", bar(9, 20))
+  expect drawer.standing(1, 3, false) == :changed("Red")
+  drawer.put(index, "Renamed", original)
+  drawer.slide(index, 3, 1)
+  drawer.turn(index, each(Pose.all))
+  expect drawer.standing(1, 3, false) == :accepted("Red")
+}
+
+test "of the sizes, only the square and the clearance make an acceptance lapse" {
+  var drawer = with_drift_accepted_in_file()
+  setting = each(sizes.Setting.all)
+  drawer.resize(drawer.sizes.stepped(setting, 1) else panic("it's in range"))
+  expect drawer.standing(1, 3, false)
+    == if setting is :square | :clearance { :changed("Red") } else { :accepted("Red") }
+}
+
+test "removing a tool removes its acceptances, and the others stay with their tools" {
+  var drawer = with_drift_accepted_in_file()
+  (removed, left) = each((0, "[(0, 2)]"), (1, "[]"), (2, "[(1, 2)]"), (3, "[]"))
+  drawer.remove(removed)
+  expect "{drawer.acceptances.keys()}" == left
 }
