@@ -1,6 +1,6 @@
 // A drawer as JSON, in which each silhouette is a picture that a person can read.
 import json { Json }
-import ./drawer { Drawer }
+import ./drawer { Acceptance, Basis, Drawer }
 import ./grid { Shape }
 import ./sizes { Sizes, max_side }
 
@@ -15,7 +15,11 @@ fn is_row(row: Str) -> Bool {
 }
 
 data SavedTool { name: Text, left: Position, top: Position, picture: Picture }
-data SavedDrawer { sizes: Sizes, tools: List<SavedTool> }
+
+// It goes by the tools' names, so that rearranging them in the file can't pass it to other tools.
+data SavedAcceptance { tool: Text, host: Text, reason: Text, basis: Basis, could_look_full: Bool }
+
+data SavedDrawer { sizes: Sizes, tools: List<SavedTool>, acceptances: List<SavedAcceptance> = [] }
 
 SavedDrawer is Json { is_saved = true }
 
@@ -28,15 +32,31 @@ pub fn encode(drawn: Drawer) -> Text {
     picture: tool.silhouette.picture(),
   })
 
-  json.pretty(json.encode(SavedDrawer { sizes: drawn.sizes, tools })) + "\n"
+  acceptances = drawn.acceptances.map(((tool, host), given) => SavedAcceptance {
+    tool: drawn.tools[tool].name,
+    host: drawn.tools[host].name,
+    reason: given.reason,
+    basis: given.basis,
+    could_look_full: given.could_look_full,
+  })
+
+  json.pretty(json.encode(SavedDrawer { sizes: drawn.sizes, tools, acceptances })) + "\n"
 }
 
-// Each tool has to pass the same checks as one that's drawn on the screen.
+// Each tool and acceptance has to pass the same checks as one that's made on the screen.
 pub fn decode(contents: [u8]) -> Drawer {
   saved = json.decode_saved<SavedDrawer>(contents)
   var drawn = Drawer.new(saved.sizes)
   for index, tool in saved.tools {
     drawn.put(index, tool.name, Shape.from_picture(tool.left, tool.top, tool.picture))
+  }
+
+  var positions = Map<Text, Size>()
+  for index, tool in drawn.tools { positions[tool.name] = index }
+  for SavedAcceptance { tool, host, reason, basis, could_look_full } in saved.acceptances {
+    // A tool that was removed from the file by hand takes its acceptances with it.
+    (some(stray), some(owner)) = (positions.get(tool), positions.get(host)) else continue
+    drawn.put_acceptance(stray, owner, Acceptance { reason, basis, could_look_full })
   }
 
   drawn
