@@ -1,6 +1,6 @@
 // The cuts that a drawer needs, and everything that's wrong with them.
 import ./chains
-import ./drawer { Drawer }
+import ./drawer { Drawer, Standing }
 import ./fit { Placement, Probe }
 import ./foam
 import ./grid { Rect, Shape, Square }
@@ -31,12 +31,16 @@ pub data MixUp {
   likeness: Int,
   // If the drawer can look full, tools from `host` to `tool` that each go in the next one's cut.
   round: List<Size>?,
+  standing: Standing,
 }
 
 pub fn MixUp.can_look_full(self) -> Bool { @round is not none }
+pub fn MixUp.is_accepted(self) -> Bool { @standing is :accepted(_) }
 
-// Mix-ups are listed in this order, so that the most dangerous come first.
-fn MixUp.rank(self) -> (Bool, Int, Size, Size) { (not @can_look_full(), -@likeness, @tool, @host) }
+// Mix-ups are listed in this order, so that the most dangerous of the open ones come first.
+fn MixUp.rank(self) -> (Bool, Bool, Int, Size, Size) {
+  (@is_accepted(), not @can_look_full(), -@likeness, @tool, @host)
+}
 
 // Tools are known by their positions in the drawer's list, and `cuts` is in the same order.
 pub type Layout {
@@ -324,13 +328,15 @@ fn find_mix_ups(drawn: Drawer, cuts: [Cut]) -> List<MixUp> {
   var mix_ups = List<MixUp>()
   for tool, own in fits {
     for Fit { host, placement, needs_notch } in own {
+      round = chains_from[host][tool]
       mix_ups.push(MixUp {
         tool,
         host,
         placement,
         needs_notch,
         likeness: 100 * min(areas[tool], areas[host]) / max(areas[tool], areas[host]),
-        round: chains_from[host][tool],
+        standing: drawn.standing(tool, host, round is not none),
+        round,
       })
     }
   }

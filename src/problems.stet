@@ -150,11 +150,24 @@ pub fn danger(mix_up: MixUp, laid_out: Layout) -> Text {
   "{likeness} The drawer can look full: {moves.join(", ")}."
 }
 
+// The further line of a mix-up that has an acceptance.
+pub fn decision(mix_up: MixUp) -> Text? {
+  match mix_up.standing {
+    :undecided => none
+    :accepted(reason) => "Accepted: {reason}"
+    :changed(reason) => "Changed since it was accepted: {reason}"
+  }
+}
+
+pub fn Problem.is_accepted(self) -> Bool { self is :mix_up(mix_up) and mix_up.is_accepted() }
+
 pub fn summary(found: [Problem]) -> Text {
   thin = found.count(problem => problem is :thin(_)).with_noun("thin spot", "thin spots")
   stuck = found.count(problem => problem is :no_notch(_)).with_noun("tool", "tools")
   mix_ups = found.count(problem => problem is :mix_up(_)).with_noun("mix-up", "mix-ups")
-  counts = "{thin}, {stuck} without a notch, {mix_ups}"
+  var counts = "{thin}, {stuck} without a notch, {mix_ups}"
+  accepted = found.count(problem => problem.is_accepted())
+  if accepted > 0 { counts.add(" ({accepted} accepted)") }
   broken = found.count(problem => problem is :in_pieces(_))
   if broken == 0 { counts } else { "{counts}, {broken.with_noun("tool", "tools")} in pieces" }
 }

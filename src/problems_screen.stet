@@ -29,7 +29,11 @@ pub fn show(edit state: App, chosen: Size) {
     "Problem {chosen + 1} of {found.size}",
     () => {
       ui.text(problem.describe(laid_out.value), style: widgets.heading)
-      if problem is :mix_up(mix_up) { ui.text(problems.danger(mix_up, laid_out.value)) }
+      if problem is :mix_up(mix_up) {
+        ui.text(problems.danger(mix_up, laid_out.value))
+        if problems.decision(mix_up) is some(line) { ui.text(line) }
+      }
+
       ui.separator()
       ui.text(advice(problem))
     },
@@ -40,7 +44,10 @@ pub fn show(edit state: App, chosen: Size) {
     chosen,
     takes_focus: false,
     height: :fixed(list_rows),
-    row => { ui.label(found[row].describe(laid_out.value)) },
+    row => {
+      mark = if found[row].is_accepted() { "Accepted: " } else { "" }
+      ui.label("{mark}{found[row].describe(laid_out.value)}")
+    },
   )
   widgets.key_hints("Up/Down choose, Enter go to the pocket, z zoom, Esc back")
 }

@@ -42,11 +42,6 @@ test "a drawer with no problems says so" {
   expect leader.screen.contains("There are no problems.")
 }
 
-// The words in the panel beside the sheet, as one line.
-fn User.panel(self) -> Text {
-  @screen.lines().filter_map(line => line.split_text("│").get(1)?.trim()).join(" ")
-}
-
 fn smallest_pieces(drawing: Shape) -> Shape {
   parts = slow_pieces(drawing)
   smallest = parts.filter(piece => parts.all(other => piece.size <= other.size))
@@ -143,4 +138,13 @@ test "she's only told to fill in a gap if the pocket has that sliver without its
   own = foam.slivers(leader.state.layout.cuts[0].pocket, chosen.wall).squares()
   has_gap = leader.state.layout.thin_spots.any(spot => own.any(at => spot.marked.has(at.x, at.y)))
   expect leader.panel().contains("Fill in") == has_gap
+}
+
+test "an accepted mix-up is still listed and shown, with her reason" {
+  expect_to_show_each_problem(samples.three_accepted())
+  var leader = User.new(samples.three_accepted())
+  leader.press("pJ")
+  expect leader.panel().contains("It leaves a pocket empty. Accepted: File has a red handle")
+  expect leader.screen.contains("\nAccepted: Chisel fits in the pocket for File,")
+  expect leader.screen.contains("\nPunch fits in the pocket for Chisel,")
 }

@@ -13,6 +13,7 @@ pub fn text(laid_out: Layout) -> Text {
     written.add("\n{problem.describe(laid_out)}\n")
     :mix_up(mix_up) = problem else continue
     written.add("{problems.danger(mix_up, laid_out)}\n")
+    if problems.decision(mix_up) is some(line) { written.add("{line}\n") }
     written.add(picture(mix_up, laid_out))
   }
 

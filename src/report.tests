@@ -44,7 +44,8 @@ fn squares_with(symbols: Str, rows: [Text], area: Rect) -> List<Square> {
 fn entries_in(written: Str) -> List<List<Text>> {
   var entries = List<List<Text>>()
   for line in written.lines() {
-    is_below = [" ", "Likeness "].any(start => line.starts_with(start))
+    is_below =
+      [" ", "Likeness ", "Accepted: ", "Changed since "].any(start => line.starts_with(start))
     if not (line.is_empty() or is_below or line == legend) { entries.push([]) }
     entries[entries.size - 1].push(line)
   }
@@ -62,7 +63,9 @@ fn expect_to_read_back(laid_out: Layout) {
     :mix_up(mix_up) = problem else continue
     cut = laid_out.cuts[mix_up.host]
     expect lines[1] == problems.danger(mix_up, laid_out)
-    (rows, area) = (lines[2..], cut.opening.bounds)
+    decision = problems.decision(mix_up)
+    expect decision is none or lines[2] == decision
+    (rows, area) = (lines[if decision is none { 2 } else { 3 }..], cut.opening.bounds)
     stray = laid_out.stray_tool(mix_up)
     expect squares_with("#", rows, area) == stray.squares()
     expect squares_with(".", rows, area)
@@ -100,4 +103,23 @@ test "a scriber whose squares touch only at their corners is in one piece" {
   scriber = Shape.select(Rect.at(10, 8, 12, 12), (x, y) => x - y == 2)
   expect sentences(drawer_of(Sizes { ..sizes.usual, width: 40, depth: 30 }, [scriber]))
     == ["0 thin spots, 0 tools without a notch, 0 mix-ups."]
+}
+
+test "an accepted mix-up keeps its picture, and has her reason, as does one that has changed" {
+  var made = samples.three_accepted()
+  made.put(0, "Punch", samples.bar(11, 8))
+  laid_out = Layout.new(made)
+  expect_to_read_back(laid_out)
+  entries = entries_in(text(laid_out))
+  expect entries[0][0] == "0 thin spots, 0 tools without a notch, 8 mix-ups (2 accepted)."
+  expect entries[6][..3] == [
+    "Punch fits in the pocket for File, as it lies.",
+    "Likeness 68%. It leaves a pocket empty.",
+    "Changed since it was accepted: File has a red handle",
+  ]
+  expect entries[7][..3] == [
+    "Chisel fits in the pocket for File, as it lies.",
+    "Likeness 84%. It leaves a pocket empty.",
+    "Accepted: File has a red handle",
+  ]
 }

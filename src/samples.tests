@@ -166,3 +166,12 @@ pub fn four_bars() -> Drawer {
 
   made
 }
+
+pub const red_handle = "File has a red handle"
+
+// The four bars, with the three mix-ups in the pocket for File accepted.
+pub fn three_accepted() -> Drawer {
+  var made = four_bars()
+  for tool in 0..3 { made.accept(tool, 3, false, red_handle) }
+  made
+}

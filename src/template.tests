@@ -254,3 +254,11 @@ test "a narrow drawer's page grows to hold the count of tools in pieces" {
   expect picture.contains("0 mix-ups, 1 tool in pieces. Any thin spots are orange.<")
   expect picture.contains(`width="236mm"`)
 }
+
+test "accepting changes the template's counts, and none of its cuts" {
+  (before, after) =
+    (svg(Layout.new(samples.four_bars())), svg(Layout.new(samples.three_accepted())))
+  expect after.contains(">0 thin spots, 0 tools without a notch, 8 mix-ups (3 accepted).")
+  expect paths_in(after, "cuts") == paths_in(before, "cuts")
+  expect_true_size(Layout.new(samples.three_accepted()))
+}

@@ -36,6 +36,15 @@ pub fn User.silhouettes(self) -> List<Shape> {
   @state.layout.drawer.tools.map(tool => tool.silhouette)
 }
 
+// The words in the panel beside the sheet, as one line.
+pub fn User.panel(self) -> Text {
+  @screen.lines().filter_map(line => line.split_text("│").get(1)?.trim()).join(" ")
+}
+
+pub fn User.title(self) -> Str { @screen.lines()[0] }
+
+pub fn User.is_title_red(self) -> Bool { @frame.runs()[0].any(run => run.style.color == :red) }
+
 // A character, and the colors of its two halves.
 data Cell { glyph: Char, upper: Color?, lower: Color? }
 

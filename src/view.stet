@@ -34,15 +34,30 @@ pub fn show(edit state: App) {
   ui.text(if state.notice.is_empty() { " " } else { state.notice }, style: Style { color: :yellow })
 }
 
+const title_gap = 2
+
 fn title_bar(laid_out: Layout) {
   (chosen, found) = (laid_out.drawer.sizes, problems.list(laid_out))
-  ui.row(gap: 2, () => {
-    // The size gives way if there's no room for all of the counts.
-    size = "Drawer {chosen.in_mm(:width)} x {chosen.in_mm(:depth)} mm"
-    ui.label(size, style: widgets.heading, width: :fill)
-    style = if found.is_empty() { widgets.good } else { widgets.bad }
-    ui.label(problems.summary(found), style: style)
+  counts = problems.summary(found)
+  style = if found.all(problem => problem.is_accepted()) { widgets.good } else { widgets.bad }
+  ui.with_size(height: :fit, (columns, _) => {
+    // The size gives way if there's no room for all of the counts, and then they wrap.
+    if counts.size + title_gap >= columns {
+      return ui.text(wrapped_counts(counts, columns), style: style)
+    }
+
+    ui.row(gap: title_gap, () => {
+      size = "Drawer {chosen.in_mm(:width)} x {chosen.in_mm(:depth)} mm"
+      ui.label(size, style: widgets.heading, width: :fill)
+      ui.label(counts, style: style)
+    })
   })
+}
+
+// The last count goes to a second row in one piece.
+fn wrapped_counts(counts: Str, columns: Int) -> Text {
+  (others, some(last)) = counts.cut_last(',') else panic("there are several counts")
+  if counts.size <= columns { counts } else { "{others},\n{last.trim()}" }
 }
 
 fn arranging_screen(edit state: App) {
@@ -115,7 +130,8 @@ fn worst_problem(laid_out: Layout, tool: Size) -> Str {
   if laid_out.broken_drawings.any(broken => broken.tool == tool) { return "pieces" }
   if laid_out.thin_spots.any(spot => spot.tool == tool) { return "thin" }
   if laid_out.cuts[tool].notch is none { return "stuck" }
-  if laid_out.mix_ups.any(mix_up => mix_up.tool == tool) { "mix-up" } else { "" }
+  has_open_mix_up = laid_out.mix_ups.any(mix_up => mix_up.tool == tool and not mix_up.is_accepted())
+  if has_open_mix_up { "mix-up" } else { "" }
 }
 
 const tool_hints = "Tab next, Arrows move, r turn, f/v flip, d draw, c copy, N rename, x remove"

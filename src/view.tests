@@ -178,3 +178,32 @@ test "any name is listed with its start and its last six letters, and shown whol
   expect leader.screen.contains(name) == (unicode.display_width(name) <= 80)
   expect leader.screen.contains("25 mm from the left, 25 mm from the top")
 }
+
+test "only an open mix-up flags its tool, and the counts are red until nothing else is left" {
+  var made = samples.three_accepted()
+  for (tool, host) in [(0, 1), (0, 2), (1, 0), (2, 1)] { made.accept(tool, host, true, "Stamped") }
+  warned = User.new(made)
+  expect warned.title().ends_with("8 mix-ups (7 accepted)") and warned.is_title_red()
+  expect List.filled_by(4, tool => warned.listed(tool))
+    == ["Punch", "Drift mix-up", "Chisel", "File"]
+
+  made.accept(1, 2, true, "Stamped")
+  var leader = User.new(made)
+  expect not leader.is_title_red() and not leader.panel().contains("mix-up")
+  leader.press("HH")
+  expect leader.title().ends_with("1 thin spot, 0 tools without a notch, 8 mix-ups (8 accepted)")
+  expect leader.is_title_red()
+}
+
+test "long counts show whole, on a second row if they have to" {
+  var made = drawer_of(Sizes { ..small, finger: 11 }, List.filled(13, drawn("#.#", 5, 5)))
+  for mix_up in Layout.new(made).mix_ups { made.accept(mix_up.tool, mix_up.host, true, "Alike") }
+  start = "78 thin spots, 13 tools without a notch, 156 mix-ups (156 accepted),"
+  var leader = User.new(made)
+  for columns in 80..100 {
+    leader.session.resize((columns, 24))
+    leader.press("p")
+    gap = if columns < 87 { "\n" } else { " " }
+    expect leader.screen.contains("{start}{gap}13 tools in pieces\n")
+  }
+}
