@@ -1,8 +1,9 @@
 // The state of the interface, and what the user can do to it.
+import unicode
 import ./drawer { Drawer, Refusal, Tool }
 import ./fit { Pose }
 import ./grid { Square }
-import ./layout { Layout }
+import ./layout { Layout, MixUp }
 import ./picture { Camera }
 import ./problems
 import ./sizes { Setting }
@@ -19,12 +20,16 @@ pub data Easel { tool: Size, name: Text, sketch: Sketch, camera: Camera = Camera
 
 pub data Naming { purpose: Purpose, typed: Text }
 
+// She's giving a reason for accepting these mix-ups. `problem` is the row of the first.
+pub data Accepting { problem: Size, mix_ups: List<MixUp>, typed: Text }
+
 pub type Mode =
   | arranging
   | naming(Naming)
   | drawing(Easel)
   | sizing(Setting)
   | reviewing(problem: Size)
+  | accepting(Accepting)
 
 pub type App {
   // This is frozen because the App is copied for each key.
@@ -34,6 +39,7 @@ pub type App {
   pub mode: Mode = :arranging,
   pub camera: Camera = Camera { zoom: :normal },
   pub notice: Text = "",
+  last_reason: Text = "",
   past: List<Frozen<Drawer>> = [],
   undone: List<Frozen<Drawer>> = [],
 }
@@ -64,6 +70,47 @@ pub fn App.go_to_tool(edit self, index: Size) { (@selected, @mode) = (index, :ar
 pub fn App.review_problems(edit self) {
   if problems.list(@layout.value).is_empty() { return @notice.add("There are no problems.") }
   @mode = :reviewing(0)
+}
+
+// The mix-up in this row of the problems. If it's another kind of problem, this says so.
+fn App.mix_up_in_row(edit self, problem: Size) -> MixUp? {
+  if problems.list(@layout.value)[problem] is :mix_up(mix_up) { return mix_up }
+  @notice = "Only a mix-up can be accepted."
+  none
+}
+
+pub fn App.accept_or_withdraw(edit self, problem: Size) {
+  chosen = @mix_up_in_row(problem) else return
+  if not chosen.is_accepted() { return @ask_for_reason(problem, [chosen]) }
+  _ = @change((edit drawn) => drawn.withdraw(chosen.tool, chosen.host))
+}
+
+pub fn App.accept_the_rest(edit self, problem: Size) {
+  chosen = @mix_up_in_row(problem) else return
+  if chosen.is_accepted() {
+    @notice = "This mix-up is already accepted. Press a to withdraw that."
+  } else if chosen.can_look_full() {
+    @notice = "The drawer can look full, so this mix-up needs its own decision. Press a."
+  } else {
+    @ask_for_reason(problem, @layout.open_from(chosen))
+  }
+}
+
+fn App.ask_for_reason(edit self, problem: Size, take mix_ups: List<MixUp>) {
+  @mode = :accepting(Accepting { problem, mix_ups, typed: @last_reason })
+}
+
+pub fn App.finish_accepting(edit self) {
+  :accepting(Accepting { problem, mix_ups, typed }) = copy @mode else return
+  is_done = @change(
+    (edit drawn) => for mix_up in mix_ups {
+      drawn.accept(mix_up.tool, mix_up.host, mix_up.can_look_full(), typed)
+    }
+  )
+
+  if is_done {
+    (@last_reason, @mode) = (unicode.trim(typed), :reviewing(problem))
+  }
 }
 
 // This is the only way to a new drawer, so the warnings are never out of date.

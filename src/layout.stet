@@ -225,6 +225,11 @@ pub fn Layout.stray_tool(self, mix_up: MixUp) -> Shape {
   mix_up.placement.apply(@drawer.tools[mix_up.tool].silhouette)
 }
 
+// The open mix-ups, from this one on.
+pub fn Layout.open_from(self, first: MixUp) -> List<MixUp> {
+  @mix_ups.filter(mix_up => not mix_up.is_accepted() and mix_up.rank() >= first.rank())
+}
+
 fn plan_cuts(drawn: Drawer) -> List<Cut> {
   claim has_a_cut_for_each_tool(drawn, result)
   claim has_good_notches(drawn, result)

@@ -1,6 +1,6 @@
 // The screen that lists the problems, and shows each one in the drawer.
 import extra/term_ui as ui
-import ./app { App }
+import ./app { Accepting, App }
 import ./grid { Rect }
 import ./layout { Layout }
 import ./picture { Picture }
@@ -20,6 +20,8 @@ pub fn show(edit state: App, chosen: Size) {
 
   if ui.is_pressed(:enter) { state.go_to_tool(tool_at_fault(problem)) }
   if ui.is_pressed(:char('z')) { state.camera.next_zoom() }
+  if ui.is_pressed(:char('a')) { state.accept_or_withdraw(chosen) }
+  if ui.is_pressed(:char('A')) { state.accept_the_rest(chosen) }
 
   widgets.sheet_with_panel(
     edit state.camera,
@@ -49,7 +51,28 @@ pub fn show(edit state: App, chosen: Size) {
       ui.label("{mark}{found[row].describe(laid_out.value)}")
     },
   )
-  widgets.key_hints("Up/Down choose, Enter go to the pocket, z zoom, Esc back")
+  widgets.key_hints(
+    "Up/Down choose, Enter go to the pocket, {decision_hints(problem)}z zoom, Esc back"
+  )
+}
+
+fn decision_hints(problem: Problem) -> Str {
+  :mix_up(mix_up) = problem else return ""
+  if mix_up.is_accepted() { return "a withdraw, " }
+  if mix_up.can_look_full() { "a accept, " } else { "a accept, A the rest, " }
+}
+
+pub fn reason_dialog(edit state: App) {
+  :accepting(Accepting { problem, mix_ups, .. }) = state.mode else return
+  title = "Reason for accepting {mix_ups.size.with_noun("mix-up", "mix-ups")}"
+  ui.dialog("reason", title, () => {
+    if edit state.mode is :accepting(current) and ui.text_input("typed", edit current.typed) {
+      state.finish_accepting()
+    }
+
+    if ui.is_pressed(:escape) { state.mode = :reviewing(problem) }
+    widgets.key_hints("Enter accept, Ctrl-U clear, Esc cancel")
+  })
 }
 
 // The tool whose pocket has the problem.

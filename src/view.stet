@@ -29,6 +29,10 @@ pub fn show(edit state: App) {
     :drawing(_) => drawing_screen.show(edit state)
     :sizing(setting) => sizes_screen.show(edit state, setting)
     :reviewing(problem) => problems_screen.show(edit state, problem)
+    :accepting(accepting) => {
+      problems_screen.show(edit state, accepting.problem)
+      problems_screen.reason_dialog(edit state)
+    }
   }
 
   ui.text(if state.notice.is_empty() { " " } else { state.notice }, style: Style { color: :yellow })

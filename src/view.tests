@@ -51,7 +51,7 @@ test "changes can be undone and redone, and a move that went nowhere isn't one" 
 // Some are several keys, since single ones would seldom get past the dialog that asks for a name.
 const key_groups: List<Text> = [
   "nX\r", "cY\r", "dLJ", "bHK", "sjH", "sjjL", "\r", "\x1b", "\t", " ", "h", "j", "k", "l", "L",
-  "J", "b", "d", "e", "f", "N", "p", "r", "u", "U", "v", "x", "z",
+  "J", "b", "d", "e", "f", "N", "p", "r", "u", "U", "v", "x", "z", "a", "A", "paW\r",
 ]
 
 // Each key works out the layout twice, so thousands of them would take too long.

@@ -1,0 +1,104 @@
+// These tests sign mix-ups off at the screens.
+import ./drawer { Drawer }
+import ./drawer_file
+import ./problems
+import ./report
+import ./samples { four_bars, punch_and_chisel, red_handle, three_accepted }
+import ./sizes { Sizes }
+import ./user { User }
+
+const clear = "\x15"
+const escape = "\x1b"
+
+fn User.drawer(self) -> Drawer { @state.layout.drawer }
+
+fn User.restarted(self) -> User {
+  User.new(drawer_file.decode(drawer_file.encode(@state.work())))
+}
+
+// Each mix-up in order, as in "Drift in Chisel 87", with any further line.
+fn User.rows(self) -> List<Text> {
+  tools = @state.layout.drawer.tools
+  @state.layout.mix_ups.map(mix_up => {
+    pair = "{tools[mix_up.tool].name} in {tools[mix_up.host].name} {mix_up.likeness}"
+    if problems.decision(mix_up) is some(line) { "{pair}. {line}" } else { pair }
+  })
+}
+
+test "A accepts the rest with one reason, unless the drawer can look full" {
+  var leader = User.new(four_bars())
+  leader.press("pjjjjA")
+  expect leader.screen.contains("needs its own decision") and leader.state.mode == :reviewing(4)
+  leader.press("jA   \r")
+  expect leader.screen.contains("needs a reason") and leader.drawer() == four_bars()
+  expect leader.screen.contains("Reason for accepting 3 mix-ups")
+  leader.press(" File has a red handle \r")
+  expect leader.title().ends_with("8 mix-ups (3 accepted)") and leader.state.mode == :reviewing(5)
+  expect leader.drawer() == three_accepted()
+
+  written = report.text(leader.state.layout.value)
+  expect written.count("\nAccepted: File has a red handle\n") == 3
+  expect written.split_text("\n\n").filter(entry => entry.contains(" # #")).size == 8
+  expect leader.restarted().state.layout.value == leader.state.layout.value
+
+  leader.press("pu")
+  expect leader.drawer() == four_bars()
+}
+
+test "A leaves alone the mix-ups before the chosen one, and those that are accepted" {
+  var leader = User.new(four_bars())
+  leader.press("pkaShort\rkA{clear}Thin\r")
+  expect leader.rows()[5..] == [
+    "Chisel in File 84",
+    "Drift in File 73. Accepted: Thin",
+    "Punch in File 63. Accepted: Short",
+  ]
+  leader.press("A")
+  expect leader.screen.contains("already accepted") and leader.state.mode == :reviewing(6)
+}
+
+test "a accepts one mix-up, and she can work down the list with the same reason" {
+  var leader = User.new(three_accepted())
+  leader.press("paStamped\r")
+  expect leader.panel().starts_with("Chisel fits in the pocket for Drift")
+  expect leader.rows()[0] == "Chisel in Drift 87"
+  expect leader.rows()[3..5] == ["Punch in Chisel 75", "Drift in Chisel 87. Accepted: Stamped"]
+  leader.press("a\r".repeat(4))
+  expect leader.title().ends_with("8 mix-ups (8 accepted)") and not leader.is_title_red()
+  leader.press(escape)
+  expect leader.panel().trim() == "Punch Drift Chisel File"
+  leader.press("u")
+  expect leader.title().ends_with("(7 accepted)") and leader.rows()[0] == "Punch in Chisel 75"
+}
+
+test "a withdraws an acceptance, and that can be undone" {
+  var leader = User.new(three_accepted())
+  leader.press("pka")
+  expect leader.rows()[5] == "Punch in File 63" and leader.title().ends_with("(2 accepted)")
+  expect leader.state.mode == :reviewing(7)
+  leader.press("pu")
+  expect leader.drawer() == three_accepted()
+}
+
+test "Esc cancels, no key reaches the list meanwhile, and the last reason used is offered" {
+  var leader = User.new(four_bars())
+  leader.press("pja Stamped \r")
+  before = leader.drawer()
+  leader.press("apjaAqz\x1b[B\t{escape}")
+  expect leader.drawer() == before and leader.state.mode == :reviewing(1)
+  leader.press("a too\r")
+  expect leader.rows().has("Punch in Drift 85. Accepted: Stamped too")
+}
+
+test "no other problem can be accepted" {
+  var made = punch_and_chisel()
+  made.resize(Sizes { ..made.sizes, wall: 9, finger: 40 })
+  var leader = User.new(made)
+  for row in 0..problems.list(leader.state.layout.value).size {
+    leader.press("{if row == 0 { "p" } else { "j" }}a")
+    expect leader.screen.contains("Only a mix-up can be accepted.")
+    leader.press("A")
+    expect leader.screen.contains("Only a mix-up can be accepted.")
+    expect leader.drawer() == made and leader.state.mode == :reviewing(row)
+  }
+}
