@@ -102,3 +102,82 @@ test "no other problem can be accepted" {
     expect leader.drawer() == made and leader.state.mode == :reviewing(row)
   }
 }
+
+const changed = "Changed since it was accepted: {red_handle}"
+
+// Redraws the chosen tool, and inks or erases its top left corner.
+fn User.toggle_corner(edit self) {
+  @press("d")
+  :drawing(easel) = @state.mode else panic("she's drawing")
+  (cursor, area) = (easel.sketch.cursor, easel.sketch.drawing.bounds)
+  @press("{"h".repeat(cursor.x - area.left)}{"k".repeat(cursor.y - area.top)} \r")
+}
+
+test "acceptances outlast a move, a flip and a new name, and lapse while a square is erased" {
+  var leader = User.new(three_accepted())
+  leader.press("\t\t\tlfN{clear}Flat file\r")
+  expect leader.title().ends_with("8 mix-ups (3 accepted)")
+  leader.toggle_corner()
+  expect leader.title().ends_with("8 mix-ups")
+  expect leader.rows()[5..] == [
+    "Chisel in Flat file 85. {changed}",
+    "Drift in Flat file 74. {changed}",
+    "Punch in Flat file 64. {changed}",
+  ]
+
+  var later = leader.restarted()
+  later.press("\t\t\t")
+  later.toggle_corner()
+  expect later.title().ends_with("8 mix-ups (3 accepted)")
+
+  // Accepting afresh replaces them, so then it's the first drawing that differs.
+  leader.press("pJAChipped\rp")
+  expect leader.title().ends_with("8 mix-ups (3 accepted)")
+  leader.toggle_corner()
+  expect leader.rows()[5] == "Chisel in Flat file 84. Changed since it was accepted: Chipped"
+}
+
+test "acceptances lapse while the clearance differs" {
+  var leader = User.new(three_accepted())
+  leader.press("sjjl")
+  expect leader.title().ends_with("10 mix-ups")
+  leader.press("h")
+  expect leader.title().ends_with("8 mix-ups (3 accepted)")
+}
+
+test "an acceptance counts again when its fit goes away and returns" {
+  var leader = User.new(four_bars())
+  leader.press("pjaStamped\rpsjjh")
+  expect not leader.rows().any(row => row.starts_with("Chisel in Drift"))
+  leader = leader.restarted()
+  leader.press("sjjl")
+  expect leader.rows()[7] == "Chisel in Drift 87. Accepted: Stamped"
+}
+
+test "acceptances lapse while a new tool lets the drawer look full" {
+  var leader = User.new(three_accepted())
+
+  // The drawing starts in column 7 and row 53.
+  leader.press("nRasp\rljjjbLLLhjb\r")
+  expect leader.silhouettes()[4] == samples.bar(15, 56)
+  expect leader.title().ends_with("14 mix-ups")
+  expect leader.state.layout.mix_ups.all(mix_up => mix_up.can_look_full())
+  leader.press("pJjjj")
+  expect leader.panel().starts_with(
+    "Chisel fits in the pocket for File, as it lies. Likeness 84%. The drawer can look full: "
+      + "File goes in the pocket for Rasp, Rasp goes in the pocket for Chisel. {changed}"
+  )
+  leader.press("px")
+  expect leader.title().ends_with("8 mix-ups (3 accepted)")
+}
+
+test "a copy has no acceptances, even once it takes the original's name" {
+  var leader = User.new(three_accepted())
+  leader.press("\t\t\tc{clear}Spare\r")
+  expect leader.title().ends_with("13 mix-ups (3 accepted)")
+  leader.press("\x1b[ZxN{clear}File\r")
+  expect leader.title().ends_with("8 mix-ups") and leader.rows() == User.new(four_bars()).rows()
+  expect leader.restarted().rows() == leader.rows()
+  leader.press("uu")
+  expect leader.title().ends_with("13 mix-ups (3 accepted)")
+}
