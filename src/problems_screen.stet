@@ -1,5 +1,6 @@
 // The screen that lists the problems, and shows each one in the drawer.
 import extra/term_ui as ui
+import extra/tui { Run }
 import ./app { Accepting, App }
 import ./grid { Rect }
 import ./layout { Layout }
@@ -29,16 +30,7 @@ pub fn show(edit state: App, chosen: Size) {
     areas_to_show(problem, laid_out.value).map(area => area.grown(3)),
     (edit shown) => paint(edit shown, problem, laid_out.value),
     "Problem {chosen + 1} of {found.size}",
-    () => {
-      ui.text(problem.describe(laid_out.value), style: widgets.heading)
-      if problem is :mix_up(mix_up) {
-        ui.text(problems.danger(mix_up, laid_out.value))
-        if problems.decision(mix_up) is some(line) { ui.text(line) }
-      }
-
-      ui.separator()
-      ui.text(advice(problem))
-    },
+    () => explain(problem, laid_out.value),
   )
   _ = ui.list(
     "problems",
@@ -54,6 +46,43 @@ pub fn show(edit state: App, chosen: Size) {
   widgets.key_hints(
     "Up/Down choose, Enter go to the pocket, {decision_hints(problem)}z zoom, Esc back"
   )
+}
+
+fn explain(problem: Problem, laid_out: Layout) {
+  var paragraphs: List<Run> = [Run { text: problem.describe(laid_out), style: widgets.heading }]
+  if problem is :mix_up(mix_up) {
+    paragraphs.push(Run { text: problems.danger(mix_up, laid_out) })
+    if problems.decision(mix_up) is some(text) { paragraphs.push(Run { text }) }
+  }
+
+  ui.with_size((columns, rows) => {
+    heights = share_rows(paragraphs.map(paragraph => tui.wrap([paragraph], columns).size), rows)
+    for index, paragraph in paragraphs {
+      ui.column(height: :at_most(heights[index]), () => ui.styled_text([paragraph]))
+    }
+
+    if heights.sum() < rows {
+      ui.column(height: :fill, () => {
+        ui.separator()
+        ui.text(advice(problem))
+      })
+    }
+  })
+}
+
+// This is enough to say that the drawer can look full, or that a mix-up has changed.
+const least_rows = 3
+
+// Given the rows that the sentence, the round and the reason want, cuts the round short first, then
+// the reason, and then the sentence.
+fn share_rows(take heights: List<Size>, rows: Size) -> List<Size> {
+  for index in [1, 2, 0] {
+    wanted = heights.get(index) else continue
+    room = rows - (heights.sum() - wanted)
+    heights[index] = min(wanted, max(room, least_rows))
+  }
+
+  heights
 }
 
 fn decision_hints(problem: Problem) -> Str {

@@ -148,3 +148,31 @@ test "an accepted mix-up is still listed and shown, with her reason" {
   expect leader.screen.contains("\nAccepted: Chisel fits in the pocket for File,")
   expect leader.screen.contains("\nPunch fits in the pocket for Chisel,")
 }
+
+// The longest of these bars only gets round to the shortest one's pocket through all the others.
+fn on_a_long_round(name: Str, reason: Str) -> User {
+  var made = Drawer.new(Sizes { ..sizes.usual, depth: 140 })
+  for index in 0..10 {
+    made.put(index, "{name} {index}", samples.bar(10 + 2 * index, 8 + 12 * index))
+  }
+
+  made.accept(0, 9, true, reason)
+  var leader = User.new(made)
+  leader.press("pk")
+  leader
+}
+
+test "a long round is visibly cut short, and leaves room for her reason" {
+  panel = on_a_long_round("Punch", samples.red_handle).panel()
+  expect panel.starts_with("Punch 0 fits in the pocket for Punch 9, as it lies. Likeness 40%.")
+  expect panel.contains("The drawer can look full: Punch 9 goes in the pocket for Punch 8,")
+  expect panel.ends_with("… Accepted: File has a red handle")
+}
+
+test "no name or reason is so long that it hides the danger or the acceptance" {
+  (name, reason) = ("Long punch ".repeat(each(1, 3, 40)), "Red ".repeat(each(1, 20, 200)))
+  panel = on_a_long_round(name, reason).panel()
+  expect panel.contains("Likeness 40%. The drawer can look full:")
+  expect panel.contains("… Accepted: Red")
+  expect panel.ends_with(": {reason.trim()}") != panel.ends_with("…")
+}
