@@ -90,8 +90,25 @@ fn check_most_pieces() {
   check_file("top/mix-ups.txt", "0 mix-ups, 1 tool in pieces.")
 }
 
+// Each of forty bars fits in the pocket of every longer one, on the finest grid.
+fn check_many_acceptances() {
+  sizes = `{"square_mm": 1, "width": 1000, "depth": 1000, "clearance": 2, "wall": 10, "finger": 20}`
+  tools = List.filled_by(40, index => {
+    place = "\"left\": {30 + 320 * (index % 3)}, \"top\": {40 + 68 * (index / 3)}"
+    rows = List.filled(20, "\"{"#".repeat(60 + 5 * index)}\"").join(",")
+    "\{\"name\": \"Bar {index}\", {place}, \"picture\": [{rows}]}"
+  })
+
+  io.save("top/drawer.json", "\{\"sizes\": {sizes}, \"tools\": [{tools.join(",")}]}")
+  run_session([("pAPainted\r", "780 mix-ups (780 accepted)"), ("p", "Tools")])
+  run_session([("l", "31 mm from the left"), ("pa", "(779 accepted)"), ("p", "Tools")])
+  check_file("top/mix-ups.txt", "It leaves a pocket empty.\nAccepted: Painted\n")
+  check_file("top/template.svg", "780 mix-ups (779 accepted).")
+}
+
 fn main() {
   check_two_sessions()
   check_largest_drawer()
   check_most_pieces()
+  check_many_acceptances()
 }
