@@ -167,7 +167,7 @@ pub fn summary(found: [Problem]) -> Text {
   mix_ups = found.count(problem => problem is :mix_up(_)).with_noun("mix-up", "mix-ups")
   var counts = "{thin}, {stuck} without a notch, {mix_ups}"
   accepted = found.count(problem => problem.is_accepted())
-  if accepted > 0 { counts.add(" ({accepted} accepted)") }
+  if accepted > 0 { counts.add(" ({accepted.with_commas()} accepted)") }
   broken = found.count(problem => problem is :in_pieces(_))
   if broken == 0 { counts } else { "{counts}, {broken.with_noun("tool", "tools")} in pieces" }
 }

@@ -128,3 +128,8 @@ test "mix-ups that can look full come first, and then the most alike" {
   ]
   for row, mix_up in laid_out.mix_ups { expect mix_up.can_look_full() == (row < 5) }
 }
+
+test "thousands of accepted mix-ups are counted with commas, as the other problems are" {
+  accepted = list(Layout.new(samples.three_accepted()))[7]
+  expect summary(List.filled(1200, accepted)).ends_with(" 1,200 mix-ups (1,200 accepted)")
+}
