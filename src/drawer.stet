@@ -11,6 +11,7 @@ pub type Tool {
   pub readonly silhouette: Shape,
   pub readonly fingerprint: Text,
 }
+  claim @fingerprint == fingerprint.of(@silhouette)
 
 fn Tool.new(name: Str, silhouette: Shape) -> Tool {
   Tool { name, silhouette, fingerprint: fingerprint.of(silhouette) }
@@ -47,12 +48,22 @@ pub type Drawer {
   claim every tool in @tools { sheet_of(@sizes).holds(tool.silhouette.bounds) }
   // No drawing is blank.
   claim every tool in @tools { tool.silhouette.has_a_square() }
+  // No acceptance is left waiting for a tool that's added later.
+  claim every pair, _ in @acceptances { pair.0 < @tools.size and pair.1 < @tools.size }
 
-// Whether the sizes, and all the tools but this one, are as they were.
+// Whether the sizes, the acceptances and all the tools but this one are as they were.
 spec fn Drawer.differs_only_at(self, before: Drawer, index: Int) -> Bool {
   @sizes == before.sizes
+    and identical(@acceptances, before.acceptances)
     and @tools.size == max(before.tools.size, index + 1)
     and every other, tool in before.tools { other == index or @tools[other] == tool }
+}
+
+// Whether the sizes, the tools and all the acceptances but this one are as they were.
+spec fn Drawer.differs_only_in(self, before: Drawer, pair: (Size, Size)) -> Bool {
+  @sizes == before.sizes and @tools == before.tools and every other: (Size, Size) {
+    other == pair or @acceptances.get(other) == before.acceptances.get(other)
+  }
 }
 
 fn sheet_of(chosen: Sizes) -> Rect { Rect.at(0, 0, chosen.width, chosen.depth) }
@@ -104,14 +115,37 @@ pub fn Drawer.put(edit self, index: Size, typed_name: Str, drawing: Shape) {
 pub fn Drawer.remove(edit self, index: Size) {
   claim @sizes == old @sizes and @tools == (old @tools).without(index)
 
+  // The tools that are left have just the acceptances that they had with each other.
+  claim every tool in 0..@tools.size {
+    every host in 0..@tools.size {
+      @acceptances.get((tool, host)) == (old @acceptances).get(before_removal(tool, host, index))
+    }
+  }
+
   _ = @tools.remove(index)
   var kept = Map<(Size, Size), Acceptance>()
   for (tool, host), acceptance in @acceptances {
+    invariant every a: Size, b: Size {
+      if a < @tools.size and b < @tools.size {
+        kept.get((a, b))
+          == if _rest.has(before_removal(a, b, index)) {
+            none
+          } else {
+            @acceptances.get(before_removal(a, b, index))
+          }
+      }
+    }
+
     if tool == index or host == index { continue }
     kept[(renumbered(tool, index), renumbered(host, index))] = acceptance
   }
 
   @acceptances = kept
+}
+
+// Where two tools were in the list before another was removed.
+spec fn before_removal(tool: Int, host: Int, removed: Int) -> (Int, Int) {
+  (if tool < removed { tool } else { tool + 1 }, if host < removed { host } else { host + 1 })
 }
 
 // A tool's position once another has been removed.
@@ -147,6 +181,7 @@ pub fn Drawer.turn(edit self, index: Size, pose: Pose) {
 
 pub fn Drawer.resize(edit self, chosen: Sizes) {
   claim if fails { identical(self, old self) } else { @sizes == chosen and @tools == old @tools }
+  claim identical(@acceptances, old @acceptances)
 
   for tool in @tools {
     if not sheet_of(chosen).holds(tool.silhouette.bounds) { fail Refusal.outside(tool.name) }
@@ -166,6 +201,13 @@ fn Drawer.basis(self, tool: Size, host: Size) -> Basis {
 
 // Accepts `tool` in the pocket for `host`, as things are now.
 pub fn Drawer.accept(edit self, tool: Size, host: Size, can_look_full: Bool, reason: Str) {
+  claim if fails { identical(self, old self) } else { @differs_only_in(old self, (tool, host)) }
+
+  // It covers the danger that she saw, and no more.
+  claim if succeeds {
+    @covers(tool, host, false) and @covers(tool, host, true) == can_look_full
+  }
+
   basis = @basis(tool, host)
   @put_acceptance(tool, host, Acceptance { reason, basis, could_look_full: can_look_full })
 }
@@ -179,10 +221,27 @@ pub fn Drawer.put_acceptance(edit self, tool: Size, host: Size, acceptance: Acce
 }
 
 pub fn Drawer.withdraw(edit self, tool: Size, host: Size) {
+  claim @differs_only_in(old self, (tool, host)) and not @acceptances.has((tool, host))
+
   @acceptances.retain((pair, _) => pair != (tool, host))
 }
 
+// Whether she accepted this tool in this pocket, with the same drawings, square and clearance, and
+// it's no more dangerous now.
+pub spec fn Drawer.covers(self, tool: Size, host: Size, can_look_full: Bool) -> Bool {
+  tool < @tools.size
+    and host < @tools.size
+    and @acceptances.get((tool, host)) is some(given)
+    and given.basis.tool_drawing == @tools[tool].fingerprint
+    and given.basis.host_drawing == @tools[host].fingerprint
+    and given.basis.square_mm == @sizes.square_mm
+    and given.basis.clearance == @sizes.clearance
+    and if can_look_full { given.could_look_full }
+}
+
 pub fn Drawer.standing(self, tool: Size, host: Size, can_look_full: Bool) -> Standing {
+  claim (result is :accepted(_)) == @covers(tool, host, can_look_full)
+
   given = @acceptances.get((tool, host)) else return :undecided
   if given.basis == @basis(tool, host) and (given.could_look_full or not can_look_full) {
     :accepted(given.reason)

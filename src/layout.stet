@@ -76,6 +76,12 @@ pub type Layout {
   }
   // Each mix-up's placement really puts the tool wholly inside another's pocket, or its opening.
   claim every mix_up in @mix_ups { mix_up.is_real(@drawer, @cuts) }
+  // A mix-up has a round exactly if the drawer can look full, and no round is shorter.
+  claim every mix_up in @mix_ups { mix_up.has_the_right_round(@drawer, @cuts) }
+  // A mix-up is accepted exactly if her acceptance covers it as it is now.
+  claim every mix_up in @mix_ups { mix_up.is_accepted_if_covered(@drawer) }
+  // No open mix-up is buried below an accepted one, or a less dangerous one.
+  claim are_ranked(@mix_ups)
 
 spec fn has_a_cut_for_each_tool(drawn: Drawer, cuts: [Cut]) -> Bool {
   cuts.size == drawn.tools.size and every tool, cut in cuts {
@@ -196,6 +202,58 @@ spec fn MixUp.is_real(self, drawn: Drawer, cuts: [Cut]) -> Bool {
   }
 }
 
+spec fn goes_in(tool: Size, host: Size, drawn: Drawer, cuts: [Cut]) -> Bool {
+  tool != host
+    and tool < drawn.tools.size
+    and host < cuts.size
+    and fit.can_fit(drawn.tools[tool].silhouette, cuts[host].opening)
+}
+
+// Whether the displaced tool goes in another's cut, and so on, until one fills the stray tool's.
+spec fn is_round(round: [Size], displaced: Size, stray: Size, drawn: Drawer, cuts: [Cut]) -> Bool {
+  round.size > 0
+    and round[0] == displaced
+    and round[round.size - 1] == stray
+    and every at in 1..round.size { goes_in(round[at - 1], round[at], drawn, cuts) }
+}
+
+spec fn is_shortest_round(
+  found: List<Size>?,
+  displaced: Size,
+  stray: Size,
+  drawn: Drawer,
+  cuts: [Cut],
+) -> Bool {
+  (if found is some(round) { is_round(round, displaced, stray, drawn, cuts) })
+    and every other: List<Size> {
+      if is_round(other, displaced, stray, drawn, cuts) {
+        found is some(round) and round.size <= other.size
+      }
+    }
+}
+
+spec fn MixUp.has_the_right_round(self, drawn: Drawer, cuts: [Cut]) -> Bool {
+  is_shortest_round(@round, @host, @tool, drawn, cuts)
+}
+
+spec fn MixUp.is_accepted_if_covered(self, drawn: Drawer) -> Bool {
+  (@standing is :accepted(_)) == drawn.covers(@tool, @host, @round is not none)
+}
+
+spec fn are_ranked(mix_ups: [MixUp]) -> Bool {
+  every at in 1..mix_ups.size { mix_ups[at - 1].may_come_before(mix_ups[at]) }
+}
+
+spec fn MixUp.may_come_before(self, next: MixUp) -> Bool {
+  if (@standing is :accepted(_)) != (next.standing is :accepted(_)) {
+    return next.standing is :accepted(_)
+  }
+
+  if (@round is none) != (next.round is none) { return next.round is none }
+  if @likeness != next.likeness { return @likeness > next.likeness }
+  if @tool != next.tool { @tool < next.tool } else { @host <= next.host }
+}
+
 pub fn Layout.new(drawn: Drawer) -> Layout {
   claim result.drawer == drawn
 
@@ -227,6 +285,11 @@ pub fn Layout.stray_tool(self, mix_up: MixUp) -> Shape {
 
 // The open mix-ups, from this one on.
 pub fn Layout.open_from(self, first: MixUp) -> List<MixUp> {
+  // None that can look full is swept up with an open one that can't.
+  claim if not first.is_accepted() and first.round is none {
+    every mix_up in result { mix_up.round is none }
+  }
+
   @mix_ups.filter(mix_up => not mix_up.is_accepted() and mix_up.rank() >= first.rank())
 }
 
@@ -318,6 +381,7 @@ fn mark(edit spots: List<ThinSpot>, tool: Size, cause: ThinCause, marked: Shape)
 }
 
 fn find_mix_ups(drawn: Drawer, cuts: [Cut]) -> List<MixUp> {
+  require cuts.size == drawn.tools.size
   claim every tool, guest in drawn.tools {
     every host, cut in cuts {
       is_safe_or_reported(result, tool, guest.silhouette, host, cut)
@@ -325,36 +389,55 @@ fn find_mix_ups(drawn: Drawer, cuts: [Cut]) -> List<MixUp> {
   }
 
   claim every mix_up in result { mix_up.is_real(drawn, cuts) }
+  claim every mix_up in result { mix_up.has_the_right_round(drawn, cuts) }
+  claim every mix_up in result { mix_up.is_accepted_if_covered(drawn) }
+  claim are_ranked(result)
 
-  fits = List.filled_by(cuts.size, tool => find_fits(tool, drawn.tools[tool].silhouette, cuts))
+  fits = List.filled_by(cuts.size, tool => find_fits(tool, drawn, cuts))
   hosts = fits.map(own => own.map(found => found.host))
-  chains_from = List.filled_by(cuts.size, start => chains.shortest_from(hosts, start))
+  rounds = List.filled_by(cuts.size, displaced => chains.shortest_from(hosts, displaced))
+  prove are_the_hosts(hosts, drawn, cuts)
+  prove every displaced in 0..cuts.size {
+    every stray in 0..cuts.size {
+      is_shortest_round(rounds[displaced][stray], displaced, stray, drawn, cuts)
+    }
+  } by {
+    shortest_chain_is_shortest_round(rounds[displaced], hosts, displaced, stray, drawn, cuts)
+  }
+
   areas = cuts.map(cut => cut.pocket.area())
   var mix_ups = List<MixUp>()
   for tool, own in fits {
-    for Fit { host, placement, needs_notch } in own {
-      round = chains_from[host][tool]
-      mix_ups.push(MixUp {
-        tool,
-        host,
-        placement,
-        needs_notch,
-        likeness: 100 * min(areas[tool], areas[host]) / max(areas[tool], areas[host]),
-        standing: drawn.standing(tool, host, round is not none),
-        round,
-      })
+    invariant every done in 0..tool {
+      every host, cut in cuts {
+        is_safe_or_reported(mix_ups, done, drawn.tools[done].silhouette, host, cut)
+      }
     }
+
+    mix_ups.append(own.map(found => MixUp {
+      tool,
+      host: found.host,
+      placement: found.placement,
+      needs_notch: found.needs_notch,
+      likeness: likeness(areas[tool], areas[found.host]),
+      round: rounds[found.host][tool],
+      standing: drawn.standing(tool, found.host, rounds[found.host][tool] is not none),
+    }))
   }
 
   mix_ups.sort_by(mix_up => mix_up.rank())
   mix_ups
 }
 
+fn likeness(area: Int, other: Int) -> Int { 100 * min(area, other) / max(area, other) }
+
 // How a tool lies in another's cut.
 data Fit { host: Size, placement: Placement, needs_notch: Bool }
 
-fn find_fits(tool: Size, silhouette: Shape, cuts: [Cut]) -> List<Fit> {
-  probe = Probe.new(silhouette)
+fn find_fits(tool: Size, drawn: Drawer, cuts: [Cut]) -> List<Fit> {
+  claim are_the_fits(result, tool, drawn, cuts)
+
+  probe = Probe.new(drawn.tools[tool].silhouette)
   var fits = List<Fit>()
   for host, cut in cuts {
     if host == tool { continue }

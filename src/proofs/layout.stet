@@ -1,4 +1,4 @@
-// Lemmas that only the proofs in layout.stet use.
+// Terms and lemmas that only the proofs in layout.stet use.
 part of layout
 
 proof fn good_notch_has_room(drawn: Drawer, cuts: [Cut], tool: Int) {
@@ -8,4 +8,50 @@ proof fn good_notch_has_room(drawn: Drawer, cuts: [Cut], tool: Int) {
 
   notch = cuts[tool].notch else return
   prove notches.gives_room(notch, seats_of(drawn, cuts)[tool], drawn.sizes.finger)
+}
+
+spec fn are_the_fits(fits: [Fit], tool: Size, drawn: Drawer, cuts: [Cut]) -> Bool {
+  (every found in fits { found.is_real(tool, drawn, cuts) }) and every host: Size {
+    goes_in(tool, host, drawn, cuts) == any found in fits { found.host == host }
+  }
+}
+
+spec fn Fit.is_real(self, tool: Size, drawn: Drawer, cuts: [Cut]) -> Bool {
+  Fit { host, placement, needs_notch } = self
+  unranked = MixUp {
+    tool,
+    host,
+    placement,
+    needs_notch,
+    likeness: 0,
+    round: none,
+    standing: :undecided,
+  }
+
+  unranked.is_real(drawn, cuts)
+}
+
+spec fn are_the_hosts(hosts: [List<Size>], drawn: Drawer, cuts: [Cut]) -> Bool {
+  hosts.size == cuts.size and every tool: Size, host: Size {
+    goes_in(tool, host, drawn, cuts) == (tool < hosts.size and hosts[tool].has(host))
+  }
+}
+
+proof fn shortest_chain_is_shortest_round(
+  found: [List<Size>?],
+  hosts: [List<Size>],
+  displaced: Size,
+  stray: Size,
+  drawn: Drawer,
+  cuts: [Cut],
+) {
+  require are_the_hosts(hosts, drawn, cuts) and stray < cuts.size
+  require chains.are_chains(found, hosts, displaced)
+    and chains.are_shortest(found, hosts, displaced)
+  claim is_shortest_round(found[stray], displaced, stray, drawn, cuts)
+
+  prove every other: List<Size> {
+    is_round(other, displaced, stray, drawn, cuts)
+      == chains.is_chain(other, hosts, displaced, stray)
+  }
 }
