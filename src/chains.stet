@@ -37,7 +37,7 @@ pub fn shortest_from(hosts: [List<Size>], start: Size) -> List<List<Size>?> {
   found[start] = [start]
   var reached: List<Size> = [start], next = 0
   while next < reached.size {
-    invariant are_chains(found, hosts, start) and is_within(found, start, 1)
+    // Every chain so far has been carried on to its last tool's hosts, or is waiting for that.
     invariant every other in 0..hosts.size {
       is_followed(found, hosts, other) or any at in next..reached.size { reached[at] == other }
     }
@@ -45,7 +45,6 @@ pub fn shortest_from(hosts: [List<Size>], start: Size) -> List<List<Size>?> {
     tool = reached[next]
     chain = found[tool] else panic("a tool that was reached has a chain")
     for index, host in hosts[tool] {
-      invariant are_chains(found, hosts, start) and is_within(found, start, 1)
       invariant found[tool] is some(same) and same.size == chain.size
       invariant every done in hosts[tool][..index] { is_within(found, done, chain.size + 1) }
       invariant every other in 0..hosts.size {

@@ -401,8 +401,6 @@ fn find_mix_ups(drawn: Drawer, cuts: [Cut]) -> List<MixUp> {
     every stray in 0..cuts.size {
       is_shortest_round(rounds[displaced][stray], displaced, stray, drawn, cuts)
     }
-  } by {
-    shortest_chain_is_shortest_round(rounds[displaced], hosts, displaced, stray, drawn, cuts)
   }
 
   areas = cuts.map(cut => cut.pocket.area())

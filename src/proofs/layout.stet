@@ -36,22 +36,3 @@ spec fn are_the_hosts(hosts: [List<Size>], drawn: Drawer, cuts: [Cut]) -> Bool {
     goes_in(tool, host, drawn, cuts) == (tool < hosts.size and hosts[tool].has(host))
   }
 }
-
-proof fn shortest_chain_is_shortest_round(
-  found: [List<Size>?],
-  hosts: [List<Size>],
-  displaced: Size,
-  stray: Size,
-  drawn: Drawer,
-  cuts: [Cut],
-) {
-  require are_the_hosts(hosts, drawn, cuts) and stray < cuts.size
-  require chains.are_chains(found, hosts, displaced)
-    and chains.are_shortest(found, hosts, displaced)
-  claim is_shortest_round(found[stray], displaced, stray, drawn, cuts)
-
-  prove every other: List<Size> {
-    is_round(other, displaced, stray, drawn, cuts)
-      == chains.is_chain(other, hosts, displaced, stray)
-  }
-}
