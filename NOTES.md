@@ -64,7 +64,8 @@
 - Mix-ups follow the other problems. Open ones come first, then those that can look full, then higher
   likeness, and then the tools' order, by the stray tool and then the pocket.
 - Below its sentence, a mix-up gives its likeness, and a shortest round or "It leaves a pocket empty."
-  If the screen is short of room, the advice gives way, then the round, and then the reason, with "…".
+  If the screen is short of room, the advice gives way. Then the round, the reason and the sentence
+  are cut short with "…", in that order, to no fewer than three rows each.
 - On the problems screen, `a` accepts an open mix-up, one way round, or withdraws an acceptance for
   good. `A` accepts the chosen open mix-up and every open one after it, and is refused on one that can
   look full or is accepted. Each is one step for undo, and leaves the same row number chosen.

@@ -26,6 +26,11 @@ squares at a time.
    tool's name and position are below the sheet.
 4. `p` goes through the problems. For a mix-up, it shows the tool lying in the wrong pocket.
    On a terminal without colors, press `z` until the view is close, to tell the two apart.
+   The most dangerous mix-ups come first: those that can leave the drawer looking full, and then
+   those whose pockets are most alike.
+5. On a mix-up, `a` accepts it with a reason, or withdraws that. `A` accepts it and all the open ones
+   after it, unless it can look full. Accepted mix-ups are listed last. One is open again while either
+   drawing, the square or the clearance differs from then, or if it can now look full and couldn't.
 
 ## What's proved
 These hold for every layout that the program works out, at any size. The main claims are on `Layout`
@@ -50,7 +55,17 @@ in src/layout.stet, and on `list` in src/problems.stet.
 - **Mix-ups.** If a tool fits wholly in another's cut, at any quarter turn, flipped or not, and at any
   position on the grid, that's found. Each fit puts all of the tool inside the other's pocket, or
   inside its whole cut if it says that it uses the notch.
-- **The list of problems** has every drawing that's in pieces, every thin spot, every tool without a
+- **Looking full.** A mix-up has a round exactly if the displaced tool fits another's cut, and so on,
+  until one fills the stray tool's. Every move in that round fits, and no round is shorter.
+- **Ranking.** A layout's mix-ups are in order: open ones first, then those that can look full, then
+  by likeness, and then by tool and pocket. Working out the likeness is only tested.
+- **Acceptances.** A mix-up counts as accepted exactly if the drawer has an acceptance for that tool
+  in that pocket, with the same square, clearance and fingerprints of both drawings, and it can't
+  look full or could then. That a fingerprint stands for just one drawing is only tested.
+  Accepting or withdrawing one changes no tool, size or other acceptance. Removing a tool removes
+  just its own acceptances, other changes keep them all, and a new tool has none. No mix-up that can
+  look full is among the open ones after an open one that can't, which are those that `A` takes.
+ has every drawing that's in pieces, every thin spot, every tool without a
   notch and every mix-up, and nothing else. The count, the problems screen and mix-ups.txt are made
   from that list.
 - **Drawings.** One that's put in the drawer keeps all its squares. Adding, changing, moving or
@@ -75,6 +90,12 @@ Most of these run on generated drawers: crowded ones of 20 by 12 squares, and la
 - **The screens** show each cut, tool, mark and fit on the right squares, and scroll to each problem
   and to the chosen tool. The zoom that shows the whole drawer only has a few examples.
   Warnings are fresh after any keys. The chosen tool's position is right, and a long name's end shows.
+- **Signing off.** Over random work, each mix-up's standing and rank agree with a slow model that
+  keeps whole drawings, and the drawer reads back from its file. The keys, the reasons, the counts'
+  color and width, a round that's cut short and edits to drawer.json have examples.
+- **Fingerprints.** A drawing's is a SHA-256, which is the same wherever it lies and however it's turned
+  or flipped. No two unlike drawings of up to 4 by 3 squares share one.
+- That the list of problems keeps the mix-ups' order, and that accepting changes no cut.
 - How many pieces a drawing is in, which is the smallest, and that these problems come first.
 - That foam which a notch or its widening encloses is counted as cut away.
 - Which of its places a notch takes, and moving one aside. It only closes a jaw or needs widening if
@@ -83,4 +104,5 @@ Most of these run on generated drawers: crowded ones of 20 by 12 squares, and la
 - Drawing, undo, and that a tool keeps its shape when it's moved or turned.
 - Saving, including a failing disk, a kill, a damaged file and several runs on one drawer.
 
-With 40 tools, a move takes about 0.01 s on the usual 5 mm grid, and 0.5 s on a 1 mm one.
+With 40 tools, a move takes about 0.01 s on the usual 5 mm grid, and 0.5 s on a 1 mm one. Hundreds of
+acceptances make no difference to that.
