@@ -1,9 +1,9 @@
 # Notes
 
 ## Open questions about the spec
-- **Should a tool that's renamed by hand in drawer.json keep its acceptances?** They go by name
-  there, so it only does if they're edited too. We drop any that names no tool, as if that tool had
-  been removed, and its mix-ups are open again.
+- **What should `T` do with a cut that's too large for A4?** The page is always one A4 sheet, and
+  rule 6 forbids shrinking or cropping a cut. So one that's over 277 by 190 mm, once it's turned, is
+  refused with its size, and any earlier trial.svg stays. It could be spread over several pages.
 
 ## Rules that must always hold
 1. Every tool goes into its own pocket, with the clearance that I chose all round it.
@@ -12,7 +12,7 @@
    it can't be lifted out.
 4. If a tool fits in another's pocket, however it's turned or flipped, I'm told.
 5. Every mix-up that I'm shown is real: the tool lies wholly inside that pocket.
-6. The template cuts exactly what was checked, at its true size.
+6. The template cuts exactly what was checked, at its true size. So does the trial page.
 7. My drawings aren't lost, and a file that the program can't read is never written over.
 8. I'm told of every drawing that's in pieces, and of no other.
 9. A widened notch hides no thin spot and no mix-up.
@@ -20,6 +20,8 @@
     square and clearance, and it's no more dangerous now.
 11. I'm told that the drawer can look full exactly when it can.
 12. Ranking and accepting never drop a mix-up or change a cut.
+13. The trial page is for the tool that I chose, as it is when I press `T`.
+14. Writing the trial page changes no tool, size or acceptance, and is no step for undo.
 
 ## Other rules
 - Distances are straight lines between the nearest points of two squares.
@@ -77,6 +79,7 @@
 - An acceptance is kept, even while its fit is gone, until it's withdrawn or replaced or either tool
   is removed. A renamed tool keeps its acceptances, and a copy or a new tool has none.
 - Acceptances are saved with the drawer, and an older drawer opens with none.
+- A tool that's renamed by hand in drawer.json loses its acceptances, unless they're edited too.
 - The screens scroll to the chosen tool, the fit or the marks, even in a pocket that's too large to show.
 - A name that's too long for the list of tools loses its middle, and keeps at least six characters
   at its end.
@@ -84,6 +87,15 @@
   position: from the drawer's edges to the silhouette's leftmost and topmost squares.
 - On the template, a name is centered on its tool's longest row or column, with any "(no notch)".
   If that needs letters under 2.5 mm, the tool gets a number, and the words go below the sheet.
+- The trial page is one A4 sheet lying sideways, with nothing within 10 mm of its edges, measured to
+  the middle of the red line. It has just the chosen tool's cut, centered, and its thin spots of every
+  cause. A cut that's deeper than it's wide is turned a quarter right.
+- Two lines at the trial page's foot give the name, with any "(no notch)", and the cut's size on the
+  page. A cut that's over about 165 mm high can reach them, and its line is then drawn over them.
+- The first of those lines holds 69 letters, where a wide one such as 工 counts as two. A name that's
+  too long for that loses its middle, and "(no notch)" is kept whole.
+- Only `T` writes trial.svg, and with no tools it does nothing. Like `t`, it saves the drawer first,
+  and is refused if that fails or someone else has changed drawer.json.
 - Two tools can't have the same name, even in different cases.
 - Sizes are whole squares. A square is 1 to 100 mm, the drawer up to 1,000 squares each way, the
   clearance 0 to 50, and the thickness and the notch 1 to 50.
