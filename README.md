@@ -65,7 +65,7 @@ in src/layout.stet, and on `list` in src/problems.stet.
   Accepting or withdrawing one changes no tool, size or other acceptance. Removing a tool removes
   just its own acceptances, other changes keep them all, and a new tool has none. No mix-up that can
   look full is among the open ones after an open one that can't, which are those that `A` takes.
- has every drawing that's in pieces, every thin spot, every tool without a
+- **The list of problems** has every drawing that's in pieces, every thin spot, every tool without a
   notch and every mix-up, and nothing else. The count, the problems screen and mix-ups.txt are made
   from that list.
 - **Drawings.** One that's put in the drawer keeps all its squares. Adding, changing, moving or
