@@ -66,6 +66,18 @@ test "an acceptance stays with its own tools when they're rearranged or removed 
   expect after_editing((edit saved) => saved.tools.truncate(3)).acceptances.is_empty()
 }
 
+test "a tool that's renamed in the file loses its acceptances, unless they're edited too" {
+  renamed = after_editing((edit saved) => saved.tools[each(1, 3)].name = "Rasp")
+  expect renamed.acceptances.is_empty()
+
+  edited_too = after_editing((edit saved) => {
+    saved.tools[3].name = "Rasp"
+    saved.acceptances[0].host = "Rasp"
+  })
+
+  expect edited_too.standing(1, 3, false) == :accepted("Red")
+}
+
 test "a file with a blank reason is refused" {
   expect after_editing((edit saved) => saved.acceptances[0].reason = " ") fails :bad_reason
 }
