@@ -1,5 +1,4 @@
 // The main screen, on which the pockets are arranged.
-import unicode
 import extra/term_ui as ui
 import extra/tui { Style }
 import ./app { App }
@@ -7,6 +6,7 @@ import ./drawer { Tool }
 import ./drawing_screen
 import ./grid { Rect }
 import ./layout { Layout }
+import ./names { shortened }
 import ./problems
 import ./problems_screen
 import ./sizes_screen
@@ -95,16 +95,6 @@ fn name_and_position(tool: Tool, square_mm: Int) {
 
 fn name_label(name: Str, style: Style = Style {}) {
   ui.with_size(height: :fixed(1), (columns, _) => ui.label(shortened(name, columns), style: style))
-}
-
-const ending_letters = 6
-
-// Names often differ only in a size at their end, so one that's too long loses its middle.
-fn shortened(name: Str, columns: Int) -> Text {
-  if unicode.display_width(name) <= columns { return name }
-  ending = unicode.graphemes(name).list().last_items(ending_letters).join("")
-  kept = unicode.truncate_start(name, max(columns / 2, unicode.display_width(ending)), ellipsis: "")
-  unicode.truncate(name, columns - unicode.display_width(kept)) + kept
 }
 
 // The pocket with room for its notch, and a part of the tool, since the first may not fit on the

@@ -1,3 +1,4 @@
+import unicode
 import ./drawer_file
 import ./grid { Shape }
 import ./samples { Sample, disc, drawer_of, drawn, fine, slow_pieces, small, solid }
