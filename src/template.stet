@@ -4,15 +4,15 @@ import unicode
 import ./drawer { Tool }
 import ./fit { Placement }
 import ./grid { Rect, Shape }
-import ./layout { Layout }
+import ./layout { Cut, Layout }
 import ./outline
 import ./problems
 
 const margin = 10
 const least_caption_width = 180
 const caption_height = 12
-const caption_letters = 4
-const line_height = 6
+pub const caption_letters = 4
+pub const line_height = 6
 const smallest_letters = 2.5
 const largest_letters = 7.0
 
@@ -50,9 +50,13 @@ pub fn svg(laid_out: Layout) -> Text {
   page.xml()
 }
 
-fn path(shape: Shape, square_mm: Int) -> Html {
+// `origin` is where the grid's corner at 0, 0 falls in the picture.
+pub fn path(shape: Shape, square_mm: Int, origin: (F64, F64) = (0.0, 0.0)) -> Html {
   steps = outline.loops(shape).map(corners => {
-    points = corners.map(corner => "{corner.x * square_mm},{corner.y * square_mm}")
+    points = corners.map(corner => {
+      "{origin.0 + F64(corner.x * square_mm)},{origin.1 + F64(corner.y * square_mm)}"
+    })
+
     "M{points.join(" ")}Z"
   })
 
@@ -78,6 +82,11 @@ fn caption_width(counts: Str) -> Int {
 // This allows for the widest letters, so that the page never cuts a name short.
 fn caption_length(line: Str) -> Int { line.char_count() * caption_letters }
 
+// What follows a tool's name.
+pub fn notch_warning(cut: Cut) -> Str {
+  if cut.notch is none { " (no notch)" } else { "" }
+}
+
 // Writes a tool's name along its longest row or column, or its number if the name won't fit.
 fn label(laid_out: Layout, index: Size) -> Lettering {
   Tool { name, silhouette: tool, .. } = laid_out.drawer.tools[index]
@@ -92,7 +101,7 @@ fn label(laid_out: Layout, index: Size) -> Lettering {
   y = (F64(run.top) + 0.5) * square_mm
 
   room = F64(run.width()) * square_mm
-  words = if laid_out.cuts[index].notch is none { "{name} (no notch)" } else { name }
+  words = name + notch_warning(laid_out.cuts[index])
   number = "[{index + 1}]"
   is_too_long = length(words) * smallest_letters > room
   shown = if is_too_long { number } else { words }
