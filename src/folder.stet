@@ -8,6 +8,7 @@ import ./layout { Layout }
 import ./report
 import ./sizes
 import ./template
+import ./trial
 
 pub type Trouble = unreadable(LogLine) | changed_elsewhere
 
@@ -71,4 +72,13 @@ pub fn export(folder: Path, drawn: Drawer) {
   io.make_folders(folder)
   io.save("{folder}/template.svg", template.svg(laid_out))
   io.save("{folder}/mix-ups.txt", report.text(laid_out))
+}
+
+// Writes the trial page for one tool, if drawer.json holds the drawer that it's in.
+pub fn export_trial(folder: Path, laid_out: Layout, tool: Size) {
+  claim before io.save(_, _, _) { last load returned saved and saved == laid_out.drawer }
+  claim never uses files except [files.read, io.save]
+
+  if load(folder) != laid_out.drawer { fail Trouble.changed_elsewhere }
+  io.save("{folder}/trial.svg", trial.svg(laid_out, tool))
 }

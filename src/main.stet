@@ -18,7 +18,7 @@ data Options { folder: cli.File }
 Options is cli.Cli { folder as "FOLDER" }
 
 // Nothing else writes, so every write makes their checks of what drawer.json holds.
-claim never uses files except [files.read, Saver.save, folder.export]
+claim never uses files except [files.read, Saver.save, folder.export, folder.export_trial]
 
 // How long the program has to finish after a signal such as SIGTERM.
 const time_to_stop = 5s
@@ -47,6 +47,19 @@ fn export_now(path: Path, edit state: State) {
   }
 }
 
+// Returns what to tell her. It only reads `shown`, so it can't change the drawer or what undo does.
+fn export_trial(path: Path, shown: App, edit saver: Saver) -> Text {
+  tool = shown.selected_tool() else return ""
+  {
+    saver.save(path, shown.layout.drawer)
+    folder.export_trial(path, shown.layout.value, shown.selected)
+  } catch e {
+    return "Can't write trial.svg: {e}"
+  }
+
+  "Wrote trial.svg for {tool.name}."
+}
+
 // Keeps an old template from being left beside a newer drawer. If another run has changed the
 // drawer, that one writes the template.
 fn export_at_exit(path: Path, state: State) {
@@ -62,6 +75,10 @@ fn run_on_screen(path: Path, edit state: State) -> ui.Ending {
     ui.run(edit state, options, (edit draft, edit provider) => with ui.View = edit provider {
       view.show(edit draft.app)
       if draft.app.mode is :arranging and ui.is_pressed(:char('t')) { export_now(path, edit draft) }
+      if draft.app.mode is :arranging and ui.is_pressed(:char('T')) {
+        draft.app.notice = export_trial(path, draft.app, edit draft.saver)
+      }
+
       autosave(path, edit draft)
     })
   })

@@ -3,6 +3,13 @@ import sockets { FakeSignals }
 import system { FakeDisk, FakeEnv, FakeLog, FakeStdin, FakeStdout }
 import unix { FakeTerminal }
 import extra/tui
+import ./drawer { Drawer }
+import ./grid { Rect }
+import ./layout { Layout }
+import ./report
+import ./samples { four_bars, three_accepted }
+import ./template
+import ./trial
 
 with Env = FakeEnv { vars: Map(), arguments: ["top"] },
   Fs, Disk, FileInfo, FileControl = FakeDisk.new(),
@@ -98,4 +105,91 @@ test "opening a new folder and quitting leaves nothing behind" {
   run_as_written()
   Stdin.after(2s, "q")
   expect main() == 0 and not io.exists("top")
+}
+
+fn start_with(saved: Drawer) {
+  run_as_written()
+  io.make_folders("top")
+  io.save("top/drawer.json", drawer_file.encode(saved))
+}
+
+fn has_trial_for(drawn: Drawer, tool: Size) -> Bool {
+  io.read_text("top/trial.svg") == trial.svg(Layout.new(drawn), tool)
+}
+
+fn expect_the_usual_files(drawn: Drawer) {
+  expect io.list_names("top") == ["drawer.json", "mix-ups.txt", "template.svg", "trial.svg"]
+  expect folder.load("top") == drawn
+  expect io.read_text("top/template.svg") == template.svg(Layout.new(drawn))
+  expect io.read_text("top/mix-ups.txt") == report.text(Layout.new(drawn))
+}
+
+test "T writes the trial page, and changes no tool, size or acceptance" {
+  start_with(three_accepted())
+  Stdin.after(1s, "T")
+  Stdin.after(2s, "u")
+  Stdin.after(3s, "q")
+  expect main() == 0 and was_shown("Wrote trial.svg for Punch.") and was_shown("nothing to undo")
+  expect has_trial_for(three_accepted(), 0)
+  expect_the_usual_files(three_accepted())
+}
+
+test "a later T replaces the trial page, and t and quitting leave it alone" {
+  start_with(four_bars())
+  Stdin.after(1s, "T\t\t\tT\t\ttq")
+  expect main() == 0 and has_trial_for(four_bars(), 3)
+  expect_the_usual_files(four_bars())
+}
+
+test "the trial page has a name that was just typed, and undo takes back only the name" {
+  start_with(four_bars())
+  Stdin.after(1100ms, "N{"\x7f".repeat(5)}Pin <3> & co\rTuq")
+  expect main() == 0 and io.read_text("top/trial.svg").contains(">Pin &lt;3&gt; &amp; co<")
+  expect_the_usual_files(four_bars())
+}
+
+test "the trial page has the tool as it was just moved, and T leaves redo alone" {
+  start_with(four_bars())
+  Stdin.after(1100ms, "HHjuTUq")
+  var moved = four_bars()
+  moved.slide(0, -8, 0)
+  expect main() == 0 and has_trial_for(moved, 0)
+  moved.slide(0, 0, 1)
+  expect_the_usual_files(moved)
+}
+
+test "a trial page that can't be written is reported, and work goes on" {
+  start_with(four_bars())
+  io.make_folders("top/trial.svg")
+  Stdin.after(1s, "T")
+  Stdin.after(2s, "lq")
+  expect main() == 0 and not was_shown("Wrote")
+  expect was_shown(`Can't write trial.svg: "top/trial.svg": it's a folder`)
+  var moved = four_bars()
+  moved.slide(0, 1, 0)
+  expect_the_usual_files(moved)
+}
+
+test "a cut that's too large for A4 is refused with its size, and the last page stays" {
+  var made = four_bars()
+  made.put(1, "Rule", samples.solid(Rect.at(32, 8, 2, 54)))
+  start_with(made)
+  Stdin.after(1s, "T\tT")
+  Stdin.after(2s, "q")
+  expect main() == 0 and has_trial_for(made, 0) and not was_shown("Wrote trial.svg for Rule")
+  expect was_shown("Can't write trial.svg: the cut is 280 x 35 mm, and A4 has room for 277 x 190.")
+}
+
+test "with no tools, T does nothing" {
+  run_as_written()
+  Stdin.after(1s, "T")
+  Stdin.after(2s, "q")
+  expect main() == 0 and not io.exists("top") and not was_shown("trial.svg")
+}
+
+test "T writes nothing from a dialog or another screen" {
+  start_with(four_bars())
+  Stdin.after(1s, "{each("n", "N", "d", "s", "p", "pa")}T")
+  Stdin.after(2s, "\x03")
+  expect main() == 130 and not io.exists("top/trial.svg")
 }

@@ -7,6 +7,7 @@ import ./layout { Layout }
 import ./main as program
 import ./report
 import ./template
+import ./trial
 
 fn shows(run: HostProcess, text: Str) -> Bool {
   becomes_true(2s, () => {
@@ -55,5 +56,21 @@ test "with three runs on one drawer, no drawing is lost and the outputs match wh
     expect laid_out.drawer.tools.map(tool => tool.name) == ["Awl", "Awl too"]
     expect read_file("top/template.svg") == template.svg(laid_out)
     expect read_file("top/mix-ups.txt") == report.text(laid_out)
+  })
+}
+
+test "a run whose drawer is out of date doesn't replace another's trial page" with scenarios {
+  scenarios.run(program.main, autostart: false, () => {
+    first = start_run()
+    first.type_text("nAwl\rdll\rT")
+    expect shows(first, "Wrote trial.svg for Awl.")
+
+    second = start_run()
+    second.type_text("N too\rT")
+    expect shows(second, "Wrote trial.svg for Awl too.")
+    first.type_text(each("T", "lT"))
+    expect shows(first, "Can't write trial.svg: someone else has changed drawer.json")
+    expect saved_drawer().tools[0].name == "Awl too"
+    expect read_file("top/trial.svg") == trial.svg(Layout.new(saved_drawer()), 0)
   })
 }

@@ -143,7 +143,8 @@ fn tool_keys(edit state: App) {
   if ui.is_pressed(:char('x')) { state.remove() }
 }
 
-const drawer_hints = "n new, s sizes, p problems, t template, z zoom, u/U undo/redo, q quit"
+const drawer_hints =
+  "n new, s sizes, p problems, t template, T trial, z zoom, u/U undo/redo, q quit"
 
 fn drawer_keys(edit state: App) {
   if ui.is_pressed(:char('n')) { state.ask_for_name(:new_tool) }

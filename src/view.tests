@@ -208,3 +208,10 @@ test "long counts show whole, on a second row if they have to" {
     expect leader.screen.contains("{start}{gap}13 tools in pieces\n")
   }
 }
+
+test "the key hints show whole on 80 columns, in a row for the tool and a row for the drawer" {
+  lines = with_two_tools().screen.lines().map(line => line.trim())
+  expect lines.has("Tab next  Arrows move  r turn  f/v flip  d draw  c copy  N rename  x remove")
+  expect lines[22]
+    == "n new  s sizes  p problems  t template  T trial  z zoom  u/U undo/redo  q quit"
+}
