@@ -86,8 +86,22 @@ fn check_most_pieces() {
     ("l", "1 mm from the left, 0 mm from the top"),
     ("p", "Dots is drawn in 250000 pieces, so a mix-up may be missed."),
     ("pt", "Wrote template.svg"),
+    ("T", "Can't write trial.svg: the cut is 1001 x 1001 mm"),
   ])
   check_file("top/mix-ups.txt", "0 mix-ups, 1 tool in pieces.")
+}
+
+// A comb with as many teeth as A4 has room for, on the finest grid. Each gap is a thin spot.
+fn check_largest_trial() {
+  sizes = `{"square_mm": 1, "width": 190, "depth": 277, "clearance": 0, "wall": 2, "finger": 20}`
+  (tooth, gap) = ("\"{"#".repeat(190)}\"", `"#"`)
+  rows = List.filled_by(277, row => if row % 2 == 0 { tooth } else { gap }).join(",")
+  comb = "\{\"name\": \"Comb\", \"left\": 0, \"top\": 0, \"picture\": [{rows}]}"
+  io.save("top/drawer.json", "\{\"sizes\": {sizes}, \"tools\": [{comb}]}")
+  run_session([("T", "Wrote trial.svg for Comb.")])
+  check_file("top/trial.svg", ">Comb (no notch)<")
+  check_file("top/trial.svg", "The cut is 277 x 190 mm.")
+  check_file("top/trial.svg", "M10,10 287,10 287,200 286,200 286,11 285,11 285,200 ")
 }
 
 // Each of forty bars fits in the pocket of every longer one, on the finest grid.
@@ -110,5 +124,6 @@ fn main() {
   check_two_sessions()
   check_largest_drawer()
   check_most_pieces()
+  check_largest_trial()
   check_many_acceptances()
 }
