@@ -2,7 +2,7 @@
 import markup
 import ./fit { Placement }
 import ./grid { Rect, Shape }
-import ./layout { Layout }
+import ./layout { Layout, ThinCause, ThinSpot }
 import ./names
 import ./sizes { SquareMm }
 import ./template
@@ -35,15 +35,73 @@ data Trial { cut: Shape, thin_spots: List<Shape>, square_mm: SquareMm }
 fn Trial.width(self) -> Int { @cut.bounds.width() * @square_mm }
 fn Trial.height(self) -> Int { @cut.bounds.height() * @square_mm }
 
+spec fn fits_on_a4(area: Rect, square_mm: Int) -> Bool {
+  (across, down) = ((area.right - area.left) * square_mm, (area.bottom - area.top) * square_mm)
+  (across <= 277 and down <= 190) or (across <= 190 and down <= 277)
+}
+
+// Whether a shape on the page has the drawer's square at x, y. A deep cut is turned a quarter
+// right.
+spec fn shows(on_page: Shape, cut: Rect, x: Int, y: Int) -> Bool {
+  is_deep = cut.bottom - cut.top > max(cut.right - cut.left, 0)
+  if is_deep { on_page.covers(-y, x) } else { on_page.covers(x, y) }
+}
+
+spec fn Trial.has_the_cut(self, laid_out: Layout, tool: Size) -> Bool {
+  require tool < laid_out.cuts.size
+
+  opening = laid_out.cuts[tool].opening
+  every x: Int, y: Int { shows(@cut, opening.bounds, x, y) == opening.covers(x, y) }
+}
+
+spec fn Trial.has_the_thin_spots(self, laid_out: Layout, tool: Size) -> Bool {
+  require tool < laid_out.cuts.size
+
+  every x: Int, y: Int {
+    (any marked in @thin_spots { shows(marked, laid_out.cuts[tool].opening.bounds, x, y) })
+      == any cause: ThinCause {
+        layout.is_thin(laid_out.drawer, laid_out.cuts, tool, cause, x, y)
+      }
+  }
+}
+
+// This is in half millimeters, so the page is 594 by 420, and its margins are 20.
+spec fn Trial.is_clear_of_the_edges(self) -> Bool {
+  (left, top) = @origin()
+  side = 2 * @square_mm
+  every x: Int, y: Int {
+    if @cut.covers(x, y) {
+      20 <= left + x * side <= 594 - 20 - side and 20 <= top + y * side <= 420 - 20 - side
+    }
+  }
+}
+
 // A cut that won't fit is refused, since one that was shrunk or cropped would be a false trial.
 fn Trial.new(laid_out: Layout, tool: Size) -> Trial {
+  require tool < laid_out.cuts.size
+  claim fails == not fits_on_a4(laid_out.cuts[tool].opening.bounds, laid_out.drawer.sizes.square_mm)
+
+  // It has this tool's whole cut and all of its thin spots, and nothing else, on the same grid.
+  claim if succeeds { result.has_the_cut(laid_out, tool) }
+  claim if succeeds { result.has_the_thin_spots(laid_out, tool) }
+  claim if succeeds { result.square_mm == laid_out.drawer.sizes.square_mm }
+
+  // None of the cut is lost in the margins, where a printer may not reach.
+  claim if succeeds { result.is_clear_of_the_edges() }
+
+  prove every spot in laid_out.thin_spots {
+    every x: Int, y: Int {
+      if spot.marked.covers(x, y) {
+        layout.is_marked(laid_out.thin_spots, spot.tool, spot.cause, x, y)
+          and layout.is_thin(laid_out.drawer, laid_out.cuts, spot.tool, spot.cause, x, y)
+      }
+    }
+  }
+
   opening = laid_out.cuts[tool].opening
-  is_deep = opening.bounds.height() > opening.bounds.width()
-  turn = Placement { pose: if is_deep { :right } else { :as_drawn } }
-  own_spots = laid_out.thin_spots.filter(spot => spot.tool == tool)
   made = Trial {
-    cut: turn.apply(opening),
-    thin_spots: own_spots.map(spot => turn.apply(spot.marked)),
+    cut: turned(opening, opening.bounds),
+    thin_spots: turned_marks(laid_out.thin_spots, tool, opening.bounds),
     square_mm: laid_out.drawer.sizes.square_mm,
   }
 
@@ -52,15 +110,36 @@ fn Trial.new(laid_out: Layout, tool: Size) -> Trial {
   made
 }
 
-// Draws a shape on a grid that's placed so as to center the cut.
-fn Trial.path(self, shape: Shape) -> Html {
-  Rect { left, top, right, bottom } = @cut.bounds
-  origin = (
-    F64(page_width - (left + right) * @square_mm) / 2.0,
-    F64(page_height - (top + bottom) * @square_mm) / 2.0,
-  )
+// Turns a shape along with the cut that has these bounds.
+fn turned(shape: Shape, cut: Rect) -> Shape {
+  claim every x: Int, y: Int { shows(result, cut, x, y) == shape.covers(x, y) }
 
-  template.path(shape, @square_mm, origin)
+  Placement { pose: if cut.height() > cut.width() { :right } else { :as_drawn } }.apply(shape)
+}
+
+fn turned_marks(spots: [ThinSpot], tool: Size, cut: Rect) -> List<Shape> {
+  claim every x: Int, y: Int {
+    (any marked in result { shows(marked, cut, x, y) })
+      == any spot in spots { spot.tool == tool and spot.marked.covers(x, y) }
+  }
+
+  var marks = List<Shape>()
+  for spot in spots {
+    if spot.tool == tool { marks.push(turned(spot.marked, cut)) }
+  }
+
+  marks
+}
+
+// Where the grid's corner at 0, 0 has to be for the cut to be centered, in half millimeters.
+fn Trial.origin(self) -> (Int, Int) {
+  Rect { left, top, right, bottom } = @cut.bounds
+  (page_width - (left + right) * @square_mm, page_height - (top + bottom) * @square_mm)
+}
+
+fn Trial.path(self, shape: Shape) -> Html {
+  (left, top) = @origin()
+  template.path(shape, @square_mm, (F64(left) / 2.0, F64(top) / 2.0))
 }
 
 // The cut comes last, so that the words can't hide any of a tall one's line.
