@@ -47,6 +47,8 @@ pub fn shortest_from(hosts: [List<Size>], start: Size) -> List<List<Size>?> {
     for index, host in hosts[tool] {
       invariant found[tool] is some(same) and same.size == chain.size
       invariant every done in hosts[tool][..index] { is_within(found, done, chain.size + 1) }
+
+      // No other tool is forgotten: it needs no more following, or is still in the queue.
       invariant every other in 0..hosts.size {
         other == tool
           or is_followed(found, hosts, other)

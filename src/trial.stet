@@ -89,6 +89,7 @@ fn Trial.new(laid_out: Layout, tool: Size) -> Trial {
   // None of the cut is lost in the margins, where a printer may not reach.
   claim if succeeds { result.is_clear_of_the_edges() }
 
+  // Each mark in the layout is a real thin spot.
   prove every spot in laid_out.thin_spots {
     every x: Int, y: Int {
       if spot.marked.covers(x, y) {
