@@ -11,7 +11,7 @@ drawing that's in several pieces, since a stray square can hide a mix-up.
 
 Each drawer has a folder of its own. `drawer.json` is saved there as you work. When you press `t` or
 quit, you also get `template.svg`, the cutting template at true size, and `mix-ups.txt`, which lists
-the problems and has a picture of each fit.
+the problems and has a picture of each fit. `T` writes `trial.svg`, which has one tool's cut on A4.
 
 ## Keys
 Each screen lists its keys at the bottom. `h`, `j`, `k` and `l` work as arrows, and Shift moves five
@@ -31,6 +31,9 @@ squares at a time.
 5. On a mix-up, `a` accepts it with a reason, or withdraws that. `A` accepts it and all the open ones
    after it, unless it can look full. Accepted mix-ups are listed last. One is open again while either
    drawing, the square or the clearance differs from then, or if it can now look full and couldn't.
+6. While you arrange, `T` writes the chosen tool's cut and thin spots on one A4 page, to try on an
+   offcut. Print it sideways, at 100%. It stays as it is until the next `T`. A cut that's over 277 by
+   190 mm is refused, and never shrunk.
 
 ## What's proved
 These hold for every layout that the program works out, at any size. The main claims are on `Layout`
@@ -70,7 +73,12 @@ in src/layout.stet, and on `list` in src/problems.stet.
   from that list.
 - **Drawings.** One that's put in the drawer keeps all its squares. Adding, changing, moving or
   removing a tool leaves the others as they were, and a change that's refused alters nothing.
-- **Files.** Only the code that saves the drawer, and the code that writes the two outputs, can change
+- **Trial cuts.** The shapes for a tool's trial page are its whole cut and all its thin spots, and
+  nothing else. They're turned a quarter right exactly if the cut's bounds are deeper than they're
+  wide, and the cut is placed at least 10 mm from the page's edges. It's refused as too large exactly
+  if those bounds don't fit in 277 by 190 mm either way round. That the bounds have no blank margin,
+  and that `T` takes the chosen tool, are only tested.
+- **Files.** Only the code that saves the drawer, and the code that writes the three outputs, can change
   a file. The outputs are only written after drawer.json was read and held the drawer that was asked
   for, which is checked on every call.
 
@@ -85,6 +93,10 @@ Most of these run on generated drawers: crowded ones of 20 by 12 squares, and la
   true size on all 100 grids, and for every shape of up to 4 by 4 squares. Each label is centered on
   its tool, in letters of at least 2.5 mm, and says if that has no notch. A name that won't fit is
   listed below the sheet by its number. No test draws it with an SVG viewer.
+- **The trial page** is read back too. Its lines follow the cut and the thin spots, centered and at true
+  size, and its words give the name and the size. A long name is cut to allow 4 mm for each letter, but
+  no test measures a real font. That only `T` writes it, that the drawer and undo are left alone, and
+  a page that can't be written have examples.
 - **The words and counts.** Each problem is counted once, and names the right tools. Turning a tool
   as the words say gives the fit, in all eight poses. The pictures in mix-ups.txt read back as the fits.
 - **The screens** show each cut, tool, mark and fit on the right squares, and scroll to each problem
