@@ -39,51 +39,56 @@ squares at a time.
 These hold for every layout that the program works out, at any size. The main claims are on `Layout`
 in src/layout.stet, and on `list` in src/problems.stet.
 
+A tool's *cut* is all that's cut away for it: its pocket, and its notch. A *sliver* is foam that's
+thinner than you chose, between two parts of one cut. A notch is *widened* to take away any that it makes.
+
 - **Pockets.** Each holds its tool, with the chosen clearance all round, and any foam that those
   enclose. Nothing is cut away beyond that, the notch, its widening, and any foam that those enclose.
 - **Thin foam.** Wherever one tool's cut is nearer than the chosen thickness to another's, or to the
-  foam's edge, that square is marked. So is the foam between two squares of the same cut that are
+  foam's edge, that square is marked. So is a sliver: the foam between two squares of one cut that are
   that near, if they're in one row or column, or have only foam in the rectangle between them.
   Nothing else is marked, and each mark has the right tool and cause.
 - **Notches.** Each is a finger-sized square that isn't under its tool, and lies against at least
   one square of it. If it's larger than the clearance, it cuts at least one square outside its
-  pocket, so it isn't hidden in a ring. Otherwise it may be, and the clearance is taken to have room
-  for a finger. It keeps the chosen thickness from the edge, and from other tools' pockets and
-  notches. A tool only goes without if no such place is left, with the other notches where they are.
-  This doesn't count a notch's widening, or the foam that falls out when it closes a jaw, but a thin
-  spot there is marked.
-- **Widening.** Any sliver that's left in a cut would be there without its notch. A notch is only
-  widened by slivers that the pocket alone doesn't have, round after round, and by what they enclose.
-  Thin foam and mix-ups are judged on the widened cut.
+  pocket, so it isn't hidden in a ring. That finger-sized square keeps the chosen thickness from the
+  edge, and from other tools' pockets and notches. A tool only goes without if no such place is left,
+  with the other notches where they are.
+- **Widening.** Any sliver that's left in a cut would be there without its notch. Widening takes only
+  the slivers that the notch or the widening itself makes, and what they enclose. It may come too near
+  another cut, and is then marked, since thin foam and mix-ups are judged on the widened cut.
 - **Mix-ups.** If a tool fits wholly in another's cut, at any quarter turn, flipped or not, and at any
-  position on the grid, that's found. Each fit puts all of the tool inside the other's pocket, or
-  inside its whole cut if it says that it uses the notch.
-- **Looking full.** A mix-up has a round exactly if the displaced tool fits another's cut, and so on,
-  until one fills the stray tool's. Every move in that round fits, and no round is shorter.
-- **Ranking.** A layout's mix-ups are in order: open ones first, then those that can look full, then
-  by likeness, and then by tool and pocket. Working out the likeness is only tested.
-- **Acceptances.** A mix-up counts as accepted exactly if the drawer has an acceptance for that tool
-  in that pocket, with the same square, clearance and fingerprints of both drawings, and it can't
-  look full or could then. That a fingerprint stands for just one drawing is only tested.
-  Accepting or withdrawing one changes no tool, size or other acceptance. Removing a tool removes
-  just its own acceptances, other changes keep them all, and a new tool has none. No mix-up that can
-  look full is among the open ones after an open one that can't, which are those that `A` takes.
+  position on the grid, that's found. Other angles aren't tried. Each fit puts all of the tool inside
+  the other's pocket, or inside its whole cut if it says that it uses the notch.
+- **Looking full.** A mix-up is said to leave the drawer looking full exactly if the displaced tool
+  fits another's cut, and so on, until one fills the stray tool's. Every move that's given for that
+  fits, and there's no way with fewer.
+- **Ranking.** Open mix-ups come before accepted ones. Within each, those that can look full come
+  first, and then those whose pockets are most alike. Measuring how alike they are is only tested.
+- **Acceptances.** A mix-up counts as accepted exactly if that tool was accepted in that pocket, with
+  the same drawings, square and clearance, and either it can't look full or it could then too.
+  Drawings are compared by a fingerprint, and it's only tested that this tells them apart.
+- **Accepting** or withdrawing one changes no tool, size or other acceptance. Removing a tool removes
+  just its own acceptances, other changes to tools or sizes keep them all, and a new tool has none.
+  From an open mix-up that can't look full, `A` takes none that can. That `A` is refused on the others
+  is only tested.
 - **The list of problems** has every drawing that's in pieces, every thin spot, every tool without a
-  notch and every mix-up, and nothing else. The count, the problems screen and mix-ups.txt are made
-  from that list.
+  notch and every mix-up, and nothing else.
 - **Drawings.** One that's put in the drawer keeps all its squares. Adding, changing, moving or
   removing a tool leaves the others as they were, and a change that's refused alters nothing.
-- **Trial cuts.** The shapes for a tool's trial page are its whole cut and all its thin spots, and
-  nothing else. They're turned a quarter right exactly if the cut's bounds are deeper than they're
-  wide, and the cut is placed at least 10 mm from the page's edges. It's refused as too large exactly
-  if those bounds don't fit in 277 by 190 mm either way round. That the bounds have no blank margin,
-  and that `T` takes the chosen tool, are only tested.
-- **Files.** Only the code that saves the drawer, and the code that writes the three outputs, can change
-  a file. The outputs are only written after drawer.json was read and held the drawer that was asked
-  for, which is checked on every call.
+  That a tool keeps its own shape when it's moved or turned is only tested.
+- **Trial cuts.** A tool's trial has its whole cut and all its thin spots, and no other shape. It's
+  turned a quarter right exactly if the cut is deeper than it's wide, and the cut is placed at least
+  10 mm from the page's edges. It's refused as too large exactly if the cut won't fit in 277 by 190 mm
+  either way round. That the cut's size is measured without any blank margin is only tested.
+- **Files.** Only the code that saves the drawer or writes the three outputs can change a file. Before
+  an output is written, drawer.json must hold the same drawer, which is checked on every call. That
+  doesn't keep an output up to date: if someone else changes drawer.json during a run, quitting can
+  leave the old template.svg and mix-ups.txt there, and not say so.
 
-The proofs stop at those shapes and that list, before they become words, pictures or files. They
-don't say that the program never panics, or how long it takes.
+The proofs stop at those shapes and that list. It's only tested that the screens, the counts and the
+files show them faithfully and at true size, that each key does the right thing to the chosen tool,
+and that undo and saving keep your work. It's also only tested that foam which a notch encloses, as
+when it closes a jaw, counts as part of the cut. Nothing is proved about panics, or about speed.
 
 ## What's only tested
 Most of these run on generated drawers: crowded ones of 20 by 12 squares, and large ones of up to
