@@ -52,3 +52,63 @@ These are gaps that NOTES.md names. Each behaves as it says.
 - Drawers of up to 200 tools, and the largest clearance, thickness and notch. No move took over 1.1 s.
 
 Not tried: drawing the pictures in a viewer, or printing them.
+
+## 2027-01-08, at 004c669
+A second look at the same code, where the review above didn't go. Its bugs are still open. There are
+three more, and again no missed thin spot or mix-up. All were seen in the built program, on a terminal
+of 80 by 24.
+
+### Bugs
+1. **A window that was refused for being out of date later writes over the other's work.**
+   - Input: open the four bars in two windows, A and B, and leave a second between keys. Press `L` in B.
+     In A, press `L`, `L`, Tab and `x`, which removes Drift. A says "Not saved: someone else has changed
+     drawer.json". So go to B and make the second move there, with `L`. Press `q` in B.
+   - Right: drawer.json has B's four tools. NOTES.md: "If someone else changes drawer.json during a run,
+     it isn't written over."
+   - Seen: just after B's move, with no key pressed in A, A wrote its own drawer over B's. B showed no
+     warning, and quit with exit code 0 and no outputs. drawer.json has no Drift. It happens when B saves
+     a drawer that A once failed to save, as when she repeats her steps in the window that works.
+2. **Alt-F in a name closes the box and flips the tool, and further typing can remove it.**
+   - Input: a drawer whose first tool is the L shape `#.....`, `#.....`, `######`. Press `N`, Home and Alt-F,
+     the usual key for "forward a word". Or, on the four bars, press `N` and Alt-B, and type "Hex ".
+   - Right: the cursor moves by a word, as `stet doc term_ui.text_input` says for this field, or nothing
+     happens. Editing a name shouldn't change a pocket.
+   - Seen: the box closed, and the L was saved as its mirror image, with no message. In the second case
+     the `x` removed Punch, and the space then cleared "Removed Punch. Press u to undo." Quitting saved
+     three tools. Both show on the screen, and `u` is there until she quits.
+3. **A tool "can't be lifted out" though moving one notch aside would free it.** This one is small: it errs
+   toward a warning, and came up in 2 of 6,000 tight drawers.
+   - Input: the usual sizes, in a drawer of 28 by 29 squares. Six solid blocks, in this order, as left, top,
+     width and depth: A 17, 19, 3, 6; B 8, 5, 3, 3; C 3, 24, 5, 2; D 16, 3, 3, 7; E 3, 14, 3, 3; F 10, 12, 2, 4.
+   - Right: all six have a notch. NOTES.md: "A notch is moved aside if that gives another tool its only
+     place, and nobody loses theirs." It excuses a chain, but here only C's has to move, from column 3 and
+     row 20 to column 8 and row 22. With F listed before E, the program finds just that, and the cuts for
+     A, B, D and F are the same.
+   - Seen: "E can't be lifted out: no place was found for a notch."
+
+### For the owner to decide
+- **Saved work can be lost without a warning if drawer.json is replaced.** Open the file in an editor, draw a
+  new tool in the program, and then save the editor's older copy. The screen still shows the tool, and `q`
+  exits with 0 and prints nothing, so the drawing is gone. Deleting the file loses the whole drawer the same
+  way. This is a worse end to the first review's bug 1. Should she be warned, and get the JSON?
+- **A notch may touch its tool for only 1 mm.** README.md asks for one square. Take squares of 1 mm, a drawer
+  of 141 by 86, clearance 2, thickness 10 and notch 20, with a bar of 100 by 10 at 12, 64 and a block of 87
+  by 16 at 12, 34. The bar's notch is off its corner, along its last millimeter, and no problem is reported.
+  A finger could hardly lift it there. Should a notch need some least length of the tool's side?
+- **A fit on the slant isn't reported,** as README.md says. At the usual sizes, a scriber of 90 by 5 mm and a
+  block of 60 by 60 give "0 mix-ups". By measurement, the scriber lies corner to corner in the block's pocket.
+- **Undo grows with the acceptances.** With 40 tools and 780 accepted mix-ups, memory rose by about 255 MB for
+  each 1,000 moves, from 7 MB to 790 MB after 3,000. The moves stayed quick.
+
+### Tried, and found right
+- Real shapes on a 1 mm grid: wrenches, pliers, a hacksaw, a caliper, a toothed blade, and a 600 mm square with
+  39 sockets. Opening, a move and quitting each took 0.5 s at most. Tracing that square with the pen took 1.3 s.
+- In those 6,000 drawers, wherever a tool had no notch, the others' were read back from the template. Each
+  was in a place that a separate model allows, and the list named just the tools that had none.
+- Folders that are nested and new, or have `..`, spaces, accents or `[1]*` in their names. `-`, and drawer.json
+  given as the folder, are refused.
+- A drawer.json with an unknown field or a repeated key is refused. One with a byte-order mark and CRLF opens.
+- Arrows, Tab and command letters in the name and reason boxes, and Esc or Ctrl-C halfway through a reason.
+- Ctrl-Z just after a move, and then closing the terminal. The move is saved, and both outputs are written.
+
+Not tried: a viewer or a printer, a full disk, or a folder that can't be written.
