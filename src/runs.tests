@@ -1,11 +1,13 @@
 // These tests start several runs of the real main on a simulated machine, or kill one.
 import extra/tui
-import server/scenarios { HostProcess, becomes_true, read_file, start_command }
+import server/scenarios { HostProcess, becomes_true, start_command }
+import server/scenarios { read_file, remove_file, write_file }
 import ./drawer { Drawer }
 import ./drawer_file
 import ./layout { Layout }
 import ./main as program
 import ./report
+import ./samples { four_bars }
 import ./template
 import ./trial
 
@@ -72,5 +74,89 @@ test "a run whose drawer is out of date doesn't replace another's trial page" wi
     expect shows(first, "Can't write trial.svg: someone else has changed drawer.json")
     expect saved_drawer().tools[0].name == "Awl too"
     expect read_file("top/trial.svg") == trial.svg(Layout.new(saved_drawer()), 0)
+  })
+}
+
+fn start_with_four_bars() -> HostProcess {
+  write_file("top/drawer.json", drawer_file.encode(four_bars()))
+  start_run()
+}
+
+// Types each key, and leaves a second after it.
+fn press(run: HostProcess, keys: [Str]) {
+  for key in keys {
+    run.type_text(key)
+    scenarios.wait(1s)
+  }
+}
+
+// The four bars, with Punch moved this far.
+fn punch_moved(dx: Int, dy: Int) -> Drawer {
+  var moved = four_bars()
+  moved.slide(0, dx, dy)
+  moved
+}
+
+fn files() -> List<Text?> {
+  ["drawer.json", "template.svg", "mix-ups.txt"].map(name => read_file("top/{name}"))
+}
+
+// What it printed once it had left the full screen.
+fn last_words(run: HostProcess) -> Text {
+  output = run.terminal_output().split_text("\x1b[?1049l").last() else panic("there's a last part")
+  output.replace("\r\n", "\n")
+}
+
+fn expect_to_save(run: HostProcess, drawn: Drawer, key: Str = "q") {
+  run.type_text(key)
+  expect run.wait_for_exit(2s) == (if key == "q" { 0 } else { 130 }) and last_words(run) == ""
+  expect saved_drawer() == drawn
+  expect read_file("top/template.svg") == template.svg(Layout.new(drawn))
+  expect read_file("top/mix-ups.txt") == report.text(Layout.new(drawn))
+}
+
+fn expect_to_hand_back(run: HostProcess, drawn: Drawer, key: Str = "q") {
+  before = files()
+  run.type_text(key)
+  expect run.wait_for_exit(2s) == 1 and files() == before
+  expect last_words(run).starts_with(drawer_file.encode(drawn))
+  expect last_words(run)
+    .contains("template.svg and mix-ups.txt weren't written, and may be out of date")
+}
+
+test "an edit to drawer.json is flagged, and quitting prints her drawer" with scenarios {
+  scenarios.run(program.main, autostart: false, () => {
+    run = start_with_four_bars()
+    press(run, ["t", "L", "L"])
+    write_file("top/drawer.json", drawer_file.encode(punch_moved(10, 0)).replace("Drift", "Awl"))
+    expect shows(run, "someone else has changed drawer.json")
+    expect_to_hand_back(run, punch_moved(10, 0), each("q", "\x03"))
+    expect read_file("top/template.svg") == template.svg(Layout.new(four_bars()))
+  })
+}
+
+test "a new drawing isn't lost if drawer.json is replaced or deleted" with scenarios {
+  scenarios.run(program.main, autostart: false, () => {
+    run = start_with_four_bars()
+    press(run, ["nAwl\rdll\r"])
+    with_awl = saved_drawer()
+    expect with_awl.tools.size == 5
+    if each(true, false) {
+      write_file("top/drawer.json", drawer_file.encode(four_bars()))
+    } else {
+      remove_file("top/drawer.json")
+    }
+
+    expect_to_hand_back(run, with_awl)
+  })
+}
+
+test "different spacing in drawer.json is no change" with scenarios {
+  scenarios.run(program.main, autostart: false, () => {
+    run = start_with_four_bars()
+    press(run, ["L"])
+    write_file("top/drawer.json", drawer_file.encode(punch_moved(5, 0)).replace("\n", ""))
+    expect not shows(run, "Not saved")
+    expect_to_save(run, punch_moved(5, 0))
   })
 }
