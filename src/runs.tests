@@ -1,4 +1,5 @@
 // These tests start several runs of the real main on a simulated machine, or kill one.
+import sim
 import extra/tui
 import server/scenarios { HostProcess, becomes_true, start_command }
 import server/scenarios { read_file, remove_file, write_file }
@@ -8,16 +9,17 @@ import ./layout { Layout }
 import ./main as program
 import ./report
 import ./samples { four_bars }
+import ./sizes { Sizes }
 import ./template
 import ./trial
 
-fn shows(run: HostProcess, text: Str) -> Bool {
-  becomes_true(2s, () => {
-    var pane = tui.Pane.new(80, 24, 0)
-    _ = pane.push(run.terminal_output().bytes)
-    pane.frame(0).text().contains(text)
-  })
+fn screen(run: HostProcess) -> Text {
+  var pane = tui.Pane.new(80, 24, 0)
+  _ = pane.push(run.terminal_output().bytes)
+  pane.frame(0).text()
 }
+
+fn shows(run: HostProcess, text: Str) -> Bool { becomes_true(2s, () => screen(run).contains(text)) }
 
 fn start_run() -> HostProcess {
   run = start_command("top", has_terminal: true)
@@ -158,5 +160,87 @@ test "different spacing in drawer.json is no change" with scenarios {
     write_file("top/drawer.json", drawer_file.encode(punch_moved(5, 0)).replace("\n", ""))
     expect not shows(run, "Not saved")
     expect_to_save(run, punch_moved(5, 0))
+  })
+}
+
+type Act = widen | write_template | replace | put_back | copy_hers | respace | damage | delete
+type Acts = List<Act> where it.size <= 6
+
+// The drawer that the file holds, or none if it's missing or damaged.
+fn drawer_in_file() -> Drawer? {
+  drawer_file.decode(try read_file("top/drawer.json")) catch _ { none }
+}
+
+test "whatever happens to drawer.json, her drawer and its template are saved or she's told" (
+  acts: Acts,
+  is_interrupted: Bool,
+) with scenarios {
+  scenarios.run(program.main, autostart: false, () => {
+    opened: Drawer? = each(four_bars(), Drawer.new(sizes.usual), none)
+    if opened is some(drawn) { write_file("top/drawer.json", drawer_file.encode(drawn)) }
+    first_file = read_file("top/drawer.json")
+    run = start_run()
+    var hers = opened else Drawer.new(sizes.usual), has_had_file = opened is not none
+    for act in acts {
+      match act {
+        :widen => {
+          run.type_text("sl\r")
+          hers.resize(Sizes { ..hers.sizes, width: hers.sizes.width + 1 })
+        }
+        :write_template => run.type_text("t")
+        :replace => write_file("top/drawer.json", drawer_file.encode(punch_moved(0, 1)))
+        :put_back => if first_file is some(text) { write_file("top/drawer.json", text) }
+        :copy_hers => write_file("top/drawer.json", drawer_file.encode(hers))
+        :respace => if read_file("top/drawer.json") is some(text) {
+          write_file("top/drawer.json", text.replace("\n", " "))
+        }
+        :damage => write_file("top/drawer.json", "")
+        :delete => if read_file("top/drawer.json") is not none { remove_file("top/drawer.json") }
+      }
+
+      scenarios.wait(2s)
+      if drawer_in_file() == hers { has_had_file = true }
+      is_new = not has_had_file and read_file("top/drawer.json") is none
+      expect screen(run).contains("Not saved") == (drawer_in_file() != hers and not is_new)
+    }
+
+    key = if is_interrupted { "\x03" } else { "q" }
+    if drawer_in_file() == hers { return expect_to_save(run, hers, key) }
+    if screen(run).contains("Not saved") { return expect_to_hand_back(run, hers, key) }
+
+    // She has only looked at a new drawer.
+    expect hers == Drawer.new(sizes.usual)
+    run.type_text("q")
+    expect run.wait_for_exit(2s) == 0 and last_words(run) == "" and drawer_in_file() is none
+  })
+}
+
+test "if drawer.json is replaced at any point as she quits, she's told or it's replaced too late"
+    with scenarios {
+  scenarios.run(program.main, autostart: false, () => {
+    run = start_with_four_bars()
+    press(run, ["L"])
+    operation = each(1..=60)
+    (code, had_outputs) = sim.pause_at_file_operation(
+      operation,
+      1m,
+      () => {
+        run.type_text("q")
+        run.wait_for_exit(2s)
+      },
+      _ => {
+        write_file("top/drawer.json", drawer_file.encode(four_bars()))
+        files().all(file => file is not none)
+      },
+    )
+
+    if operation == 60 { expect had_outputs is none }  // So no operation was left out.
+    if code == 0 {
+      expect had_outputs != false
+      expect read_file("top/template.svg") == template.svg(Layout.new(punch_moved(5, 0)))
+    } else {
+      expect code == 1 and last_words(run).starts_with(drawer_file.encode(punch_moved(5, 0)))
+      expect last_words(run).contains("may be out of date") and saved_drawer() == four_bars()
+    }
   })
 }
