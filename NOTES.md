@@ -22,6 +22,8 @@
 12. Ranking and accepting never drop a mix-up or change a cut.
 13. The trial page is for the tool that I chose, as it is when I press `T`.
 14. Writing the trial page changes no tool, size or acceptance, and is no step for undo.
+15. If I quit and my drawer isn't in drawer.json, or the template isn't for it, I'm told, and I get
+    my drawer.
 
 ## Other rules
 - Distances are straight lines between the nearest points of two squares.
@@ -101,5 +103,10 @@
   clearance 0 to 50, and the thickness and the notch 1 to 50.
 - Esc keeps a drawing, as Enter does, and one that's unfinished is saved too. Undo lasts for one run.
 - A box isn't part of a drawing until `b` or `d` fills it, so Enter drops one that's still open.
-- If someone else changes drawer.json during a run, it isn't written over. Work that can't be saved
-  is flagged on the screen, and printed as JSON at the end, with exit code 1.
+- If someone else changes, deletes or damages drawer.json, the screen says "Not saved" within two
+  seconds. Different spacing is no change, and nor is a new drawer that has no file yet. The warning
+  goes if the file is put back.
+- Quitting with a drawer that can't be saved writes no file, even if I changed nothing. It prints the
+  drawer as JSON, says that template.svg and mix-ups.txt weren't written, and exits with 1.
+- The drawer is also printed, with exit code 1, if quitting can't write those two, or if drawer.json
+  changes while it writes them.

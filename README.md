@@ -13,6 +13,10 @@ Each drawer has a folder of its own. `drawer.json` is saved there as you work. W
 quit, you also get `template.svg`, the cutting template at true size, and `mix-ups.txt`, which lists
 the problems and has a picture of each fit. `T` writes `trial.svg`, which has one tool's cut on A4.
 
+If someone else changes, deletes or damages `drawer.json`, the screen says "Not saved" within two
+seconds. Quitting then writes no file. It prints your drawer as JSON, warns that the template and the
+list may be out of date, and exits with 1.
+
 ## Keys
 Each screen lists its keys at the bottom. `h`, `j`, `k` and `l` work as arrows, and Shift moves five
 squares at a time.
@@ -81,9 +85,7 @@ thinner than you chose, between two parts of one cut. A notch is *widened* to ta
   10 mm from the page's edges. It's refused as too large exactly if the cut won't fit in 277 by 190 mm
   either way round. That the cut's size is measured without any blank margin is only tested.
 - **Files.** Only the code that saves the drawer or writes the three outputs can change a file. Before
-  an output is written, drawer.json must hold the same drawer, which is checked on every call. That
-  doesn't keep an output up to date: if someone else changes drawer.json during a run, quitting can
-  leave the old template.svg and mix-ups.txt there, and not say so.
+  an output is written, drawer.json must hold the same drawer, which is checked on every call.
 
 The proofs stop at those shapes and that list. It's only tested that the screens, the counts and the
 files show them faithfully and at true size, that each key does the right thing to the chosen tool,
@@ -120,6 +122,8 @@ Most of these run on generated drawers: crowded ones of 20 by 12 squares, and la
   a tool that could have had a notch.
 - Drawing, undo, and that a tool keeps its shape when it's moved or turned.
 - Saving, including a failing disk, a kill, a damaged file and several runs on one drawer.
+- That whatever others do to drawer.json, quitting either leaves your drawer and its outputs in the
+  folder, or says so and prints the drawer.
 
 With 40 tools, a move takes about 0.01 s on the usual 5 mm grid, and 0.5 s on a 1 mm one. Hundreds of
 acceptances make no difference to that.

@@ -10,24 +10,23 @@ import ./sizes
 import ./template
 import ./trial
 
-pub type Trouble = unreadable(LogLine) | changed_elsewhere
+pub type Trouble = unreadable(LogLine) | changed_elsewhere | deleted
 
 pub Trouble is Shown {
   fn text(self) -> LogLine {
     match self {
       :unreadable(reason) => "drawer.json doesn't hold a valid drawer: {reason}"
       :changed_elsewhere => "someone else has changed drawer.json"
+      :deleted => "someone else has deleted drawer.json"
     }
   }
 }
 
 // A folder that has no drawer yet gives an empty one.
-pub fn load(folder: Path) -> Drawer {
-  contents = io.read("{folder}/drawer.json") catch io.Error { reason: :missing, .. } {
-    return parse(none)
-  }
+pub fn load(folder: Path) -> Drawer { parse(read_file(folder)) }
 
-  parse(contents)
+fn read_file(folder: Path) -> List<u8>? {
+  io.read("{folder}/drawer.json") catch io.Error { reason: :missing, .. } { none }
 }
 
 fn parse(contents: [u8]?) -> Drawer {
@@ -41,37 +40,65 @@ fn parse(contents: [u8]?) -> Drawer {
 }
 
 // Remembers what this run has put in drawer.json, so that it never writes over anyone else's work.
-// A save that failed may still have reached the disk, so `unconfirmed` keeps those.
-pub type Saver { saved: Drawer, unconfirmed: List<Drawer> = [] }
-
-pub fn Saver.new(loaded: Drawer) -> Saver { Saver { saved: loaded } }
-
-// Does nothing if the file is known to hold this drawer already.
-pub fn Saver.save(edit self, folder: Path, drawn: Drawer) {
-  if drawn == @saved and @unconfirmed.is_empty() { return }
-  @unconfirmed.push_unique(drawn)
-  io.make_folders(folder)
-  io.update("{folder}/drawer.json", wait: 2s, contents => {
-    found = parse(contents)
-    if found != @saved and not @unconfirmed.has(found) { fail Trouble.changed_elsewhere }
-    drawer_file.encode(drawn).into_bytes()
-  })
-
-  self = Saver.new(drawn)
+pub type Saver {
+  // The drawer that it last opened or saved.
+  pub readonly saved: Drawer,
+  // The file that holds it, if there's one yet. Comparing bytes is much quicker than parsing them.
+  contents: Frozen<List<u8>>?,
+  // A save that failed may still have reached the disk.
+  unconfirmed: List<Drawer> = [],
 }
 
-pub fn has_drawer(folder: Path) -> Bool { io.exists("{folder}/drawer.json") }
+pub fn Saver.open(folder: Path) -> Saver {
+  contents = read_file(folder)
+  Saver { saved: parse(contents), contents: contents.map(bytes => Frozen.of(bytes)) }
+}
+
+pub fn Saver.has_file(self) -> Bool { @contents is not none }
+
+// Takes note of what's in drawer.json. Fails if that's someone else's doing, unless it's just the
+// drawer that's shown here.
+fn Saver.recognize(edit self, contents: [u8]?, shown: Drawer) {
+  bytes = contents else {
+    if @has_file() { fail Trouble.deleted }
+    return
+  }
+
+  if @contents is some(known) and known.value == bytes { return }
+  found = parse(bytes)
+  if found == @saved or (found == shown and not @unconfirmed.has(found)) {
+    (@saved, @contents) = (found, Frozen.of(copy bytes))
+  } else if not @unconfirmed.has(found) {
+    fail Trouble.changed_elsewhere
+  }
+}
+
+// If this succeeds, drawer.json holds the drawer, or else it's a new one that needs no file yet.
+// It looks at the file even if there's nothing to write.
+pub fn Saver.save(edit self, folder: Path, drawn: Drawer) {
+  @recognize(read_file(folder), drawn)
+  if drawn == @saved and @unconfirmed.is_empty() { return }
+  @unconfirmed.push_unique(drawn)
+  encoded = drawer_file.encode(drawn).into_bytes()
+  io.make_folders(folder)
+  io.update("{folder}/drawer.json", wait: 2s, contents => {
+    @recognize(contents, drawn)
+    encoded
+  })
+
+  self = Saver { saved: drawn, contents: Frozen.of(encoded) }
+}
 
 // Writes the template and the list of mix-ups, for the drawer that drawer.json holds.
-pub fn export(folder: Path, drawn: Drawer) {
-  claim before io.save(_, _, _) { last load returned saved and saved == drawn }
+pub fn export(folder: Path, laid_out: Layout) {
+  claim before io.save(_, _, _) { last load returned saved and saved == laid_out.drawer }
   claim never uses files except [files.read, io.make_folders, io.save]
 
-  if load(folder) != drawn { fail Trouble.changed_elsewhere }
-  laid_out = Layout.new(drawn)
+  (picture, list) = (template.svg(laid_out), report.text(laid_out))
+  if load(folder) != laid_out.drawer { fail Trouble.changed_elsewhere }
   io.make_folders(folder)
-  io.save("{folder}/template.svg", template.svg(laid_out))
-  io.save("{folder}/mix-ups.txt", report.text(laid_out))
+  io.save("{folder}/template.svg", picture)
+  io.save("{folder}/mix-ups.txt", list)
 }
 
 // Writes the trial page for one tool, if drawer.json holds the drawer that it's in.

@@ -8,7 +8,7 @@ with Fs, Disk, FileInfo, FileControl = FakeDisk.new()
 fn version(length: Int) -> Drawer { drawer_of(small, [drawn("#".repeat(length))]) }
 
 test "whatever fails, the file holds the last drawer that was saved, or a later one" {
-  var saver = Saver.new(load("top")), last_saved = 1
+  var saver = Saver.open("top"), last_saved = 1
   saver.save("top", version(1))
   simulate(
     () => for length in 2..=3 {
@@ -25,9 +25,9 @@ test "whatever fails, the file holds the last drawer that was saved, or a later 
 }
 
 test "of two runs that save at once, one wins and the other is told" {
-  start = load("top")
+  start = Saver.open("top")
   won = tasks.map([1, 2], length => {
-    var saver = Saver.new(start)
+    var saver = copy start
     saver.save("top", version(length)) catch :changed_elsewhere { return false }
     true
   })
@@ -36,7 +36,7 @@ test "of two runs that save at once, one wins and the other is told" {
 }
 
 test "a file that's damaged while the program runs is left alone" {
-  var saver = Saver.new(load("top"))
+  var saver = Saver.open("top")
   saver.save("top", version(1))
   io.save("top/drawer.json", "oops")
   expect saver.save("top", version(2)) fails :unreadable(_)
@@ -44,12 +44,12 @@ test "a file that's damaged while the program runs is left alone" {
 }
 
 test "a file whose tools are refused is left alone too" {
-  var saver = Saver.new(load("top"))
+  var saver = Saver.open("top")
   blank = drawer_file.encode(version(2)).replace("##", "..")
   io.make_folders("top")
   io.save("top/drawer.json", blank)
   expect load("top") fails :unreadable(_)
   expect saver.save("top", version(1)) fails :unreadable(_)
-  expect export("top", version(1)) fails :unreadable(_)
+  expect export("top", Layout.new(version(1))) fails :unreadable(_)
   expect io.read_text("top/drawer.json") == blank
 }

@@ -7,8 +7,10 @@ import screen_io { ScreenIo }
 import terminal
 import extra/term_ui as ui
 import ./app { App }
+import ./drawer { Drawer }
 import ./drawer_file
 import ./folder { Saver }
+import ./layout { Layout }
 import ./view
 import ./widgets
 
@@ -26,7 +28,8 @@ const save_interval = 500ms
 
 type State { app: App, saver: Saver, save_failure: Text? = none }
 
-// Work goes on after a failure, and the save is tried again.
+// Work goes on after a failure, and the save is tried again. This is also how she hears that
+// someone else has changed the file.
 fn autosave(path: Path, edit state: State) {
   if ui.every("save", save_interval) {
     state.save_failure = none
@@ -37,11 +40,11 @@ fn autosave(path: Path, edit state: State) {
 }
 
 fn export_now(path: Path, edit state: State) {
-  drawn = state.app.work()
+  laid_out = state.app.layout
   state.app.notice = "Wrote template.svg and mix-ups.txt in {path.display()}."
   {
-    state.saver.save(path, drawn)
-    folder.export(path, drawn)
+    state.saver.save(path, laid_out.drawer)
+    folder.export(path, laid_out.value)
   } catch e {
     state.app.notice = "Can't write the template: {e}"
   }
@@ -60,12 +63,24 @@ fn export_trial(path: Path, shown: App, edit saver: Saver) -> Text {
   "Wrote trial.svg for {tool.name}."
 }
 
-// Keeps an old template from being left beside a newer drawer. If another run has changed the
-// drawer, that one writes the template.
-fn export_at_exit(path: Path, state: State) {
-  if folder.has_drawer(path) {
-    folder.export(path, state.app.work()) catch folder.Trouble.changed_elsewhere {}
+// Leaves the drawer and its outputs in the folder. If it can't be sure of that, it returns why not.
+fn finish(path: Path, drawn: Drawer, edit saver: Saver) -> LogLine? {
+  saver.save(path, drawn) catch e { return unwritten("can't save the drawer: {e}") }
+  if not saver.has_file() { return none }
+  folder.export(path, Layout.new(drawn)) catch e {
+    return unwritten("can't write the template: {e}")
   }
+
+  // The file may have been changed while they were written.
+  saver.save(path, drawn) catch e {
+    return "{e}, so template.svg and mix-ups.txt may be out of date."
+  }
+
+  none
+}
+
+fn unwritten(reason: LogLine) -> LogLine {
+  "{reason}. template.svg and mix-ups.txt weren't written, and may be out of date."
 }
 
 // Takes over the terminal, runs the view until it ends, and then puts the terminal back.
@@ -91,18 +106,17 @@ fn run_on_screen(path: Path, edit state: State) -> ui.Ending {
 pub fn main() -> u8 {
   options = cli.read<Options>("foam") catch e { return cli.report(e) }
   path = options.folder.path()
-  saved = folder.load(path) catch e { return io.report(1, "foam: {e}") }
-  var state = State { app: App.new(saved), saver: Saver.new(saved) }
+  saver = Saver.open(path) catch e { return io.report(1, "foam: {e}") }
+  var state = State { app: App.new(saver.saved), saver }
   ending = run_on_screen(path, edit state) catch e {
     return io.report(1, "foam: can't use the terminal: {e}")
   }
 
-  state.saver.save(path, state.app.work()) catch e {
-    Console.print(drawer_file.encode(state.app.work()))
-    return io.report(1, "foam: can't save the drawer, so it's printed above: {e}")
+  drawn = state.app.work()
+  if finish(path, drawn, edit state.saver) is some(trouble) {
+    Console.print(drawer_file.encode(drawn))
+    return io.report(1, "foam: {trouble} Your drawer is printed above.")
   }
-
-  export_at_exit(path, state) catch e { return io.report(1, "foam: can't write the template: {e}") }
 
   match ending {
     :quit => 0

@@ -98,6 +98,8 @@ test "a template that can't be written is reported" {
   Stdin.after(1s, "nAwl\rdll\rt")
   Stdin.after(2s, "q")
   expect main() == 1 and was_shown("Can't write the template")
+  expect Stdout.out.contains(`"name": "Awl"`)
+  expect Log.lines.any(line => line.contains("may be out of date"))
   expect folder.load("top").tools.size == 1
 }
 

@@ -54,7 +54,7 @@ test "with three runs on one drawer, no drawing is lost and the outputs match wh
     expect second.wait_for_exit(2s) == 1 and second.terminal_output().contains(`"name": "File"`)
 
     idle.type_text("tq")
-    expect idle.wait_for_exit(2s) == 0
+    expect idle.wait_for_exit(2s) == 1 and idle.terminal_output().contains(`"tools": []`)
 
     laid_out = Layout.new(saved_drawer())
     expect laid_out.drawer.tools.map(tool => tool.name) == ["Awl", "Awl too"]
