@@ -53,3 +53,13 @@ test "a file whose tools are refused is left alone too" {
   expect export("top", Layout.new(version(1))) fails :unreadable(_)
   expect io.read_text("top/drawer.json") == blank
 }
+
+test "a run doesn't write over another's drawer because it once failed to save the same one" {
+  var first = Saver.open("top"), second = Saver.open("top")
+  Fs.free_bytes = 0
+  expect first.save("top", version(1)) fails io.Error { reason: :full, .. }
+  Fs.free_bytes = 1_000_000
+  second.save("top", version(1))
+  expect first.save("top", version(2)) fails :changed_elsewhere
+  expect load("top") == version(1)
+}

@@ -244,3 +244,33 @@ test "if drawer.json is replaced at any point as she quits, she's told or it's r
     }
   })
 }
+
+test "a window that says Not saved doesn't write over moves that she repeats in another"
+    with scenarios {
+  scenarios.run(program.main, autostart: false, () => {
+    (a, b) = (start_with_four_bars(), start_run())
+    press(b, ["L"])
+    press(a, ["J", "L", "\t", "x"])
+    press(b, ["J"])
+    scenarios.wait(3s)
+    expect saved_drawer() == punch_moved(5, 5) and screen(a).contains("Not saved")
+    expect_to_save(b, punch_moved(5, 5))
+
+    var without_drift = punch_moved(5, 5)
+    without_drift.remove(1)
+    expect_to_hand_back(a, without_drift)
+  })
+}
+
+test "a window counts as saved once the file holds what it shows" with scenarios {
+  scenarios.run(program.main, autostart: false, () => {
+    (a, b) = (start_with_four_bars(), start_run())
+    press(b, ["L"])
+    expect screen(a).contains("Not saved")
+    press(a, ["L"])
+    expect not screen(a).contains("Not saved")
+    press(a, ["J"])
+    expect_to_save(a, punch_moved(5, 5))
+    expect_to_hand_back(b, punch_moved(5, 0))
+  })
+}
