@@ -63,3 +63,32 @@ test "a run doesn't write over another's drawer because it once failed to save t
   expect first.save("top", version(2)) fails :changed_elsewhere
   expect load("top") == version(1)
 }
+
+// There are few drawers, so that the runs often come to the same one.
+type Length = Int where 1 <= it <= 3
+type Window = Int where 0 <= it <= 2
+type Change = Int where 0 <= it <= 7
+
+// A run saves a drawer. `failing_change` is how many changes the disk takes before it fails one.
+data Turn { window: Window, length: Length, failing_change: Change? }
+type Turns = List<Turn> where it.size <= 30
+
+test "a run saves over the drawer that it last opened or saved, and over no other" (turns: Turns) {
+  var creator = Saver.open("top")
+  creator.save("top", version(1))
+  var savers = List.filled(3, Saver.open("top")), last_own = List.filled(3, version(1))
+  for Turn { window, length, failing_change } in turns {
+    (before, shown) = (load("top"), version(length))
+    Fs.failing_changes = if failing_change is some(count) { [count] } else { [] }
+    var is_saved = true
+    savers[window].save("top", shown) catch _ { is_saved = false }
+    Fs.failing_changes = []
+
+    may_save = before == last_own[window] or before == shown
+    after = load("top")
+    expect after == before or (may_save and after == shown)
+    if is_saved { expect after == shown }
+    if failing_change is none { expect is_saved == may_save }
+    if after == shown { last_own[window] = shown }
+  }
+}
