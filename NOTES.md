@@ -24,6 +24,7 @@
 14. Writing the trial page changes no tool, size or acceptance, and is no step for undo.
 15. If I quit and my drawer isn't in drawer.json, or the template isn't for it, I'm told, and I get
     my drawer.
+16. No window writes over another's work.
 
 ## Other rules
 - Distances are straight lines between the nearest points of two squares.
@@ -105,7 +106,11 @@
 - A box isn't part of a drawing until `b` or `d` fills it, so Enter drops one that's still open.
 - If someone else changes, deletes or damages drawer.json, the screen says "Not saved" within two
   seconds. Different spacing is no change, and nor is a new drawer that has no file yet. The warning
-  goes if the file is put back.
+  goes, and saving resumes, if the file is put back.
+- A window saves only over the drawer that it last opened or saved. If the file comes to hold just
+  what a window shows, that counts as saved.
+- Saving resumes after a disk failure. If a save fails and the file can't be read either, the window
+  takes that drawer for its own if it's there at the next read.
 - Quitting with a drawer that can't be saved writes no file, even if I changed nothing. It prints the
   drawer as JSON, says that template.svg and mix-ups.txt weren't written, and exits with 1.
 - The drawer is also printed, with exit code 1, if quitting can't write those two, or if drawer.json

@@ -15,7 +15,8 @@ the problems and has a picture of each fit. `T` writes `trial.svg`, which has on
 
 If someone else changes, deletes or damages `drawer.json`, the screen says "Not saved" within two
 seconds. Quitting then writes no file. It prints your drawer as JSON, warns that the template and the
-list may be out of date, and exits with 1.
+list may be out of date, and exits with 1. A window only saves over the drawer that it last opened or
+saved, so two windows on one drawer can't write over each other's work.
 
 ## Keys
 Each screen lists its keys at the bottom. `h`, `j`, `k` and `l` work as arrows, and Shift moves five

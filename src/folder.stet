@@ -45,8 +45,11 @@ pub type Saver {
   pub readonly saved: Drawer,
   // The file that holds it, if there's one yet. Comparing bytes is much quicker than parsing them.
   contents: Frozen<List<u8>>?,
-  // A save that failed may still have reached the disk.
-  unconfirmed: List<Drawer> = [],
+  // A save that failed may still have reached the file. This keeps it only until that's next read,
+  // since after that the same drawer would be someone else's work.
+  attempt: Drawer? = none,
+  // It's true if `saved` got there by such a save, so that a power cut could still lose it.
+  needs_sync: Bool = false,
 }
 
 pub fn Saver.open(folder: Path) -> Saver {
@@ -59,6 +62,7 @@ pub fn Saver.has_file(self) -> Bool { @contents is not none }
 // Takes note of what's in drawer.json. Fails if that's someone else's doing, unless it's just the
 // drawer that's shown here.
 fn Saver.recognize(edit self, contents: [u8]?, shown: Drawer) {
+  attempt = @attempt.take()
   bytes = contents else {
     if @has_file() { fail Trouble.deleted }
     return
@@ -66,25 +70,26 @@ fn Saver.recognize(edit self, contents: [u8]?, shown: Drawer) {
 
   if @contents is some(known) and known.value == bytes { return }
   found = parse(bytes)
-  if found == @saved or (found == shown and not @unconfirmed.has(found)) {
-    (@saved, @contents) = (found, Frozen.of(copy bytes))
-  } else if not @unconfirmed.has(found) {
-    fail Trouble.changed_elsewhere
-  }
+  if found != @saved and found != shown and found != attempt { fail Trouble.changed_elsewhere }
+  self = Saver { saved: found, contents: Frozen.of(copy bytes), needs_sync: found == attempt }
 }
 
 // If this succeeds, drawer.json holds the drawer, or else it's a new one that needs no file yet.
 // It looks at the file even if there's nothing to write.
 pub fn Saver.save(edit self, folder: Path, drawn: Drawer) {
   @recognize(read_file(folder), drawn)
-  if drawn == @saved and @unconfirmed.is_empty() { return }
-  @unconfirmed.push_unique(drawn)
+  if drawn == @saved and not @needs_sync { return }
   encoded = drawer_file.encode(drawn).into_bytes()
   io.make_folders(folder)
   io.update("{folder}/drawer.json", wait: 2s, contents => {
     @recognize(contents, drawn)
+    @attempt = drawn
     encoded
-  })
+  }) catch e {
+    // Find out at once whether it got there. If this fails too, the next save finds out.
+    @recognize(read_file(folder), drawn) catch _ {}
+    fail e
+  }
 
   self = Saver { saved: drawn, contents: Frozen.of(encoded) }
 }

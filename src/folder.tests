@@ -16,10 +16,13 @@ test "whatever fails, the file holds the last drawer that was saved, or a later 
       last_saved = length
     }
   )
-  Disk.restart(Sim.below(9))
+
+  is_power_cut = each(true, false)
+  if is_power_cut { Disk.restart(Sim.below(9)) }
   expect [1, 2, 3][last_saved - 1..].map(length => version(length)).has(load("top"))
 
-  // It doesn't take one of its own saves for someone else's.
+  // A power cut ends the run. Otherwise, it doesn't take one of its own saves for someone else's.
+  if is_power_cut { saver = Saver.open("top") }
   saver.save("top", version(4))
   expect load("top") == version(4)
 }
@@ -91,4 +94,13 @@ test "a run saves over the drawer that it last opened or saved, and over no othe
     if failing_change is none { expect is_saved == may_save }
     if after == shown { last_own[window] = shown }
   }
+}
+
+test "once a save has succeeded, it survives a power cut, even if an earlier try failed" {
+  var saver = Saver.open("top")
+  saver.save("top", version(1))
+  Fs.failing_changes = [each(0..=7)]
+  saver.save("top", version(2)) catch _ { saver.save("top", version(2)) }
+  Disk.restart(each(0..9))
+  expect load("top") == version(2)
 }
