@@ -195,3 +195,42 @@ test "T writes nothing from a dialog or another screen" {
   Stdin.after(2s, "\x03")
   expect main() == 130 and not io.exists("top/trial.svg")
 }
+
+// Types each key, and leaves a second between them.
+fn type_slowly(keys: [Str]) {
+  for index, key in keys { Stdin.after(1s * (index + 1), key) }
+}
+
+test "Alt-B goes back a word in a name, and Alt-X removes nothing" {
+  start_with(four_bars())
+  (before, after) = each(("", ""), ("s", "\x1b"), ("n", "\x1b"))
+  type_slowly(["N", "\x1bb", "Hex ", "\r", before, "\x1bx", after, "q", "\x03"])
+  var renamed = four_bars()
+  renamed.put(0, "Hex Punch", renamed.tools[0].silhouette)
+  expect main() == 0 and folder.load("top") == renamed
+}
+
+test "Alt-F goes forward a word in a name, and doesn't flip the tool" {
+  var made = Drawer.new(four_bars().sizes)
+  hex_key = samples.drawn("#..... #..... ######", 8, 8)
+  made.put(0, "Hex key", hex_key)
+  start_with(made)
+  typed = each("", "agon")
+  type_slowly(["N", "\x1b[H", "\x1bf", typed, "\r", "q"])
+  made.put(0, "Hex{typed} key", hex_key)
+  expect main() == 0 and folder.load("top") == made
+}
+
+test "Alt-B and Alt-F move by a word in a reason" {
+  start_with(four_bars())
+  type_slowly(["pjjjjjAFile has handle", "\x1bb\x1bb\x1bf", " a red\r", "pq", "\x03"])
+  expect main() == 0 and folder.load("top") == three_accepted()
+}
+
+test "Esc on its own closes the name box" {
+  start_with(four_bars())
+  Stdin.after(1s, "N too\x1b")
+  Stdin.after(1060ms, "q")
+  Stdin.after(2s, "\x03")
+  expect main() == 0 and folder.load("top") == four_bars()
+}
