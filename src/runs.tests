@@ -274,3 +274,19 @@ test "a window counts as saved once the file holds what it shows" with scenarios
     expect_to_hand_back(b, punch_moved(5, 0))
   })
 }
+
+test "Alt with any letter leaves every screen and the drawer as they were" with scenarios {
+  scenarios.run(program.main, autostart: false, () => {
+    run = start_with_four_bars()
+    press(run, ["L", each("", "nAwl", "N", "c", "d", "db", "s", "p", "paPainted")])
+    (shown, saved) = (screen(run), files())
+    for letter in "abcdefghijklmnopqrstuvwxyzABCDEFGHIJKLMNOPQRSTUVWXYZé".chars {
+      run.type_text("\x1b{letter}")
+      scenarios.wait(100ms)
+      expect screen(run) == shown
+    }
+
+    scenarios.wait(1s)
+    expect files() == saved and read_file("top/trial.svg") is none and run.exit_code() is none
+  })
+}
