@@ -103,6 +103,7 @@
 - Sizes are whole squares. A square is 1 to 100 mm, the drawer up to 1,000 squares each way, the
   clearance 0 to 50, and the thickness and the notch 1 to 50.
 - Esc keeps a drawing, as Enter does, and one that's unfinished is saved too. Undo lasts for one run.
+- Alt with a letter never closes a box or acts as a command. Even Alt-D deletes nothing.
 - A box isn't part of a drawing until `b` or `d` fills it, so Enter drops one that's still open.
 - If someone else changes, deletes or damages drawer.json, the screen says "Not saved" within two
   seconds. Different spacing is no change, and nor is a new drawer that has no file yet. The warning

@@ -22,6 +22,9 @@ saved, so two windows on one drawer can't write over each other's work.
 Each screen lists its keys at the bottom. `h`, `j`, `k` and `l` work as arrows, and Shift moves five
 squares at a time.
 
+In a name or a reason, Alt-B and Alt-F move the cursor by a word. Otherwise Alt with a letter does
+nothing. A key that comes within a twentieth of a second of Esc may be read as Alt with that key.
+
 1. `s` sets the sizes: the drawer, the clearance, the foam's thickness, the notch and the grid.
    Choose the grid first, since the others and your drawings are measured in its squares.
 2. `n` names a new tool and starts its drawing. Space inks a square, `d` puts the pen down or lifts

@@ -26,7 +26,7 @@ pub fn User.new(drawn: Drawer) -> User {
 }
 
 pub fn User.press(edit self, keys: Str) {
-  @session.send_keys(keys, uses_alt: false)
+  @session.send_keys(keys)
   @frame =
     @session.render((edit provider) => with ui.View = edit provider { view.show(edit @state) })
   @screen = @frame.text()

@@ -13,10 +13,12 @@ import ./sizes_screen
 import ./widgets
 
 pub fn show(edit state: App) {
-  // A notice stays until the next key.
-  ui.intercept_keys(_ => {
+  ui.intercept_keys(event => {
+    // A notice stays until the next key.
     state.notice.clear()
-    false
+
+    // A box has Alt-B and Alt-F to move by a word, and no other letter does anything with Alt.
+    event is :key(:char(letter), :alt) and letter is not 'b' | 'f'
   })
 
   title_bar(state.layout.value)
