@@ -290,3 +290,20 @@ test "each mix-up has its pockets' likeness, and a shortest round if there's any
     expect mix_up.round.map(round => round.size - 1) == fewest_moves(made, mix_up)
   }
 }
+
+// A tool at the foot of a drawer, with a block that leaves room for a notch only at its right end.
+fn below_a_block(tool: Rect, block_length: Int) -> Layout {
+  chosen = Sizes { ..fine, width: 141, depth: 86, clearance: 2 }
+  Layout.new(drawer_of(chosen, [solid(tool), solid(Rect.at(12, 34, block_length, 16))]))
+}
+
+test "a bar can't be lifted out by a notch that's mostly off its corner" {
+  made = below_a_block(Rect.at(12, 64, 100, 10), each(87, 79))
+  expect problems.list(made) == [:no_notch(0)]
+}
+
+test "a notch will do if half of it is alongside its tool, or all of a small tool is" {
+  made = below_a_block(Rect.at(12, 64, 100, 10), 78)
+  expect made.cuts[0].notch == Rect.at(102, 44, 20, 20) and problems.list(made).is_empty()
+  expect below_a_block(Rect.at(120, 64, 1, 1), 87).cuts[0].notch is not none
+}
