@@ -48,6 +48,8 @@ pub type Drawer {
   claim every tool in @tools { sheet_of(@sizes).holds(tool.silhouette.bounds) }
   // No drawing is blank.
   claim every tool in @tools { tool.silhouette.has_a_square() }
+  // A silhouette's bounds are the tool's own columns and rows, which its notch has to lie along.
+  claim every tool in @tools { tool.silhouette.has_no_margin() }
   // No acceptance is left waiting for a tool that's added later.
   claim every pair, _ in @acceptances { pair.0 < @tools.size and pair.1 < @tools.size }
 

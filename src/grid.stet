@@ -119,6 +119,14 @@ pub spec fn Shape.has_a_square(self) -> Bool {
   any x: Int, y: Int { @covers(x, y) }
 }
 
+// Whether its bounds run just from its leftmost square to its rightmost, and likewise down.
+pub spec fn Shape.has_no_margin(self) -> Bool {
+  (any y: Int { @covers(@bounds.left, y) })
+    and (any y: Int { @covers(@bounds.right - 1, y) })
+    and (any x: Int { @covers(x, @bounds.top) })
+    and any x: Int { @covers(x, @bounds.bottom - 1) }
+}
+
 pub spec fn Shape.has_same_squares(self, other: Shape) -> Bool {
   every x: Int, y: Int { @covers(x, y) == other.covers(x, y) }
 }
@@ -159,7 +167,7 @@ pub fn Shape.middle(self) -> Square {
 // The same squares with no blank margin in its bounds, or none if it has no squares.
 pub fn Shape.trimmed(self) -> Shape? {
   claim (result is not none) == @has_a_square()
-  claim if result is some(tight) { tight.has_same_squares(self) }
+  claim if result is some(tight) { tight.has_same_squares(self) and tight.has_no_margin() }
 
   Shape.select(try Rect.around(@squares()), (x, y) => @has(x, y))
 }

@@ -83,7 +83,15 @@ test "a square of a cut is marked exactly when a ruler finds too little foam" (s
   }
 }
 
-// Whether a finger there would have room, touch the tool's side, and leave enough foam around it.
+// Whether half of the notch's columns, rounded up, are within the tool's, or all of the tool's are
+// shared if it has fewer. It's given the column, or else the row, of each of their squares.
+fn shares_enough(notch: [Int], tool: [Int]) -> Bool {
+  (own, sorted) = (Set.of(notch), tool.sorted())
+  (first, last) = (sorted[0], sorted[sorted.size - 1])
+  own.count(at => first <= at <= last) >= min((own.size + 1) / 2, last - first + 1)
+}
+
+// Whether a finger there would have room, touch the tool and lie along it, and leave enough foam.
 fn Layout.is_good_notch(self, tool: Size, notch: Rect) -> Bool {
   wall = @drawer.sizes.wall
   if not @drawer.tools[tool].silhouette.bounds.grown(notch.width()).holds(notch) { return false }
@@ -94,6 +102,9 @@ fn Layout.is_good_notch(self, tool: Size, notch: Rect) -> Bool {
   body = @drawer.tools[tool].silhouette.squares()
   steps = finger.flat_map(a => body.map(b => (a.x - b.x).abs() + (a.y - b.y).abs()))
   if steps.min() != 1 { return false }
+  is_alongside = shares_enough(finger.map(at => at.x), body.map(at => at.x))
+    or shares_enough(finger.map(at => at.y), body.map(at => at.y))
+  if not is_alongside { return false }
   for other, cut in @cuts {
     if other == tool { continue }
     for at in cut.opening.squares() {

@@ -8,11 +8,21 @@ part proofs/notches
 
 pub data Seat { silhouette: Shape, pocket: Shape, clearance: Size }
 
-// Whether a finger-sized notch is clear of the tool, and shares a side with one of its squares.
+// Whether a finger-sized notch is clear of the tool, shares a side with one of its squares, and
+// lies alongside it and not off a corner.
 pub spec fn lets_finger_reach(notch: Rect, tool: Shape, finger: Int) -> Bool {
   notch.right - notch.left == finger
     and notch.bottom - notch.top == finger
     and is_beside(notch, tool)
+    and (is_mostly_within(notch.left, notch.right, tool.bounds.left, tool.bounds.right)
+      or is_mostly_within(notch.top, notch.bottom, tool.bounds.top, tool.bounds.bottom))
+}
+
+// Whether at least half of a notch's columns are among the tool's, or it has all of the tool's. The
+// same goes for rows.
+spec fn is_mostly_within(from: Int, to: Int, tool_from: Int, tool_to: Int) -> Bool {
+  2 * (min(to, tool_to) - max(from, tool_from)) >= to - from
+    or (from <= tool_from and tool_to <= to)
 }
 
 spec fn is_beside(notch: Rect, tool: Shape) -> Bool {
