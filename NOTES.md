@@ -8,8 +8,8 @@
 ## Rules that must always hold
 1. Every tool goes into its own pocket, with the clearance that I chose all round it.
 2. Pockets and notches leave the thickness of foam that I chose, or the thin spot is marked.
-3. Every tool has room for my finger at its side, which the template really cuts, or I'm told that
-   it can't be lifted out.
+3. Every tool has room for my finger in a notch that's alongside it, which the template really cuts,
+   or I'm told that it can't be lifted out.
 4. If a tool fits in another's pocket, however it's turned or flipped, I'm told.
 5. Every mix-up that I'm shown is real: the tool lies wholly inside that pocket.
 6. The template cuts exactly what was checked, at its true size. So does the trial page.

@@ -18,6 +18,11 @@ seconds. Quitting then writes no file. It prints your drawer as JSON, warns that
 list may be out of date, and exits with 1. A window only saves over the drawer that it last opened or
 saved, so two windows on one drawer can't write over each other's work.
 
+A notch must touch its tool. It must also have at least half of its columns, rounded up, within the
+tool's columns, or half of its rows within the tool's rows. If the tool has fewer than that, sharing
+all of them is enough. This goes by the tool's overall extent, whatever its shape: its columns run from
+its leftmost square to its rightmost, and its rows likewise. A tool with no such place can't be lifted out.
+
 ## Keys
 Each screen lists its keys at the bottom. `h`, `j`, `k` and `l` work as arrows, and Shift moves five
 squares at a time.
@@ -56,11 +61,11 @@ thinner than you chose, between two parts of one cut. A notch is *widened* to ta
   foam's edge, that square is marked. So is a sliver: the foam between two squares of one cut that are
   that near, if they're in one row or column, or have only foam in the rectangle between them.
   Nothing else is marked, and each mark has the right tool and cause.
-- **Notches.** Each is a finger-sized square that isn't under its tool, and lies against at least
-  one square of it. If it's larger than the clearance, it cuts at least one square outside its
-  pocket, so it isn't hidden in a ring. That finger-sized square keeps the chosen thickness from the
-  edge, and from other tools' pockets and notches. A tool only goes without if no such place is left,
-  with the other notches where they are.
+- **Notches.** Each is a finger-sized square that isn't under its tool, lies against at least one
+  square of it, and shares its columns or rows as the rule above says. If it's larger than the
+  clearance, it cuts at least one square outside its pocket, so it isn't hidden in a ring. That
+  finger-sized square keeps the chosen thickness from the edge, and from other tools' pockets and
+  notches. A tool only goes without if no such place is left, with the other notches where they are.
 - **Widening.** Any sliver that's left in a cut would be there without its notch. Widening takes only
   the slivers that the notch or the widening itself makes, and what they enclose. It may come too near
   another cut, and is then marked, since thin foam and mix-ups are judged on the widened cut.

@@ -181,6 +181,7 @@ fn places_for(seats: [Seat], index: Size, sheet: Rect, finger: Span, wall: Size)
 
       notch = Rect.at(left, top, finger, finger)
       if sheet.grown(-wall).holds(notch)
+          and lies_along(notch, tool.bounds)
           and lies_against(notch, tool)
           and (finger <= clearance or notch.has_any((x, y) => not pocket.has(x, y)))
           and clears_other_pockets(notch, seats, index, wall) {
@@ -198,6 +199,12 @@ fn balance_point(tool: Shape) -> (F64, F64) {
   squares = tool.squares()
   count = F64(squares.size)
   (F64(squares.sum(at => at.x)) / count + 0.5, F64(squares.sum(at => at.y)) / count + 0.5)
+}
+
+// Whether it shares half of its columns or rows with the tool, or all that the tool has.
+fn lies_along(notch: Rect, extent: Rect) -> Bool {
+  (common, half) = (notch.overlap(extent), notch.width().ceil_div(2))
+  common.width() >= min(half, extent.width()) or common.height() >= min(half, extent.height())
 }
 
 // Touching at a corner isn't enough for a finger to lift by.

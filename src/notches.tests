@@ -43,3 +43,9 @@ test "a notch that another has made room for avoids a sliver too" {
   seats = seats_of([drawn("###", 3, 2), drawn("#..... ######", 2, 7)])
   expect find(seats, Rect.at(0, 0, 10, 11), 2, 2) == [Rect.at(6, 2, 2, 2), Rect.at(3, 6, 2, 2)]
 }
+
+test "half of an odd notch is rounded up, and a thin tool's only row is enough" {
+  places = places_for(seats_of([drawn("####", 5, 5)]), 0, Rect.at(0, 0, 20, 20), 3, 1)
+  expect places.filter(place => place.top == 2).map(place => place.left).sorted() == [4, 5, 6, 7]
+  expect places.filter(place => place.left == 9).map(place => place.top).sorted() == [3, 4, 5]
+}
