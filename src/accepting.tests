@@ -10,7 +10,7 @@ import ./user { User }
 const clear = "\x15"
 const escape = "\x1b"
 
-fn User.drawer(self) -> Drawer { @state.layout.drawer }
+fn User.drawer(self) -> Drawer { @state.drawer.value }
 
 fn User.restarted(self) -> User {
   User.new(drawer_file.decode(drawer_file.encode(@state.work())))
@@ -18,8 +18,8 @@ fn User.restarted(self) -> User {
 
 // Each mix-up in order, as in "Drift in Chisel 87", with any further line.
 fn User.rows(self) -> List<Text> {
-  tools = @state.layout.drawer.tools
-  @state.layout.mix_ups.map(mix_up => {
+  tools = @state.drawer.tools
+  @layout().mix_ups.map(mix_up => {
     pair = "{tools[mix_up.tool].name} in {tools[mix_up.host].name} {mix_up.likeness}"
     if problems.decision(mix_up) is some(line) { "{pair}. {line}" } else { pair }
   })
@@ -36,10 +36,10 @@ test "A accepts the rest with one reason, unless the drawer can look full" {
   expect leader.title().ends_with("8 mix-ups (3 accepted)") and leader.state.mode == :reviewing(5)
   expect leader.drawer() == three_accepted()
 
-  written = report.text(leader.state.layout.value)
+  written = report.text(leader.layout())
   expect written.count("\nAccepted: File has a red handle\n") == 3
   expect written.split_text("\n\n").filter(entry => entry.contains(" # #")).size == 8
-  expect leader.restarted().state.layout.value == leader.state.layout.value
+  expect leader.restarted().layout() == leader.layout()
 
   leader.press("pu")
   expect leader.drawer() == four_bars()
@@ -94,7 +94,7 @@ test "no other problem can be accepted" {
   var made = punch_and_chisel()
   made.resize(Sizes { ..made.sizes, wall: 9, finger: 40 })
   var leader = User.new(made)
-  for row in 0..problems.list(leader.state.layout.value).size {
+  for row in 0..problems.list(leader.layout()).size {
     leader.press("{if row == 0 { "p" } else { "j" }}a")
     expect leader.screen.contains("Only a mix-up can be accepted.")
     leader.press("A")
@@ -161,7 +161,7 @@ test "acceptances lapse while a new tool lets the drawer look full" {
   leader.press("nRasp\rljjjbLLLhjb\r")
   expect leader.silhouettes()[4] == samples.bar(15, 56)
   expect leader.title().ends_with("14 mix-ups")
-  expect leader.state.layout.mix_ups.all(mix_up => mix_up.can_look_full())
+  expect leader.layout().mix_ups.all(mix_up => mix_up.can_look_full())
   leader.press("pJjjj")
   expect leader.panel().starts_with(
     "Chisel fits in the pocket for File, as it lies. Likeness 84%. The drawer can look full: "

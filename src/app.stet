@@ -1,4 +1,5 @@
 // The state of the interface, and what the user can do to it.
+import cores
 import unicode
 import ./drawer { Drawer, Refusal, Tool }
 import ./fit { Pose }
@@ -32,8 +33,10 @@ pub type Mode =
   | accepting(Accepting)
 
 pub type App {
-  // This is frozen because the App is copied for each key.
-  pub readonly layout: Frozen<Layout>,
+  // These are frozen because the App is copied for each key.
+  pub readonly drawer: Frozen<Drawer>,
+  // Working this out can take a second, so it's none from each change until `check` has run.
+  pub readonly layout: Frozen<Layout>?,
   // It's 0 if there are no tools.
   pub readonly selected: Size = 0,
   pub mode: Mode = :arranging,
@@ -43,12 +46,34 @@ pub type App {
   past: List<Frozen<Drawer>> = [],
   undone: List<Frozen<Drawer>> = [],
 }
+  // There are never any cuts or warnings to show but those of the drawer as it is now.
+  claim if @layout is some(laid_out) { laid_out.drawer == @drawer.value }
 
-pub fn App.new(drawn: Drawer) -> App { App { layout: Frozen.of(Layout.new(drawn)) } }
+pub fn App.new(drawn: Drawer) -> App {
+  App { drawer: Frozen.of(drawn), layout: Frozen.of(Layout.new(drawn)) }
+}
+
+// Works out the layout if there's none. Other tasks run meanwhile, and may cancel this.
+pub fn App.check(edit self) {
+  drawn = @drawer
+  if @layout is none {
+    @layout = cores.compute(() => Frozen.of(Layout.new(drawn.value)))
+  }
+}
+
+// The layout, for a key or a screen that has to wait for it.
+pub fn App.checked(edit self) -> Frozen<Layout> {
+  @check()
+
+  // A signal cancels the check, but the key that's under way still needs its answer.
+  laid_out = @layout else Frozen.of(Layout.new(@drawer.value))
+  @layout = laid_out
+  laid_out
+}
 
 // What to save: the drawer, with any drawing that isn't finished yet.
 pub fn App.work(self) -> Drawer {
-  var drawn = copy @layout.drawer
+  var drawn = copy @drawer.value
   if @mode is :drawing(easel) and not easel.sketch.drawing.is_empty() {
     drawn.put(easel.tool, easel.name, easel.sketch.drawing) catch _ {
       panic("a sketch has a checked name, and stays on the sheet")
@@ -58,23 +83,23 @@ pub fn App.work(self) -> Drawer {
   drawn
 }
 
-pub fn App.selected_tool(self) -> Tool? { @layout.drawer.tools.get(@selected) }
+pub fn App.selected_tool(self) -> Tool? { @drawer.tools.get(@selected) }
 
 pub fn App.select_next(edit self, step: Int) {
-  count = @layout.drawer.tools.size
+  count = @drawer.tools.size
   if count > 0 { @selected = (@selected + step).floor_mod(count) }
 }
 
 pub fn App.go_to_tool(edit self, index: Size) { (@selected, @mode) = (index, :arranging) }
 
 pub fn App.review_problems(edit self) {
-  if problems.list(@layout.value).is_empty() { return @notice.add("There are no problems.") }
+  if problems.list(@checked().value).is_empty() { return @notice.add("There are no problems.") }
   @mode = :reviewing(0)
 }
 
 // The mix-up in this row of the problems. If it's another kind of problem, this says so.
 fn App.mix_up_in_row(edit self, problem: Size) -> MixUp? {
-  if problems.list(@layout.value)[problem] is :mix_up(mix_up) { return mix_up }
+  if problems.list(@checked().value)[problem] is :mix_up(mix_up) { return mix_up }
   @notice = "Only a mix-up can be accepted."
   none
 }
@@ -92,7 +117,7 @@ pub fn App.accept_the_rest(edit self, problem: Size) {
   } else if chosen.can_look_full() {
     @notice = "The drawer can look full, so this mix-up needs its own decision. Press a."
   } else {
-    @ask_for_reason(problem, @layout.open_from(chosen))
+    @ask_for_reason(problem, @checked().open_from(chosen))
   }
 }
 
@@ -113,24 +138,23 @@ pub fn App.finish_accepting(edit self) {
   }
 }
 
-// This is the only way to a new drawer, so the warnings are never out of date.
-fn App.switch_to(edit self, drawn: Drawer) {
-  @layout = Frozen.of(Layout.new(drawn))
+fn App.switch_to(edit self, drawn: Frozen<Drawer>) {
+  (@drawer, @layout) = (drawn, none)
   @selected = min(@selected, max(drawn.tools.size - 1, 0))
 }
 
 // Makes a change that can be undone. If it's refused, this says why and returns false.
 fn App.change(edit self, apply: fn(edit Drawer) fails Refusal) -> Bool {
-  var changed = copy @layout.drawer
+  var changed = copy @drawer.value
   apply(edit changed) catch refusal {
     @notice = refusal.message()
     return false
   }
 
-  if changed != @layout.drawer {
-    @past.push(Frozen.of(@layout.drawer))
+  if changed != @drawer.value {
+    @past.push(@drawer)
     @undone.clear()
-    @switch_to(changed)
+    @switch_to(Frozen.of(changed))
   }
 
   true
@@ -138,14 +162,14 @@ fn App.change(edit self, apply: fn(edit Drawer) fails Refusal) -> Bool {
 
 pub fn App.undo(edit self) {
   earlier = @past.pop() else return @notice.add("There's nothing to undo.")
-  @undone.push(Frozen.of(@layout.drawer))
-  @switch_to(earlier.value)
+  @undone.push(@drawer)
+  @switch_to(earlier)
 }
 
 pub fn App.redo(edit self) {
   later = @undone.pop() else return @notice.add("There's nothing to redo.")
-  @past.push(Frozen.of(@layout.drawer))
-  @switch_to(later.value)
+  @past.push(@drawer)
+  @switch_to(later)
 }
 
 pub fn App.slide(edit self, dx: Int, dy: Int) {
@@ -160,7 +184,7 @@ pub fn App.turn(edit self, pose: Pose) {
 
 pub fn App.remove(edit self) {
   index = @selected
-  @notice = "Removed {@layout.drawer.tools[index].name}. Press u to undo."
+  @notice = "Removed {@drawer.tools[index].name}. Press u to undo."
   _ = @change((edit drawn) => drawn.remove(index))
 }
 
@@ -168,19 +192,19 @@ pub fn App.remove(edit self) {
 pub fn App.adjust(edit self, setting: Setting, steps: Int) {
   @notice = "{setting.title} can't go any further."
   for distance in reverse 1..steps.abs() + 1 {
-    chosen = @layout.drawer.sizes.stepped(setting, distance * steps.sign()) else continue
+    chosen = @drawer.sizes.stepped(setting, distance * steps.sign()) else continue
     if @change((edit drawn) => drawn.resize(chosen)) { return @notice.clear() }
   }
 }
 
 pub fn App.ask_for_name(edit self, purpose: Purpose) {
-  typed = if purpose is :new_tool { "" } else { @layout.drawer.tools[@selected].name }
+  typed = if purpose is :new_tool { "" } else { @drawer.tools[@selected].name }
   @mode = :naming(Naming { purpose, typed })
 }
 
 pub fn App.accept_name(edit self) {
   :naming(Naming { purpose, typed }) = @mode else return
-  drawn = copy @layout.drawer
+  drawn = copy @drawer.value
   index = if purpose is :new_name { @selected } else { drawn.tools.size }
   name = drawn.checked_name(index, typed) catch refusal { return @notice.add(refusal.message()) }
   if purpose is :new_tool {
@@ -217,15 +241,15 @@ fn starting_square(drawn: Drawer) -> Square {
 }
 
 pub fn App.start_redrawing(edit self) {
-  tool = @layout.drawer.tools[@selected]
-  started = Sketch.of(@layout.drawer.sheet(), tool.silhouette)
+  tool = @drawer.tools[@selected]
+  started = Sketch.of(@drawer.sheet(), tool.silhouette)
   @mode = :drawing(Easel { tool: @selected, name: tool.name, sketch: started })
 }
 
 // A drawing is always kept, since that can be undone and throwing it away couldn't.
 pub fn App.finish_drawing(edit self) {
   :drawing(easel) = copy @mode else return
-  if easel.tool == @layout.drawer.tools.size and easel.sketch.drawing.is_empty() {
+  if easel.tool == @drawer.tools.size and easel.sketch.drawing.is_empty() {
     (@notice, @mode) = ("Nothing was drawn, so {easel.name} wasn't added.", :arranging)
   } else if @change((edit drawn) => drawn.put(easel.tool, easel.name, easel.sketch.drawing)) {
     @go_to_tool(easel.tool)

@@ -1,6 +1,7 @@
 // The screen on which a silhouette is drawn.
 import extra/term_ui as ui
 import ./app { App, Easel }
+import ./drawer { Drawer }
 import ./grid { Rect, Shape }
 import ./layout { Layout }
 import ./picture { Picture }
@@ -15,7 +16,7 @@ pub fn show(edit state: App) {
       easel.sketch.lift_pen()
     }
 
-    show_easel(edit easel, state.layout.value)
+    show_easel(edit easel, state.drawer.value, state.layout)
     pen_keys(edit easel)
   }
 
@@ -35,21 +36,28 @@ fn pen_keys(edit easel: Easel) {
   widgets.key_hints("Shift-Arrows move 5, z zoom, u undo, Enter done")
 }
 
-fn show_easel(edit easel: Easel, laid_out: Layout) {
+fn show_easel(edit easel: Easel, drawn: Drawer, checked: Frozen<Layout>?) {
   (current, tool) = (easel.sketch, easel.tool)
   widgets.sheet_with_panel(
     edit easel.camera,
-    laid_out.drawer.sheet(),
+    drawn.sheet(),
     [Rect.at(current.cursor.x, current.cursor.y, 1, 1).grown(5)],
     (edit shown) => {
-      for index, cut in laid_out.cuts {
-        if index != tool { shown.paint(cut.pocket, :pocket) }
+      for index, other in drawn.tools {
+        if index == tool { continue }
+        pocket = if checked is some(laid_out) {
+          laid_out.cuts[index].pocket
+        } else {
+          other.silhouette
+        }
+
+        shown.paint(pocket, :pocket)
       }
 
       paint_sketch(edit shown, current)
     },
     easel.name,
-    () => measurements(current, laid_out.drawer.sizes.square_mm),
+    () => measurements(current, drawn.sizes.square_mm),
   )
 }
 

@@ -1,7 +1,7 @@
 import ./samples { drawer_of, drawn, small }
 import ./user { User }
 
-fn User.names(self) -> List<Text> { @state.layout.drawer.tools.map(tool => tool.name) }
+fn User.names(self) -> List<Text> { @state.drawer.tools.map(tool => tool.name) }
 
 test "a new tool is named and drawn, and is kept whether Enter or Esc ends that" {
   var leader = User.new(drawer_of(small, []))

@@ -40,7 +40,7 @@ fn autosave(path: Path, edit state: State) {
 }
 
 fn export_now(path: Path, edit state: State) {
-  laid_out = state.app.layout
+  laid_out = state.app.checked()
   state.app.notice = "Wrote template.svg and mix-ups.txt in {path.display()}."
   {
     state.saver.save(path, laid_out.drawer)
@@ -51,11 +51,11 @@ fn export_now(path: Path, edit state: State) {
 }
 
 // Returns what to tell her. It only reads `shown`, so it can't change the drawer or what undo does.
-fn export_trial(path: Path, shown: App, edit saver: Saver) -> Text {
-  tool = shown.selected_tool() else return ""
+fn export_trial(path: Path, shown: Layout, selected: Size, edit saver: Saver) -> Text {
+  tool = shown.drawer.tools.get(selected) else return ""
   {
-    saver.save(path, shown.layout.drawer)
-    folder.export_trial(path, shown.layout.value, shown.selected)
+    saver.save(path, shown.drawer)
+    folder.export_trial(path, shown, selected)
   } catch e {
     return "Can't write trial.svg: {e}"
   }
@@ -91,10 +91,12 @@ fn run_on_screen(path: Path, edit state: State) -> ui.Ending {
       view.show(edit draft.app)
       if draft.app.mode is :arranging and ui.is_pressed(:char('t')) { export_now(path, edit draft) }
       if draft.app.mode is :arranging and ui.is_pressed(:char('T')) {
-        draft.app.notice = export_trial(path, draft.app, edit draft.saver)
+        shown = draft.app.checked()
+        draft.app.notice = export_trial(path, shown.value, draft.app.selected, edit draft.saver)
       }
 
       autosave(path, edit draft)
+      draft.app.check()
     })
   })
 

@@ -12,7 +12,7 @@ const list_rows = 4
 
 pub fn show(edit state: App, chosen: Size) {
   if ui.is_pressed(:escape) or ui.is_pressed(:char('p')) { state.mode = :arranging }
-  laid_out = state.layout
+  laid_out = state.checked()
   found = problems.list(laid_out.value)
   problem = found[chosen]
   if widgets.pressed_move() is some((dx, dy)) {
@@ -28,7 +28,7 @@ pub fn show(edit state: App, chosen: Size) {
     edit state.camera,
     laid_out.drawer.sheet(),
     areas_to_show(problem, laid_out.value).map(area => area.grown(3)),
-    (edit shown) => paint(edit shown, problem, laid_out.value),
+    (edit shown) => paint(edit shown, problem, laid_out),
     "Problem {chosen + 1} of {found.size}",
     () => explain(problem, laid_out.value),
   )
@@ -132,11 +132,11 @@ fn areas_to_show(problem: Problem, laid_out: Layout) -> List<Rect> {
 }
 
 // For a mix-up, the drawer is shown empty but for the tool that's in the wrong pocket.
-fn paint(edit shown: Picture, problem: Problem, laid_out: Layout) {
-  :mix_up(mix_up) =
-    problem else return widgets.paint_layout(edit shown, laid_out, tool_at_fault(problem))
+fn paint(edit shown: Picture, problem: Problem, laid_out: Frozen<Layout>) {
+  :mix_up(mix_up) = problem
+    else return widgets.paint_drawer(edit shown, laid_out.drawer, laid_out, tool_at_fault(problem))
 
-  widgets.paint_cuts(edit shown, laid_out, mix_up.host)
+  widgets.paint_cuts(edit shown, laid_out.value, mix_up.host)
   shown.paint(laid_out.stray_tool(mix_up), :stray_tool)
 }
 

@@ -23,7 +23,7 @@ test "a mix-up is shown with the tool lying in the wrong pocket" {
 test "thin spots and stuck tools are listed, and a thin wall only once" {
   tools = [drawn("#.# ###", 1, 3), drawn("#####", 5, 3)]
   var leader = User.new(drawer_of(Sizes { ..small, clearance: 0, wall: 2, finger: 9 }, tools))
-  laid_out = copy leader.state.layout.value
+  laid_out = copy leader.layout()
   expect problems.list(laid_out).map(problem => problem.describe(laid_out)) == [
     "Less than 10 mm of foam is left between A and B.",
     "Less than 10 mm of foam is left between A and the edge.",
@@ -50,7 +50,7 @@ fn smallest_pieces(drawing: Shape) -> Shape {
 
 fn expect_to_show_each_problem(made: Drawer) {
   var leader = User.new(made)
-  laid_out = copy leader.state.layout.value
+  laid_out = copy leader.layout()
   found = problems.list(laid_out)
   for index, problem in found {
     leader.press(if index == 0 { "p" } else { "j" })
@@ -135,8 +135,8 @@ test "she's only told to fill in a gap if the pocket has that sliver without its
 
   // The slot cuts the disc in two, and that's listed first.
   leader.press(if is_slotted { "pj" } else { "p" })
-  own = foam.slivers(leader.state.layout.cuts[0].pocket, chosen.wall).squares()
-  has_gap = leader.state.layout.thin_spots.any(spot => own.any(at => spot.marked.has(at.x, at.y)))
+  own = foam.slivers(leader.layout().cuts[0].pocket, chosen.wall).squares()
+  has_gap = leader.layout().thin_spots.any(spot => own.any(at => spot.marked.has(at.x, at.y)))
   expect leader.panel().contains("Fill in") == has_gap
 }
 

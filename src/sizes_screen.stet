@@ -8,14 +8,14 @@ import ./widgets
 
 pub fn show(edit state: App, chosen: Setting) {
   var camera = Camera { zoom: :whole }
-  sheet = state.layout.drawer.sheet()
+  sheet = state.drawer.sheet()
   widgets.sheet_with_panel(
     edit camera,
     sheet,
     [sheet],
-    (edit shown) => widgets.paint_layout(edit shown, state.layout.value, none),
+    (edit shown) => widgets.paint_drawer(edit shown, state.drawer.value, state.layout, none),
     "Sizes",
-    () => setting_list(state.layout.drawer.sizes, chosen),
+    () => setting_list(state.drawer.sizes, chosen),
   )
 
   if widgets.pressed_move() is some((dx, dy)) {

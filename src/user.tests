@@ -4,6 +4,7 @@ import extra/tui { Color, Frame }
 import ./app { App }
 import ./drawer { Drawer }
 import ./grid { Shape }
+import ./layout { Layout }
 import ./picture { Ink }
 import ./view
 
@@ -25,16 +26,23 @@ pub fn User.new(drawn: Drawer) -> User {
   user
 }
 
+// She waits for the drawer to be checked before she looks.
 pub fn User.press(edit self, keys: Str) {
+  @press_and_glance(keys)
+  @state.check()
+  @press_and_glance("")
+}
+
+pub fn User.press_and_glance(edit self, keys: Str) {
   @session.send_keys(keys)
   @frame =
     @session.render((edit provider) => with ui.View = edit provider { view.show(edit @state) })
   @screen = @frame.text()
 }
 
-pub fn User.silhouettes(self) -> List<Shape> {
-  @state.layout.drawer.tools.map(tool => tool.silhouette)
-}
+pub fn User.layout(self) -> Layout { (@state.layout else panic("it's been checked")).value }
+
+pub fn User.silhouettes(self) -> List<Shape> { @state.drawer.tools.map(tool => tool.silhouette) }
 
 // The words in the panel beside the sheet, as one line.
 pub fn User.panel(self) -> Text {
@@ -64,7 +72,7 @@ pub fn User.sees(self, ink: Ink) -> Bool {
 // Checks the color of every square in the first 50 columns and 15 rows of the sheet's picture. At
 // the normal zoom, a thin spot takes up both halves of its character.
 pub fn User.expect_to_see(self, ink_at: fn(Int, Int) -> Ink) {
-  (camera, sheet, cells) = (@state.camera, @state.layout.drawer.sheet(), @cells())
+  (camera, sheet, cells) = (@state.camera, @state.drawer.sheet(), @cells())
   for row in 0..15 {
     for column in 0..50 {
       (across, down) = if camera.zoom is :close {
@@ -94,7 +102,7 @@ pub fn User.expect_to_see(self, ink_at: fn(Int, Int) -> Ink) {
 
 // The ink that a square should have while the drawer is empty.
 pub fn User.ink_of_cuts(self, chosen: Size, x: Int, y: Int) -> Ink {
-  cuts = @state.layout.cuts
+  cuts = @layout().cuts
   if cuts.any(cut => cut.notch is some(notch) and notch.has(x, y)) { return :notch }
   if cuts.any(cut => cut.opening.has(x, y) and not cut.unwidened.has(x, y)) { return :notch }
   if cuts.get(chosen) is some(own) and own.opening.has(x, y) { return :chosen_pocket }
@@ -103,8 +111,8 @@ pub fn User.ink_of_cuts(self, chosen: Size, x: Int, y: Int) -> Ink {
 
 // The ink that a square should have while every tool is in its place.
 pub fn User.ink_of_layout(self, chosen: Size, x: Int, y: Int) -> Ink {
-  tools = @state.layout.drawer.tools
-  if @state.layout.thin_spots.any(spot => spot.marked.has(x, y)) { return :thin }
+  tools = @state.drawer.tools
+  if @layout().thin_spots.any(spot => spot.marked.has(x, y)) { return :thin }
   if tools.get(chosen) is some(own) and own.silhouette.has(x, y) { return :chosen_tool }
   if tools.any(tool => tool.silhouette.has(x, y)) { :tool } else { @ink_of_cuts(chosen, x, y) }
 }

@@ -2,7 +2,7 @@
 import extra/term_ui as ui
 import extra/tui { Style }
 import ./app { App }
-import ./drawer { Tool }
+import ./drawer { Drawer, Tool }
 import ./drawing_screen
 import ./grid { Rect }
 import ./layout { Layout }
@@ -21,7 +21,9 @@ pub fn show(edit state: App) {
     event is :key(:char(letter), :alt) and letter is not 'b' | 'f'
   })
 
-  title_bar(state.layout.value)
+  // The problems can't be listed without the layout, and the title has to agree with them.
+  if state.mode is :reviewing(_) | :accepting(_) { state.check() }
+  title_bar(state)
   match state.mode {
     :arranging => arranging_screen(edit state)
     :naming(_) => {
@@ -42,10 +44,9 @@ pub fn show(edit state: App) {
 
 const title_gap = 2
 
-fn title_bar(laid_out: Layout) {
-  (chosen, found) = (laid_out.drawer.sizes, problems.list(laid_out))
-  counts = problems.summary(found)
-  style = if found.all(problem => problem.is_accepted()) { widgets.good } else { widgets.bad }
+fn title_bar(state: App) {
+  chosen = state.drawer.sizes
+  (counts, style) = verdict(state.layout)
   ui.with_size(height: :fit, (columns, _) => {
     // The size gives way if there's no room for all of the counts, and then they wrap.
     if counts.size + title_gap >= columns {
@@ -60,9 +61,16 @@ fn title_bar(laid_out: Layout) {
   })
 }
 
+fn verdict(checked: Frozen<Layout>?) -> (Text, Style) {
+  laid_out = checked else return ("Checking...", Style { color: :yellow })
+  found = problems.list(laid_out.value)
+  is_clear = found.all(problem => problem.is_accepted())
+  (problems.summary(found), if is_clear { widgets.good } else { widgets.bad })
+}
+
 // The last count goes to a second row in one piece.
 fn wrapped_counts(counts: Str, columns: Int) -> Text {
-  (others, some(last)) = counts.cut_last(',') else panic("there are several counts")
+  (others, some(last)) = counts.cut_last(',') else return counts
   if counts.size <= columns { counts } else { "{others},\n{last.trim()}" }
 }
 
@@ -71,18 +79,18 @@ fn arranging_screen(edit state: App) {
   if state.selected_tool() is not none { tool_keys(edit state) }
   drawer_keys(edit state)
 
-  (laid_out, selected) = (state.layout, state.selected)
+  (drawn, checked, selected) = (state.drawer, state.layout, state.selected)
   widgets.sheet_with_panel(
     edit state.camera,
-    laid_out.drawer.sheet(),
-    areas_to_show(laid_out.value, selected),
-    (edit shown) => widgets.paint_layout(edit shown, laid_out.value, selected),
+    drawn.sheet(),
+    areas_to_show(drawn.value, selected),
+    (edit shown) => widgets.paint_drawer(edit shown, drawn.value, checked, selected),
     "Tools",
-    () => tool_list(laid_out.value, selected),
+    () => tool_list(drawn.tools, checked, selected),
   )
 
   if state.selected_tool() is some(tool) {
-    name_and_position(tool, laid_out.drawer.sizes.square_mm)
+    name_and_position(tool, drawn.sizes.square_mm)
     widgets.key_hints(tool_hints)
   }
 
@@ -101,15 +109,14 @@ fn name_label(name: Str, style: Style = Style {}) {
 
 // The pocket with room for its notch, and a part of the tool, since the first may not fit on the
 // screen.
-fn areas_to_show(laid_out: Layout, selected: Size) -> List<Rect> {
-  cut = laid_out.cuts.get(selected) else return [Rect.at(0, 0, 1, 1)]
-  middle = laid_out.drawer.tools[selected].silhouette.middle()
-  room = laid_out.drawer.sizes.finger + laid_out.drawer.sizes.wall
-  [cut.pocket.bounds.grown(room), Rect.at(middle.x, middle.y, 1, 1).grown(5)]
+fn areas_to_show(drawn: Drawer, selected: Size) -> List<Rect> {
+  tool = drawn.tools.get(selected) else return [Rect.at(0, 0, 1, 1)]
+  middle = tool.silhouette.middle()
+  room = drawn.sizes.clearance + drawn.sizes.finger + drawn.sizes.wall
+  [tool.silhouette.bounds.grown(room), Rect.at(middle.x, middle.y, 1, 1).grown(5)]
 }
 
-fn tool_list(laid_out: Layout, selected: Size) {
-  tools = laid_out.drawer.tools
+fn tool_list(tools: [Tool], checked: Frozen<Layout>?, selected: Size) {
   if tools.is_empty() {
     return ui.text("The drawer is empty. Press n to draw the first tool.")
   }
@@ -117,7 +124,9 @@ fn tool_list(laid_out: Layout, selected: Size) {
   _ = ui.list("tools", tools.size, selected, takes_focus: false, index => {
     ui.row(gap: 1, () => {
       name_label(tools[index].name)
-      ui.label(worst_problem(laid_out, index), style: widgets.bad)
+      if checked is some(laid_out) {
+        ui.label(worst_problem(laid_out.value, index), style: widgets.bad)
+      }
     })
   })
 }

@@ -1,6 +1,7 @@
 import unicode
 import ./drawer_file
 import ./grid { Shape }
+import ./picture { Ink }
 import ./samples { Sample, disc, drawer_of, drawn, fine, slow_pieces, small, solid }
 import ./sizes { Sizes }
 import ./user { User }
@@ -67,7 +68,7 @@ test "after any keys, on a screen of any size, the warnings are fresh and the wo
   leader.session.resize((Int(columns) / 3, Int(rows) / 8))
   for choice in choices {
     leader.press(key_groups[choice % key_groups.size])
-    expect leader.state.layout.value == Layout.new(leader.state.layout.drawer)
+    expect leader.layout() == Layout.new(leader.state.drawer.value)
     expect drawer_file.decode(drawer_file.encode(leader.state.work())) == leader.state.work()
   }
 }
@@ -84,13 +85,13 @@ test "the screen shows each cut, tool and thin spot where it is" (sample: Sample
 test "a widened notch is shown as a notch" {
   chosen = Sizes { ..sizes.usual, wall: 3, finger: 12 }
   leader = User.new(drawer_of(chosen, [disc(10, 20, 16)]))
-  expect leader.state.layout.cuts[0].opening != leader.state.layout.cuts[0].unwidened
+  expect leader.layout().cuts[0].opening != leader.layout().cuts[0].unwidened
   leader.expect_to_see((x, y) => leader.ink_of_layout(0, x, y))
 }
 
 test "the title counts the problems, and each tool is listed with its worst" (sample: Sample) {
   leader = User.new(sample.drawer())
-  (laid_out, lines) = (leader.state.layout.value, leader.screen.lines())
+  (laid_out, lines) = (leader.layout(), leader.screen.lines())
   expect lines[0].ends_with(problems.summary(problems.list(laid_out)))
   for index, tool in laid_out.drawer.tools {
     var words: List<Text> = [tool.name]
@@ -154,7 +155,7 @@ test "the screen says which tool is chosen and where it is, after each key" (sam
   for keys in ["", "l", "\t", "K", "z", "r", "u"] {
     leader.press(keys)
     tool = leader.state.selected_tool() else continue
-    (squares, square_mm) = (tool.silhouette.squares(), leader.state.layout.drawer.sizes.square_mm)
+    (squares, square_mm) = (tool.silhouette.squares(), leader.state.drawer.sizes.square_mm)
     left = squares.map(at => at.x * square_mm).sorted()[0]
     top = squares.map(at => at.y * square_mm).sorted()[0]
     lines = leader.screen.lines().map(line => line.trim())
@@ -214,4 +215,29 @@ test "the key hints show whole on 80 columns, in a row for the tool and a row fo
   expect lines.has("Tab next  Arrows move  r turn  f/v flip  d draw  c copy  N rename  x remove")
   expect lines[22]
     == "n new  s sizes  p problems  t template  T trial  z zoom  u/U undo/redo  q quit"
+}
+
+test "until a change has been checked, the screen shows the tools and no old cut or warning" {
+  var leader = with_two_tools()
+  leader.press("ll")
+  expect leader.sees(:thin) and leader.listed(0) == "A thin"
+  leader.press_and_glance(each("h", "r", "u", "x", "sl", "N too\r"))
+  expect leader.title().ends_with("Checking...")
+    and (leader.sees(:chosen_tool) or leader.sees(:tool))
+  expect not [Ink.thin, :notch, :pocket, :chosen_pocket].any(ink => leader.sees(ink))
+  expect not leader.panel().contains("thin ")
+}
+
+test "keys do the same whether or not she waits for each change to be checked" (
+  choices: Choices,
+  columns: u8,
+) {
+  var patient = with_two_tools(), hasty = with_two_tools()
+  hasty.session.resize((Int(columns) / 3, 24))
+  for choice in choices {
+    patient.press(key_groups[choice % key_groups.size])
+    hasty.press_and_glance(key_groups[choice % key_groups.size])
+    expect hasty.state.work() == patient.state.work() and hasty.state.notice == patient.state.notice
+    expect hasty.state.layout is none or hasty.layout() == patient.layout()
+  }
 }

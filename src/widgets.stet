@@ -1,6 +1,7 @@
 // Pieces that several screens share.
 import extra/term_ui as ui
 import extra/tui { Key, Style }
+import ./drawer { Drawer }
 import ./grid { Rect }
 import ./layout { Layout }
 import ./picture { Camera, Picture }
@@ -74,11 +75,13 @@ pub fn paint_cuts(edit shown: Picture, laid_out: Layout, chosen: Size?) {
   }
 }
 
-pub fn paint_layout(edit shown: Picture, laid_out: Layout, chosen: Size?) {
-  paint_cuts(edit shown, laid_out, chosen)
-  for index, tool in laid_out.drawer.tools {
+// Until the drawer has been checked, there are only its tools to show.
+pub fn paint_drawer(edit shown: Picture, drawn: Drawer, checked: Frozen<Layout>?, chosen: Size?) {
+  for index, tool in drawn.tools {
     shown.paint(tool.silhouette, if index == chosen { :chosen_tool } else { :tool })
   }
 
+  laid_out = checked else return
+  paint_cuts(edit shown, laid_out.value, chosen)
   for spot in laid_out.thin_spots { shown.paint(spot.marked, :thin) }
 }
