@@ -25,6 +25,7 @@
 15. If I quit and my drawer isn't in drawer.json, or the template isn't for it, I'm told, and I get
     my drawer.
 16. No window writes over another's work.
+17. Old warnings are never shown as current.
 
 ## Other rules
 - Distances are straight lines between the nearest points of two squares.
@@ -83,6 +84,10 @@
   is removed. A renamed tool keeps its acceptances, and a copy or a new tool has none.
 - Acceptances are saved with the drawer, and an older drawer opens with none.
 - A tool that's renamed by hand in drawer.json loses its acceptances, unless they're edited too.
+- A held key's tool arrives within the time of five single moves, and neither the screen nor Ctrl-C
+  waits longer. No key is dropped, each move is one step for undo, and later keys act on the moved tool.
+- If a key comes before a change has been checked, the counts say "Checking...", and the screen shows
+  just the tools. `p`, `t`, `T` and the problems screen wait for the check.
 - The screens scroll to the chosen tool, the fit or the marks, even in a pocket that's too large to show.
 - A name that's too long for the list of tools loses its middle, and keeps at least six characters
   at its end.

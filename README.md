@@ -86,6 +86,8 @@ thinner than you chose, between two parts of one cut. A notch is *widened* to ta
   is only tested.
 - **The list of problems** has every drawing that's in pieces, every thin spot, every tool without a
   notch and every mix-up, and nothing else.
+- **Fresh warnings.** The layout that the screens are given is for the drawer as it is now, or else
+  there's none yet. That's checked each time that one is worked out. That it soon arrives is only tested.
 - **Drawings.** One that's put in the drawer keeps all its squares. Adding, changing, moving or
   removing a tool leaves the others as they were, and a change that's refused alters nothing.
   That a tool keeps its own shape when it's moved or turned is only tested.
@@ -118,6 +120,8 @@ Most of these run on generated drawers: crowded ones of 20 by 12 squares, and la
 - **The screens** show each cut, tool, mark and fit on the right squares, and scroll to each problem
   and to the chosen tool. The zoom that shows the whole drawer only has a few examples.
   Warnings are fresh after any keys. The chosen tool's position is right, and a long name's end shows.
+- **Keys.** Alt with a letter leaves every screen alone. Keys do the same whether they come at once or
+  one at a time, and a run of changes is timed in the built program, with 40 sockets on a 1 mm grid.
 - **Signing off.** Over random work, each mix-up's standing and rank agree with a slow model that
   keeps whole drawings, and the drawer reads back from its file. The keys, the reasons, the counts'
   color and width, a round that's cut short and edits to drawer.json have examples.
@@ -134,5 +138,6 @@ Most of these run on generated drawers: crowded ones of 20 by 12 squares, and la
 - That whatever others do to drawer.json, quitting either leaves your drawer and its outputs in the
   folder, or says so and prints the drawer.
 
-With 40 tools, a move takes about 0.01 s on the usual 5 mm grid, and 0.5 s on a 1 mm one. Hundreds of
-acceptances make no difference to that.
+With 40 tools, a move takes about 0.01 s on the usual 5 mm grid, and up to a second on a 1 mm one.
+Hundreds of acceptances make no difference to that. If you press keys faster, as by holding an arrow,
+the tool keeps up, and the screen says "Checking..." in place of the cuts and warnings until you pause.

@@ -55,10 +55,13 @@ pub fn App.new(drawn: Drawer) -> App {
 
 // Works out the layout if there's none. Other tasks run meanwhile, and may cancel this.
 pub fn App.check(edit self) {
+  if @layout is not none { return }
   drawn = @drawer
-  if @layout is none {
-    @layout = cores.compute(() => Frozen.of(Layout.new(drawn.value)))
-  }
+  laid_out = cores.compute(() => Frozen.of(Layout.new(drawn.value))) else return
+
+  // The prover can't follow the work to another core and back.
+  if laid_out.drawer != @drawer.value { panic("a layout is for the drawer that it was given") }
+  @layout = laid_out
 }
 
 // The layout, for a key or a screen that has to wait for it.

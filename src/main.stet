@@ -10,6 +10,7 @@ import ./app { App }
 import ./drawer { Drawer }
 import ./drawer_file
 import ./folder { Saver }
+import ./keyboard
 import ./layout { Layout }
 import ./view
 import ./widgets
@@ -83,21 +84,38 @@ fn unwritten(reason: LogLine) -> LogLine {
   "{reason}. template.svg and mix-ups.txt weren't written, and may be out of date."
 }
 
+// Works out the layout after a change. That can take a second, so it gives way to the next key, and
+// starts again once that's been handled and shown. A quick one is done before anything is shown.
+fn check_between_keys(edit shown: App, has_just_changed: Bool) {
+  if shown.layout is none and (has_just_changed or ui.every("check", 1ms)) {
+    keyboard.until_next_key(() => shown.check())
+  }
+}
+
+fn show(path: Path, edit state: State) {
+  was_checked = state.app.layout is not none
+  view.show(edit state.app)
+  if state.app.mode is :arranging and ui.is_pressed(:char('t')) { export_now(path, edit state) }
+  if state.app.mode is :arranging and ui.is_pressed(:char('T')) {
+    laid_out = state.app.checked()
+    state.app.notice = export_trial(path, laid_out.value, state.app.selected, edit state.saver)
+  }
+
+  autosave(path, edit state)
+  check_between_keys(edit state.app, has_just_changed: was_checked)
+}
+
 // Takes over the terminal, runs the view until it ends, and then puts the terminal back.
 fn run_on_screen(path: Path, edit state: State) -> ui.Ending {
   options = ui.Options { uses_mouse: false }
   (ending, received) = terminal.full_screen(time_to_stop, screen => with ScreenIo = screen.io() {
-    ui.run(edit state, options, (edit draft, edit provider) => with ui.View = edit provider {
-      view.show(edit draft.app)
-      if draft.app.mode is :arranging and ui.is_pressed(:char('t')) { export_now(path, edit draft) }
-      if draft.app.mode is :arranging and ui.is_pressed(:char('T')) {
-        shown = draft.app.checked()
-        draft.app.notice = export_trial(path, shown.value, draft.app.selected, edit draft.saver)
-      }
-
-      autosave(path, edit draft)
-      draft.app.check()
-    })
+    with keyboard.Keys = keyboard.no_keys() {
+      keyboard.reading_ahead(() => with ScreenIo = keyboard.ReadAhead {} {
+        ui.run(edit state, options, (edit draft, edit provider) => with ui.View = edit provider {
+          show(path, edit draft)
+        })
+      })
+    }
   })
 
   // If a signal stopped the program, it exits by that signal once main has returned.

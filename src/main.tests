@@ -234,3 +234,12 @@ test "Esc on its own closes the name box" {
   Stdin.after(2s, "\x03")
   expect main() == 0 and folder.load("top") == four_bars()
 }
+
+test "keys that come just before the input ends still count" {
+  start_with(four_bars())
+  Stdin.stays_open = false
+  Stdin.after(1s, "j".repeat(5))
+  var moved = four_bars()
+  moved.slide(0, 0, 5)
+  expect main() == 130 and folder.load("top") == moved
+}

@@ -12,6 +12,7 @@ import ./samples { four_bars }
 import ./sizes { Sizes }
 import ./template
 import ./trial
+import ./user { User }
 
 fn screen(run: HostProcess) -> Text {
   var pane = tui.Pane.new(80, 24, 0)
@@ -288,5 +289,44 @@ test "Alt with any letter leaves every screen and the drawer as they were" with 
 
     scenarios.wait(1s)
     expect files() == saved and read_file("top/trial.svg") is none and run.exit_code() is none
+  })
+}
+
+const bursts: List<Text> = [
+  "\x1b[B",
+  "\x1b[1;2C",
+  "r",
+  "\t",
+  "u",
+  "U",
+  "c工\r",
+  "N\x1bb\x1b[200~Big \x1b[201~\r",
+  "sh\r",
+  "paW\rp",
+]
+
+type Bursts = List<u8> where it.size <= 12
+
+test "keys that come all at once do what they would one at a time" (choices: Bursts)
+    with scenarios {
+  scenarios.run(program.main, autostart: false, () => {
+    keys = choices.map(choice => bursts[choice % bursts.size]) + ["\t"]
+    var patient = User.new(four_bars())
+    for key in keys { patient.press(key) }
+
+    run = start_with_four_bars()
+    press(run, [keys.join("")])
+    expect screen(run).lines()[0] == patient.title()
+    expect screen(run).lines()[19..23] == patient.screen.lines()[19..23]
+    expect saved_drawer() == patient.state.work()
+  })
+}
+
+test "a long paste arrives whole" with scenarios {
+  scenarios.run(program.main, autostart: false, () => {
+    run = start_with_four_bars()
+    press(run, ["N\x1b[200~{"工x".repeat(1000)}\x1b[201~\r"])
+    expect saved_drawer().tools.map(tool => tool.name)
+      == ["Punch{"工x".repeat(1000)}", "Drift", "Chisel", "File"]
   })
 }
