@@ -157,18 +157,18 @@ fn renumbered(tool: Size, removed: Size) -> Size {
 
 // Slides a shape, and stops it at the drawer's sides.
 pub fn Drawer.slid(self, shape: Shape, dx: Int, dy: Int) -> Shape {
-  Placement {
-    pose: :as_drawn,
-    dx: max(min(dx, @sizes.width - shape.bounds.right), -shape.bounds.left),
-    dy: max(min(dy, @sizes.depth - shape.bounds.bottom), -shape.bounds.top),
-  }.apply(shape)
+  shape.moved(
+    max(min(dx, @sizes.width - shape.bounds.right), -shape.bounds.left),
+    max(min(dy, @sizes.depth - shape.bounds.bottom), -shape.bounds.top),
+  )
 }
 
+// This has to keep up with a held key, so it does no work for each of the tool's squares.
 pub fn Drawer.slide(edit self, index: Size, dx: Int, dy: Int) {
-  claim if fails { identical(self, old self) } else { @differs_only_at(old self, index) }
+  claim @differs_only_at(old self, index)
 
   tool = @tools[index]
-  @put(index, tool.name, @slid(tool.silhouette, dx, dy))
+  @tools[index] = Tool { ..tool, silhouette: @slid(tool.silhouette, dx, dy) }
 }
 
 // Turns or flips a tool about its middle, and then nudges it back inside the drawer.

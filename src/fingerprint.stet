@@ -7,7 +7,12 @@ import ./grid { Shape }
 // The SHA-256 of the first in order of its eight pictures. The drawing has to be trimmed.
 // Fingerprints are saved, so any change to this would reopen every accepted mix-up.
 pub fn of(drawing: Shape) -> Text {
-  // Every move pays for this, and mirroring a picture is much quicker than posing the shape again.
+  // Putting it in the corner first lets the prover see that a move keeps the fingerprint.
+  of_cornered(drawing.moved(-drawing.bounds.left, -drawing.bounds.top))
+}
+
+fn of_cornered(drawing: Shape) -> Text {
+  // Every turn pays for this, and mirroring a picture is much quicker than posing the shape again.
   turned = Placement { pose: :right }.apply(drawing)
   pictures = [rows_of(drawing), rows_of(turned)]
     .flat_map(rows => [rows, rows.reversed()])

@@ -172,6 +172,15 @@ pub fn Shape.trimmed(self) -> Shape? {
   Shape.select(try Rect.around(@squares()), (x, y) => @has(x, y))
 }
 
+// The same shape somewhere else. It shares the rows, so this is quick at any size.
+pub fn Shape.moved(self, dx: Int, dy: Int) -> Shape {
+  claim every x: Int, y: Int { result.covers(x + dx, y + dy) == @covers(x, y) }
+
+  Rect { left, top, right, bottom } = @bounds
+  bounds = Rect { left: left + dx, top: top + dy, right: right + dx, bottom: bottom + dy }
+  Shape { bounds, rows: @rows }
+}
+
 // Whether less than `distance` separates two squares that are dx columns and dy rows apart. It's
 // measured as a ruler would, between their nearest points, so it's 0 for squares that touch.
 pub spec fn is_closer(dx: Int, dy: Int, distance: Int) -> Bool {
