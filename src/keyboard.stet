@@ -2,7 +2,7 @@
 // slow work can give way to the next key, and an Esc that has to wait isn't run together with a
 // later key and read as Alt.
 import colors
-import queue { Queue }
+import queue { Queue, Request, Response }
 import screen_io { ScreenIo }
 import tasks
 import extra/tui
@@ -11,11 +11,22 @@ import extra/tui
 const max_waiting = 4096
 const piece_bytes = 1024
 
-pub shared port Keys = Queue<List<u8>> { handle }
+pub type Backlog { waiting: Queue<List<u8>>, is_quiet: Bool = true }
 
-pub fn no_keys() -> Queue<List<u8>> { Queue<List<u8>>.new(max_waiting) }
+pub fn Backlog.new() -> Backlog { Backlog { waiting: Queue<List<u8>>.new(max_waiting) } }
 
-fn keys(take request: queue.Request<List<u8>>) -> queue.Response<List<u8>> { Keys.handle(request) }
+fn Backlog.handle(edit self, take request: Request<List<u8>>) -> Response<List<u8>> {
+  @waiting.handle(request)
+}
+
+fn Backlog.set_quiet(edit self, is_quiet: Bool) { @is_quiet = is_quiet }
+
+// Whether the view's last read found no key. If it found one, that may not have been handled yet.
+fn Backlog.has_paused(self) -> Bool { @is_quiet }
+
+pub shared port Keys = Backlog { handle, set_quiet, has_paused }
+
+fn keys(take request: Request<List<u8>>) -> Response<List<u8>> { Keys.handle(request) }
 
 // Runs `view` while the keys are read. It has to get its ScreenIo from a `ReadAhead`.
 pub fn reading_ahead<R>(view: fn() -> R) -> R {
@@ -66,7 +77,9 @@ pub data ReadAhead {}
 
 pub ReadAhead is ScreenIo {
   fn read(self, _max_bytes: Size) -> ScreenIo.read {
-    match queue.pop(keys) {
+    next = queue.pop(keys)
+    Keys.set_quiet(next is not :ok(_))
+    match next {
       :ok(key) => :bytes(key)
       :done => :closed
       :not_yet => :canceled

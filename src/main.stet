@@ -10,7 +10,7 @@ import ./app { App }
 import ./drawer { Drawer }
 import ./drawer_file
 import ./folder { Saver }
-import ./keyboard
+import ./keyboard { Keys }
 import ./layout { Layout }
 import ./view
 import ./widgets
@@ -87,7 +87,7 @@ fn unwritten(reason: LogLine) -> LogLine {
 // Works out the layout after a change. That can take a second, so it gives way to the next key, and
 // starts again once that's been handled and shown. A quick one is done before anything is shown.
 fn check_between_keys(edit shown: App, has_just_changed: Bool) {
-  if shown.layout is none and (has_just_changed or ui.every("check", 1ms)) {
+  if shown.layout is none and (has_just_changed or (ui.every("check", 1ms) and Keys.has_paused())) {
     keyboard.until_next_key(() => shown.check())
   }
 }
@@ -109,7 +109,7 @@ fn show(path: Path, edit state: State) {
 fn run_on_screen(path: Path, edit state: State) -> ui.Ending {
   options = ui.Options { uses_mouse: false }
   (ending, received) = terminal.full_screen(time_to_stop, screen => with ScreenIo = screen.io() {
-    with keyboard.Keys = keyboard.no_keys() {
+    with Keys = keyboard.Backlog.new() {
       keyboard.reading_ahead(() => with ScreenIo = keyboard.ReadAhead {} {
         ui.run(edit state, options, (edit draft, edit provider) => with ui.View = edit provider {
           show(path, edit draft)
