@@ -1,0 +1,105 @@
+// Runs the built program, PROGRAM, on a terminal of its own, for the scripts here.
+import exec
+import io
+import settings
+import tasks
+import extra/tui
+
+// `screen` is a terminal emulator, which plays the program's output.
+pub type Run { child: exec.Child, screen: tui.Pane }
+
+pub fn Run.start() -> Run {
+  program = settings.program("PROGRAM") else panic("PROGRAM isn't set")
+  options = exec.Start {
+    input: :terminal,
+    output: :terminal,
+    rows: 24,
+    columns: 80,
+    input_permit: exec.any_input(),
+  }
+
+  :started(child) = exec.start("{program} top", options) else panic("it didn't start")
+  var run = Run { child, screen: tui.Pane.new(80, 24, 0) }
+  run.wait_for("Tools")
+  run
+}
+
+pub fn Run.send(self, keys: Str) {
+  terminal = Exec.stream(@child, :input) else panic("it has no terminal")
+  terminal.add(keys.bytes)
+}
+
+fn Run.next_output(self) -> List<u8>? {
+  terminal = Exec.stream(@child, :input) else panic("it has no terminal")
+  terminal.next()
+}
+
+fn Run.text(self) -> Text { @screen.frame(0).text() }
+
+// Plays the next output, and returns false if there's none in this time.
+pub fn Run.play(edit self, time: Duration) -> Bool {
+  output = tasks.limit_waits(time, () => @next_output()) catch _ { none }
+  _ = @screen.push(output else return false)
+  true
+}
+
+pub fn Run.wait_for(edit self, text: Str) {
+  while not @text().contains(text) {
+    if not @play(10s) { panic("it didn't show {text}, but {@text()}") }
+  }
+}
+
+pub fn Run.end(take self, key: Str = "q", code: Int = 0) {
+  @send(key)
+
+  // Read to the end, since it can't end while the terminal's buffer is full.
+  while tasks.limit_waits(10s, () => @next_output()) is not none {}
+  if exec.wait_for_end(@child) != :exited(code) { panic("it didn't end cleanly") }
+}
+
+pub fn check_file(path: Path, expected: Str) {
+  if not io.read_text(path).contains(expected) { panic("a file lacks {expected}") }
+}
+
+// Forty round sockets on the finest grid, for which a move is slow. The last one is chosen.
+pub fn start_with_sockets() -> Run {
+  sizes = `{"square_mm": 1, "width": 1000, "depth": 700, "clearance": 1, "wall": 10, "finger": 20}`
+  tools = List.filled_by(40, index => {
+    place = "\"left\": {30 + 70 * (index % 10)}, \"top\": {30 + 70 * (index / 10)}"
+    "\{\"name\": \"Socket {index}\", {place}, \"picture\": [{disc(16 + index / 2)}]}"
+  })
+
+  io.make_folders("top")
+  io.save("top/drawer.json", "\{\"sizes\": {sizes}, \"tools\": [{tools.join(",")}]}")
+  var run = Run.start()
+  run.send("\x1b[Z")
+  run.wait_for("660 mm from the left, 240 mm from the top")
+  run
+}
+
+fn disc(across: Int) -> Text {
+  rows = List.filled_by(across, y => List.filled_by(across, x => {
+    is_in = (2 * x + 1 - across).pow(2) + (2 * y + 1 - across).pow(2) < across.pow(2)
+    if is_in { "#" } else { "." }
+  }))
+
+  rows.map(row => "\"{row.join("")}\"").join(",")
+}
+
+// Types the keys, and returns how long it takes to show the text with the counts of problems.
+pub fn Run.time(edit self, keys: Str, text: Str) -> Duration {
+  start = Clock.monotonic()
+  @send(keys)
+  @wait_for(text)
+  @wait_for("without a notch")
+  Clock.monotonic() - start
+}
+
+// The time of five single moves, which leave the socket where it was.
+pub fn Run.time_five_moves(edit self) -> Duration {
+  (@time("k", "239 mm from the top") + @time("j", "240 mm from the top")) * 5 / 2
+}
+
+pub fn check_time(what: Str, taken: Duration, limit: Duration) {
+  if taken > limit { panic("{what} took {taken}, and five moves take {limit}") }
+}
