@@ -1,4 +1,5 @@
-import ./samples { Blot, Sample, bar, drawer_of, drawn, four_bars, small }
+import sim
+import ./samples { Blot, Sample, bar, drawer_of, drawn, four_bars, small, solid }
 
 test "a tool needs a square, a place in the drawer and a name of its own" {
   var drawer = drawer_of(small, [drawn("##")])
@@ -94,4 +95,11 @@ test "removing a tool removes its acceptances, and the others stay with their to
   (removed, left) = each((0, "[(0, 2)]"), (1, "[]"), (2, "[(1, 2)]"), (3, "[]"))
   drawer.remove(removed)
   expect "{drawer.acceptances.keys()}" == left
+}
+
+test "sliding a large tool doesn't copy its squares, so it can keep up with a held key" {
+  var drawer =
+    drawer_of(Sizes { ..small, width: 400, depth: 400 }, [solid(Rect.at(0, 0, 300, 300))])
+  expect sim.bytes_allocated(() => drawer.slide(0, 1, 2)) < 1000
+  expect drawer.tools[0] == Tool.new("A", solid(Rect.at(1, 2, 300, 300)))
 }
