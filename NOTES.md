@@ -1,9 +1,9 @@
 # Notes
 
 ## Open questions about the spec
-- **What should `T` do with a cut that's too large for A4?** The page is always one A4 sheet, and
-  rule 6 forbids shrinking or cropping a cut. So one that's over 277 by 190 mm, once it's turned, is
-  refused with its size, and any earlier trial.svg stays. It could be spread over several pages.
+- **Should quitting warn of an old template in a folder that has no drawer.json?** That folder opens as
+  a new drawer, and quitting at once says nothing and leaves the template there. Rule 15 could be read
+  as asking for a warning, but there's no drawer to hand back yet.
 
 ## Rules that must always hold
 1. Every tool goes into its own pocket, with the clearance that I chose all round it.
@@ -98,6 +98,8 @@
 - The trial page is one A4 sheet lying sideways, with nothing within 10 mm of its edges, measured to
   the middle of the red line. It has just the chosen tool's cut, centered, and its thin spots of every
   cause. A cut that's deeper than it's wide is turned a quarter right.
+- A cut that's over 277 by 190 mm, once it's turned, is refused with its size, and isn't spread over
+  pages. Any earlier trial.svg stays.
 - Two lines at the trial page's foot give the name, with any "(no notch)", and the cut's size on the
   page. A cut that's over about 165 mm high can reach them, and its line is then drawn over them.
 - The first of those lines holds 69 letters, where a wide one such as 工 counts as two. A name that's

@@ -46,7 +46,7 @@ nothing. A key that comes within a twentieth of a second of Esc may be read as A
    drawing, the square or the clearance differs from then, or if it can now look full and couldn't.
 6. While you arrange, `T` writes the chosen tool's cut and thin spots on one A4 page, to try on an
    offcut. Print it sideways, at 100%. It stays as it is until the next `T`. A cut that's over 277 by
-   190 mm is refused, and never shrunk.
+   190 mm is refused, and never shrunk or spread over pages.
 
 ## What's proved
 These hold for every layout that the program works out, at any size. The main claims are on `Layout`
