@@ -114,7 +114,7 @@
 - A box isn't part of a drawing until `b` or `d` fills it, so Enter drops one that's still open.
 - If someone else changes, deletes or damages drawer.json, the screen says "Not saved" within two
   seconds. Different spacing is no change, and nor is a new drawer that has no file yet. The warning
-  goes, and saving resumes, if the file is put back.
+  goes, and saving resumes, if the file is put back. A check that's under way finishes first.
 - A window saves only over the drawer that it last opened or saved. If the file comes to hold just
   what a window shows, that counts as saved.
 - Saving resumes after a disk failure. If a save fails and the file can't be read either, the window
