@@ -48,6 +48,11 @@ nothing. A key that comes within a twentieth of a second of Esc may be read as A
    offcut. Print it sideways, at 100%. It stays as it is until the next `T`. A cut that's over 277 by
    190 mm is refused, and never shrunk or spread over pages.
 
+## Known limits
+- Work that's "Not saved" is lost if its terminal is closed.
+- Undo lasts for one run, and undoing a removal can change which tool is chosen.
+- Undo takes more memory as acceptances grow: about 70 MB for 300 moves, with 780 accepted.
+
 ## What's proved
 These hold for every layout that the program works out, at any size. The main claims are on `Layout`
 in src/layout.stet, and on `list` in src/problems.stet.
