@@ -1,332 +1,80 @@
-// These tests start several runs of the real main on a simulated machine, or kill one.
-import sim
+// Starts runs of the real main on a simulated machine, types at them and looks at what they leave,
+// for the tests. Time is simulated, so waiting takes no time.
 import extra/tui
-import server/scenarios { HostProcess, becomes_true, start_command }
-import server/scenarios { read_file, remove_file, write_file }
+import server/scenarios { HostProcess, becomes_true, read_file, start_command, write_file }
 import ./drawer { Drawer }
 import ./drawer_file
 import ./layout { Layout }
 import ./main as program
 import ./report
-import ./samples { four_bars }
-import ./sizes { Sizes }
 import ./template
-import ./trial
-import ./user { User }
 
-fn screen(run: HostProcess) -> Text {
-  var pane = tui.Pane.new(80, 24, 0)
-  _ = pane.push(run.terminal_output().bytes)
-  pane.frame(0).text()
-}
+pub fn on_a_machine(scene: fn()) { scenarios.run(program.main, autostart: false, scene) }
 
-fn shows(run: HostProcess, text: Str) -> Bool { becomes_true(2s, () => screen(run).contains(text)) }
-
-fn start_run() -> HostProcess {
+// Opens the folder called top.
+pub fn start_run() -> HostProcess {
   run = start_command("top", has_terminal: true)
   expect shows(run, "Tools")
   run
 }
 
-fn saved_drawer() -> Drawer {
-  drawer_file.decode(read_file("top/drawer.json") else panic("nothing was saved"))
-}
-
-test "a drawing is saved within a second, so a kill doesn't lose it" with scenarios {
-  scenarios.run(program.main, autostart: false, () => {
-    run = start_run()
-    run.type_text("nAwl\rdll{each("", "\r", "\rn", "\rs")}")
-    scenarios.wait(1s)
-    run.signal(:kill)
-    expect saved_drawer().tools.map(tool => tool.silhouette.picture()) == [["###"]]
-  })
-}
-
-test "with three runs on one drawer, no drawing is lost and the outputs match what's saved"
-    with scenarios {
-  scenarios.run(program.main, autostart: false, () => {
-    (first, second, idle) = (start_run(), start_run(), start_run())
-    first.type_text("nAwl\rdll\rc too\rq")
-    expect first.wait_for_exit(2s) == 0
-
-    second.type_text("nFile\rdjj\rt")
-    expect shows(second, "Can't write the template: someone else has changed drawer.json")
-    second.type_text("q")
-    expect second.wait_for_exit(2s) == 1 and second.terminal_output().contains(`"name": "File"`)
-
-    idle.type_text("tq")
-    expect idle.wait_for_exit(2s) == 1 and idle.terminal_output().contains(`"tools": []`)
-
-    laid_out = Layout.new(saved_drawer())
-    expect laid_out.drawer.tools.map(tool => tool.name) == ["Awl", "Awl too"]
-    expect read_file("top/template.svg") == template.svg(laid_out)
-    expect read_file("top/mix-ups.txt") == report.text(laid_out)
-  })
-}
-
-test "a run whose drawer is out of date doesn't replace another's trial page" with scenarios {
-  scenarios.run(program.main, autostart: false, () => {
-    first = start_run()
-    first.type_text("nAwl\rdll\rT")
-    expect shows(first, "Wrote trial.svg for Awl.")
-
-    second = start_run()
-    second.type_text("N too\rT")
-    expect shows(second, "Wrote trial.svg for Awl too.")
-    first.type_text(each("T", "lT"))
-    expect shows(first, "Can't write trial.svg: someone else has changed drawer.json")
-    expect saved_drawer().tools[0].name == "Awl too"
-    expect read_file("top/trial.svg") == trial.svg(Layout.new(saved_drawer()), 0)
-  })
-}
-
-fn start_with_four_bars() -> HostProcess {
-  write_file("top/drawer.json", drawer_file.encode(four_bars()))
+pub fn start_with(saved: Drawer) -> HostProcess {
+  write_file("top/drawer.json", drawer_file.encode(saved))
   start_run()
 }
 
 // Types each key, and leaves a second after it.
-fn press(run: HostProcess, keys: [Str]) {
+pub fn press(run: HostProcess, keys: [Str]) {
   for key in keys {
     run.type_text(key)
     scenarios.wait(1s)
   }
 }
 
-// The four bars, with Punch moved this far.
-fn punch_moved(dx: Int, dy: Int) -> Drawer {
-  var moved = four_bars()
-  moved.slide(0, dx, dy)
-  moved
+pub fn screen(run: HostProcess) -> Text {
+  var pane = tui.Pane.new(80, 24, 0)
+  _ = pane.push(run.terminal_output().bytes)
+  pane.frame(0).text()
 }
 
-fn files() -> List<Text?> {
-  ["drawer.json", "template.svg", "mix-ups.txt"].map(name => read_file("top/{name}"))
+pub fn shows(run: HostProcess, text: Str) -> Bool {
+  becomes_true(2s, () => screen(run).contains(text))
 }
 
 // What it printed once it had left the full screen.
-fn last_words(run: HostProcess) -> Text {
+pub fn last_words(run: HostProcess) -> Text {
   output = run.terminal_output().split_text("\x1b[?1049l").last() else panic("there's a last part")
   output.replace("\r\n", "\n")
 }
 
-fn expect_to_save(run: HostProcess, drawn: Drawer, key: Str = "q") {
+pub fn saved_drawer() -> Drawer {
+  drawer_file.decode(read_file("top/drawer.json") else panic("nothing was saved"))
+}
+
+pub fn files() -> List<Text?> {
+  ["drawer.json", "template.svg", "mix-ups.txt"].map(name => read_file("top/{name}"))
+}
+
+pub fn expect_outputs_for(drawn: Drawer) {
+  laid_out = Layout.new(drawn)
+  expect read_file("top/template.svg") == template.svg(laid_out)
+  expect read_file("top/mix-ups.txt") == report.text(laid_out)
+}
+
+// Quits with q or Ctrl-C, which has to leave this drawer and its outputs in the folder.
+pub fn expect_to_save(run: HostProcess, drawn: Drawer, key: Str = "q") {
   run.type_text(key)
   expect run.wait_for_exit(2s) == (if key == "q" { 0 } else { 130 }) and last_words(run) == ""
   expect saved_drawer() == drawn
-  expect read_file("top/template.svg") == template.svg(Layout.new(drawn))
-  expect read_file("top/mix-ups.txt") == report.text(Layout.new(drawn))
+  expect_outputs_for(drawn)
 }
 
-fn expect_to_hand_back(run: HostProcess, drawn: Drawer, key: Str = "q") {
+// Quits with q or Ctrl-C, which has to print this drawer and leave the files alone.
+pub fn expect_to_hand_back(run: HostProcess, drawn: Drawer, key: Str = "q") {
   before = files()
   run.type_text(key)
   expect run.wait_for_exit(2s) == 1 and files() == before
   expect last_words(run).starts_with(drawer_file.encode(drawn))
   expect last_words(run)
     .contains("template.svg and mix-ups.txt weren't written, and may be out of date")
-}
-
-test "an edit to drawer.json is flagged, and quitting prints her drawer" with scenarios {
-  scenarios.run(program.main, autostart: false, () => {
-    run = start_with_four_bars()
-    press(run, ["t", "L", "L"])
-    write_file("top/drawer.json", drawer_file.encode(punch_moved(10, 0)).replace("Drift", "Awl"))
-    expect shows(run, "someone else has changed drawer.json")
-    expect_to_hand_back(run, punch_moved(10, 0), each("q", "\x03"))
-    expect read_file("top/template.svg") == template.svg(Layout.new(four_bars()))
-  })
-}
-
-test "a new drawing isn't lost if drawer.json is replaced or deleted" with scenarios {
-  scenarios.run(program.main, autostart: false, () => {
-    run = start_with_four_bars()
-    press(run, ["nAwl\rdll\r"])
-    with_awl = saved_drawer()
-    expect with_awl.tools.size == 5
-    if each(true, false) {
-      write_file("top/drawer.json", drawer_file.encode(four_bars()))
-    } else {
-      remove_file("top/drawer.json")
-    }
-
-    expect_to_hand_back(run, with_awl)
-  })
-}
-
-test "different spacing in drawer.json is no change" with scenarios {
-  scenarios.run(program.main, autostart: false, () => {
-    run = start_with_four_bars()
-    press(run, ["L"])
-    write_file("top/drawer.json", drawer_file.encode(punch_moved(5, 0)).replace("\n", ""))
-    expect not shows(run, "Not saved")
-    expect_to_save(run, punch_moved(5, 0))
-  })
-}
-
-type Act = widen | write_template | replace | put_back | copy_hers | respace | damage | delete
-type Acts = List<Act> where it.size <= 6
-
-// The drawer that the file holds, or none if it's missing or damaged.
-fn drawer_in_file() -> Drawer? {
-  drawer_file.decode(try read_file("top/drawer.json")) catch _ { none }
-}
-
-test "whatever happens to drawer.json, her drawer and its template are saved or she's told" (
-  acts: Acts,
-  is_interrupted: Bool,
-) with scenarios {
-  scenarios.run(program.main, autostart: false, () => {
-    opened: Drawer? = each(four_bars(), Drawer.new(sizes.usual), none)
-    if opened is some(drawn) { write_file("top/drawer.json", drawer_file.encode(drawn)) }
-    first_file = read_file("top/drawer.json")
-    run = start_run()
-    var hers = opened else Drawer.new(sizes.usual), has_had_file = opened is not none
-    for act in acts {
-      match act {
-        :widen => {
-          run.type_text("sl\r")
-          hers.resize(Sizes { ..hers.sizes, width: hers.sizes.width + 1 })
-        }
-        :write_template => run.type_text("t")
-        :replace => write_file("top/drawer.json", drawer_file.encode(punch_moved(0, 1)))
-        :put_back => if first_file is some(text) { write_file("top/drawer.json", text) }
-        :copy_hers => write_file("top/drawer.json", drawer_file.encode(hers))
-        :respace => if read_file("top/drawer.json") is some(text) {
-          write_file("top/drawer.json", text.replace("\n", " "))
-        }
-        :damage => write_file("top/drawer.json", "")
-        :delete => if read_file("top/drawer.json") is not none { remove_file("top/drawer.json") }
-      }
-
-      scenarios.wait(2s)
-      if drawer_in_file() == hers { has_had_file = true }
-      is_new = not has_had_file and read_file("top/drawer.json") is none
-      expect screen(run).contains("Not saved") == (drawer_in_file() != hers and not is_new)
-    }
-
-    key = if is_interrupted { "\x03" } else { "q" }
-    if drawer_in_file() == hers { return expect_to_save(run, hers, key) }
-    if screen(run).contains("Not saved") { return expect_to_hand_back(run, hers, key) }
-
-    // She has only looked at a new drawer.
-    expect hers == Drawer.new(sizes.usual)
-    run.type_text("q")
-    expect run.wait_for_exit(2s) == 0 and last_words(run) == "" and drawer_in_file() is none
-  })
-}
-
-test "if drawer.json is replaced at any point as she quits, she's told or it's replaced too late"
-    with scenarios {
-  scenarios.run(program.main, autostart: false, () => {
-    run = start_with_four_bars()
-    press(run, ["L"])
-    operation = each(1..=60)
-    (code, had_outputs) = sim.pause_at_file_operation(
-      operation,
-      1m,
-      () => {
-        run.type_text("q")
-        run.wait_for_exit(2s)
-      },
-      _ => {
-        write_file("top/drawer.json", drawer_file.encode(four_bars()))
-        files().all(file => file is not none)
-      },
-    )
-
-    if operation == 60 { expect had_outputs is none }  // So no operation was left out.
-    if code == 0 {
-      expect had_outputs != false
-      expect read_file("top/template.svg") == template.svg(Layout.new(punch_moved(5, 0)))
-    } else {
-      expect code == 1 and last_words(run).starts_with(drawer_file.encode(punch_moved(5, 0)))
-      expect last_words(run).contains("may be out of date") and saved_drawer() == four_bars()
-    }
-  })
-}
-
-test "a window that says Not saved doesn't write over moves that she repeats in another"
-    with scenarios {
-  scenarios.run(program.main, autostart: false, () => {
-    (a, b) = (start_with_four_bars(), start_run())
-    press(b, ["L"])
-    press(a, ["J", "L", "\t", "x"])
-    press(b, ["J"])
-    scenarios.wait(3s)
-    expect saved_drawer() == punch_moved(5, 5) and screen(a).contains("Not saved")
-    expect_to_save(b, punch_moved(5, 5))
-
-    var without_drift = punch_moved(5, 5)
-    without_drift.remove(1)
-    expect_to_hand_back(a, without_drift)
-  })
-}
-
-test "a window counts as saved once the file holds what it shows" with scenarios {
-  scenarios.run(program.main, autostart: false, () => {
-    (a, b) = (start_with_four_bars(), start_run())
-    press(b, ["L"])
-    expect screen(a).contains("Not saved")
-    press(a, ["L"])
-    expect not screen(a).contains("Not saved")
-    press(a, ["J"])
-    expect_to_save(a, punch_moved(5, 5))
-    expect_to_hand_back(b, punch_moved(5, 0))
-  })
-}
-
-test "Alt with any letter leaves every screen and the drawer as they were" with scenarios {
-  scenarios.run(program.main, autostart: false, () => {
-    run = start_with_four_bars()
-    press(run, ["L", each("", "nAwl", "N", "c", "d", "db", "s", "p", "paPainted")])
-    (shown, saved) = (screen(run), files())
-    for letter in "abcdefghijklmnopqrstuvwxyzABCDEFGHIJKLMNOPQRSTUVWXYZé".chars {
-      run.type_text("\x1b{letter}")
-      scenarios.wait(100ms)
-      expect screen(run) == shown
-    }
-
-    scenarios.wait(1s)
-    expect files() == saved and read_file("top/trial.svg") is none and run.exit_code() is none
-  })
-}
-
-const bursts: List<Text> = [
-  "\x1b[B",
-  "\x1b[1;2C",
-  "r",
-  "\t",
-  "u",
-  "U",
-  "c工\r",
-  "N\x1bb\x1b[200~Big \x1b[201~\r",
-  "sh\r",
-  "paW\rp",
-]
-
-type Bursts = List<u8> where it.size <= 12
-
-test "keys that come all at once do what they would one at a time" (choices: Bursts)
-    with scenarios {
-  scenarios.run(program.main, autostart: false, () => {
-    keys = choices.map(choice => bursts[choice % bursts.size]) + ["\t"]
-    var patient = User.new(four_bars())
-    for key in keys { patient.press(key) }
-
-    run = start_with_four_bars()
-    press(run, [keys.join("")])
-    expect screen(run).lines()[0] == patient.title()
-    expect screen(run).lines()[19..23] == patient.screen.lines()[19..23]
-    expect saved_drawer() == patient.state.work()
-  })
-}
-
-test "a long paste arrives whole" with scenarios {
-  scenarios.run(program.main, autostart: false, () => {
-    run = start_with_four_bars()
-    press(run, ["N\x1b[200~{"工x".repeat(1000)}\x1b[201~\r"])
-    expect saved_drawer().tools.map(tool => tool.name)
-      == ["Punch{"工x".repeat(1000)}", "Drift", "Chisel", "File"]
-  })
 }

@@ -167,6 +167,13 @@ pub fn four_bars() -> Drawer {
   made
 }
 
+// The four bars, with Punch moved this far.
+pub fn punch_moved(dx: Int, dy: Int) -> Drawer {
+  var moved = four_bars()
+  moved.slide(0, dx, dy)
+  moved
+}
+
 pub const red_handle = "File has a red handle"
 
 // The four bars, with the three mix-ups in the pocket for File accepted.
