@@ -1,7 +1,9 @@
 // Starts runs of the real main on a simulated machine, types at them and looks at what they leave,
 // for the tests. Time is simulated, so waiting takes no time.
+import io
 import extra/tui
-import server/scenarios { HostProcess, becomes_true, read_file, start_command, write_file }
+import server/scenarios { HostProcess, becomes_true, main_host, start_command }
+import server/scenarios { read_file, write_file }
 import ./drawer { Drawer }
 import ./drawer_file
 import ./layout { Layout }
@@ -41,6 +43,17 @@ pub fn shows(run: HostProcess, text: Str) -> Bool {
   becomes_true(2s, () => screen(run).contains(text))
 }
 
+// Replays all of its output, and looks at the screen after every few bytes.
+pub fn was_shown(run: HostProcess, text: Str) -> Bool {
+  var pane = tui.Pane.new(80, 24, 0)
+  for piece in run.terminal_output().bytes.chunks(8) {
+    _ = pane.push(piece)
+    if pane.frame(0).text().contains(text) { return true }
+  }
+
+  false
+}
+
 // What it printed once it had left the full screen.
 pub fn last_words(run: HostProcess) -> Text {
   output = run.terminal_output().split_text("\x1b[?1049l").last() else panic("there's a last part")
@@ -53,6 +66,11 @@ pub fn saved_drawer() -> Drawer {
 
 pub fn files() -> List<Text?> {
   ["drawer.json", "template.svg", "mix-ups.txt"].map(name => read_file("top/{name}"))
+}
+
+// Everything that's in the folder, or none if there's no folder.
+pub fn file_names() -> List<Text>? {
+  main_host().run_function(() => if io.exists("top") { io.list_names("top") } else { none })
 }
 
 pub fn expect_outputs_for(drawn: Drawer) {

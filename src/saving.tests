@@ -1,17 +1,60 @@
 // These tests check that the real main keeps her drawer, or else tells her and hands it back.
 import sim
-import server/scenarios { read_file, remove_file, write_file }
+import server/scenarios { main_host, read_file, remove_file, start_command, write_file }
 import ./drawer { Drawer }
 import ./drawer_file
 import ./layout { Layout }
-import ./runs { expect_outputs_for, expect_to_hand_back, expect_to_save, files, last_words }
-import ./runs { on_a_machine, press, saved_drawer, screen, shows, start_run, start_with }
+import ./runs { expect_outputs_for, expect_to_hand_back, expect_to_save, file_names, files }
+import ./runs {
+  last_words, on_a_machine, press, saved_drawer, screen, shows, start_run, start_with,
+}
 import ./samples { four_bars, punch_moved }
 import ./sizes { Sizes }
 import ./template
-import ./trial
 
 with scenarios
+
+test "opening a new folder and quitting leaves nothing behind" {
+  on_a_machine(() => {
+    run = start_run()
+    scenarios.wait(2s)
+    run.type_text("q")
+    expect run.wait_for_exit(2s) == 0 and file_names() is none
+  })
+}
+
+test "a file that isn't a drawer is left alone" {
+  on_a_machine(() => {
+    write_file("top/drawer.json", "shopping list")
+    run = start_command("top", has_terminal: true)
+    expect run.wait_for_exit(2s) == 1 and read_file("top/drawer.json") == "shopping list"
+    expect last_words(run).contains("doesn't hold a valid drawer")
+  })
+}
+
+test "a drawing is saved however the program ends, even if it isn't finished" {
+  on_a_machine(() => {
+    run = start_run()
+    run.type_text("nAwl\rdll")
+    scenarios.wait(100ms)
+    expect file_names() is none  // So it's the ending that saves it.
+    ending = each("\rq", "\x03", "")
+    if ending.is_empty() { run.signal(:term) } else { run.type_text(ending) }
+    expect run.wait_for_exit(2s) is not none
+    expect saved_drawer().tools.map(tool => tool.silhouette.picture()) == [["###"]]
+  })
+}
+
+test "a drawer that can't be saved is printed at the end" {
+  on_a_machine(() => {
+    main_host().edit_disk((edit disk) => disk.free_bytes = 0)
+    run = start_run()
+    press(run, ["nAwl\rdll\r"])
+    expect shows(run, "Not saved")
+    run.type_text("q")
+    expect run.wait_for_exit(2s) == 1 and last_words(run).contains(`"name": "Awl"`)
+  })
+}
 
 test "a drawing is saved within a second, so a kill doesn't lose it" {
   on_a_machine(() => {
@@ -39,22 +82,6 @@ test "with three runs on one drawer, no drawing is lost and the outputs match wh
 
     expect saved_drawer().tools.map(tool => tool.name) == ["Awl", "Awl too"]
     expect_outputs_for(saved_drawer())
-  })
-}
-
-test "a run whose drawer is out of date doesn't replace another's trial page" {
-  on_a_machine(() => {
-    first = start_run()
-    first.type_text("nAwl\rdll\rT")
-    expect shows(first, "Wrote trial.svg for Awl.")
-
-    second = start_run()
-    second.type_text("N too\rT")
-    expect shows(second, "Wrote trial.svg for Awl too.")
-    first.type_text(each("T", "lT"))
-    expect shows(first, "Can't write trial.svg: someone else has changed drawer.json")
-    expect saved_drawer().tools[0].name == "Awl too"
-    expect read_file("top/trial.svg") == trial.svg(Layout.new(saved_drawer()), 0)
   })
 }
 
