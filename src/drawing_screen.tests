@@ -1,4 +1,4 @@
-import ./samples { drawer_of, drawn, small }
+import ./samples { drawer_of, drawn, four_bars, small }
 import ./user { User }
 
 fn User.names(self) -> List<Text> { @state.drawer.tools.map(tool => tool.name) }
@@ -34,4 +34,13 @@ test "a copy needs a name of its own, and can be renamed" {
   leader.press("2\rN\x7f3\r")
   expect leader.names() == ["A", "A3"]
   expect leader.silhouettes() == [drawn("##", 5, 3), drawn("##", 5, 8)]
+}
+
+test "a copy stops at the drawer's edge, and with no room below, a drawing starts in the middle" {
+  var leader = User.new(four_bars())
+  leader.press("\t\t\tJJJJc2\r")
+  expect leader.state.selected_tool()?.name == "File2"
+  expect leader.screen.contains("40 mm from the left, 340 mm from the top")
+  leader.press("nAwl\r")
+  expect leader.screen.contains("Cursor  100, 175 mm")
 }

@@ -1,7 +1,9 @@
 // These tests type at the real main, whose keys come through a terminal and src/keyboard.stet.
 import server/scenarios { read_file }
 import ./drawer { Drawer }
-import ./runs { expect_to_save, files, on_a_machine, press, saved_drawer, screen, start_with }
+import ./runs {
+  expect_to_save, files, on_a_machine, press, saved_drawer, screen, shows, start_with,
+}
 import ./samples { drawn, four_bars, punch_moved, three_accepted }
 import ./user { User }
 
@@ -36,6 +38,24 @@ test "Alt-B and Alt-F move by a word in a reason" {
     run = start_with(four_bars())
     press(run, ["pjjjjjAFile has handle", "\x1bb\x1bb\x1bf", " a red\r", "p"])
     expect_to_save(run, three_accepted())
+  })
+}
+
+test "in either box, a pasted line break is a space, and Alt-Backspace works but Alt-Enter doesn't" {
+  on_a_machine(() => {
+    var renamed = four_bars(), accepted = four_bars()
+    renamed.put(0, "Long pin", renamed.tools[0].silhouette)
+    accepted.accept(1, 2, true, "Long pin")
+    (opening, hints, expected) = each(
+      ("N", "Enter accept  Esc cancel", renamed),
+      ("pa", "Enter accept  Ctrl-U clear  Esc cancel", accepted),
+    )
+
+    run = start_with(four_bars())
+    press(run, [opening, "\x15", "\x1b[200~Long\npin punch\x1b[201~", "\x1b\x7f", "\x1b\r"])
+    expect shows(run, hints) and saved_drawer() == four_bars()
+    press(run, ["\r"])
+    expect saved_drawer() == expected
   })
 }
 

@@ -36,6 +36,19 @@ test "t writes the template and the mix-ups, and they're brought up to date at t
   })
 }
 
+test "t writes the outputs of a new drawer, which still needs no drawer.json" {
+  on_a_machine(() => {
+    run = start_run()
+    press(run, ["t"])
+    expect shows(run, "Wrote template.svg and mix-ups.txt in top.")
+    press(run, ["q"])
+    expect run.exit_code() == 0 and last_words(run) == ""
+    expect file_names() == ["mix-ups.txt", "template.svg"]
+    expect has_text("template.svg", `<rect width="400" height="300"/>`)
+    expect read_file("top/mix-ups.txt") == "0 thin spots, 0 tools without a notch, 0 mix-ups.\n"
+  })
+}
+
 test "a template that can't be written is reported" {
   on_a_machine(() => {
     put_a_folder_at("top/template.svg")

@@ -5,9 +5,8 @@ import ./drawer { Drawer }
 import ./drawer_file
 import ./layout { Layout }
 import ./runs { expect_outputs_for, expect_to_hand_back, expect_to_save, file_names, files }
-import ./runs {
-  last_words, on_a_machine, press, saved_drawer, screen, shows, start_run, start_with,
-}
+import ./runs { last_words, on_a_machine, press, saved_drawer, screen, shows }
+import ./runs { start_run, start_with }
 import ./samples { four_bars, punch_moved }
 import ./sizes { Sizes }
 import ./template
@@ -20,6 +19,19 @@ test "opening a new folder and quitting leaves nothing behind" {
     scenarios.wait(2s)
     run.type_text("q")
     expect run.wait_for_exit(2s) == 0 and file_names() is none
+  })
+}
+
+test "a folder with an old template and no drawer.json opens as new, and is left as it is" {
+  on_a_machine(() => {
+    expect_to_save(start_with(four_bars()), four_bars())
+    remove_file("top/drawer.json")
+    run = start_run()
+    expect shows(run, "The drawer is empty.") and not shows(run, "Not saved")
+    press(run, ["q"])
+    expect run.exit_code() == 0 and last_words(run) == ""
+    expect file_names() == ["mix-ups.txt", "template.svg"]
+    expect_outputs_for(four_bars())
   })
 }
 
@@ -109,6 +121,26 @@ test "a new drawing isn't lost if drawer.json is replaced or deleted" {
     }
 
     expect_to_hand_back(run, with_awl)
+  })
+}
+
+test "once drawer.json is deleted, t, T and q each say so, and write nothing" {
+  on_a_machine(() => {
+    run = start_with(four_bars())
+    remove_file("top/drawer.json")
+    reason = "someone else has deleted drawer.json"
+    expect shows(run, "Not saved: {reason}")
+    for (key, output) in [("t", "the template"), ("T", "trial.svg")] {
+      press(run, [key])
+      expect screen(run).lines()[22..] == ["Can't write {output}: {reason}", "Not saved: {reason}"]
+    }
+
+    press(run, ["q"])
+    expect run.exit_code() == 1 and file_names() == []
+    expect last_words(run)
+      == drawer_file.encode(four_bars())
+        + "\nfoam: can't save the drawer: {reason}. template.svg and mix-ups.txt weren't written, "
+        + "and may be out of date. Your drawer is printed above.\n"
   })
 }
 

@@ -195,6 +195,17 @@ test "names that are too long for their tools are listed below the sheet, on a l
   expect picture.contains(`width="420mm" height="104mm"`)
 }
 
+test "a wide letter counts once below the sheet, and twice on its tool" {
+  var made = drawer_of(samples.four_bars().sizes, [])
+  made.put(0, "工".repeat(60), drawn("#", 8, 8))
+  listed = svg(Layout.new(made))
+  expect listed.contains(">[1]<") and listed.contains("<text y=\"370\">[1] {"工".repeat(60)}<")
+  expect listed.contains(`width="276mm" height="388mm"`)
+
+  made.put(0, "工具箱の六角棒", samples.bar(10, 8))
+  expect svg(Layout.new(made)).contains(`font-size="6.0">工具箱の六角棒<`)
+}
+
 test "an outline with no room for a notch outside it is labeled and counted as having none" {
   var made = drawer_of(Sizes { ..sizes.usual, width: 22, depth: 14 }, [])
   made.put(0, "Meter", hollow(Rect.at(3, 3, 16, 8)))

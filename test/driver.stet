@@ -51,10 +51,22 @@ pub fn Run.wait_for(edit self, text: Str) {
 
 pub fn Run.end(take self, key: Str = "q", code: Int = 0) {
   @send(key)
+  @expect_to_end(:exited(code))
+}
 
+const sigterm = 15
+
+pub fn Run.terminate(take self) {
+  if Exec.signal(@child, :term, false) is not :done { panic("it couldn't be signaled") }
+  @expect_to_end(:killed(sigterm))
+}
+
+// It also has to leave nothing printed on the terminal.
+fn Run.expect_to_end(edit self, expected: exec.StopResult) {
   // Read to the end, since it can't end while the terminal's buffer is full.
-  while tasks.limit_waits(10s, () => @next_output()) is not none {}
-  if exec.wait_for_end(@child) != :exited(code) { panic("it didn't end cleanly") }
+  while tasks.limit_waits(10s, () => @next_output()) is some(output) { _ = @screen.push(output) }
+  if exec.wait_for_end(@child) != expected { panic("it didn't end cleanly") }
+  if not @text().is_blank() { panic("it printed {@text()}") }
 }
 
 pub fn check_file(path: Path, expected: Str) {

@@ -1,6 +1,7 @@
 // Types faster than the built program can check a drawer, with every key that changes one.
+import io
 import tasks
-import ./driver { check_time, start_with_sockets }
+import ./driver { Run, check_file, check_time, start_with_sockets }
 
 // However the drawer is changed, a run of keys costs about as much as one.
 fn check_runs_of_changes() {
@@ -35,7 +36,26 @@ fn check_escape_while_busy() {
   run.end()
 }
 
+fn read_outputs() -> (Text, Text) {
+  (io.read_text("top/template.svg"), io.read_text("top/mix-ups.txt"))
+}
+
+// The socket arrives before its layout does, so the signal comes while that's being worked out.
+fn check_signal_while_busy() {
+  var run = start_with_sockets()
+  run.send("j".repeat(50))
+  run.wait_for("290 mm from the top")
+  run.terminate()
+  check_file("top/drawer.json", `"top": 290`)
+
+  // An ordinary run on that drawer writes the same outputs.
+  written = read_outputs()
+  Run.start().end()
+  if read_outputs() != written { panic("the outputs were for another drawer") }
+}
+
 fn main() {
   check_runs_of_changes()
   check_escape_while_busy()
+  check_signal_while_busy()
 }
