@@ -3,6 +3,7 @@ import cores
 import unicode
 import ./drawer { Drawer, Refusal, Tool }
 import ./fit { Pose }
+import ./folder { Output }
 import ./grid { Square }
 import ./layout { Layout, MixUp }
 import ./picture { Camera }
@@ -42,6 +43,8 @@ pub type App {
   pub mode: Mode = :arranging,
   pub camera: Camera = Camera { zoom: :normal },
   pub notice: Text = "",
+  // The screens touch no files, so this is how a key asks main to write one.
+  pub requested: Output? = none,
   last_reason: Text = "",
   past: List<Frozen<Drawer>> = [],
   undone: List<Frozen<Drawer>> = [],

@@ -60,8 +60,8 @@ pub fn Saver.open(folder: Path) -> Saver {
 pub fn Saver.has_file(self) -> Bool { @contents is not none }
 
 // Takes note of what's in drawer.json. Fails if that's someone else's doing, unless it's just the
-// drawer that's shown here.
-fn Saver.recognize(edit self, contents: [u8]?, shown: Drawer) {
+// drawer that this run has now.
+fn Saver.recognize(edit self, contents: [u8]?, drawn: Drawer) {
   attempt = @attempt.take()
   bytes = contents else {
     if @has_file() { fail Trouble.deleted }
@@ -70,14 +70,16 @@ fn Saver.recognize(edit self, contents: [u8]?, shown: Drawer) {
 
   if @contents is some(known) and known.value == bytes { return }
   found = parse(bytes)
-  if found != @saved and found != shown and found != attempt { fail Trouble.changed_elsewhere }
+  if found != @saved and found != drawn and found != attempt { fail Trouble.changed_elsewhere }
   self = Saver { saved: found, contents: Frozen.of(copy bytes), needs_sync: found == attempt }
 }
 
+// Looks at drawer.json, and fails if someone else has changed, deleted or damaged it.
+pub fn Saver.watch(edit self, folder: Path, drawn: Drawer) { @recognize(read_file(folder), drawn) }
+
 // If this succeeds, drawer.json holds the drawer, or else it's a new one that needs no file yet.
-// It looks at the file even if there's nothing to write.
-pub fn Saver.save(edit self, folder: Path, drawn: Drawer) {
-  @recognize(read_file(folder), drawn)
+pub fn Saver.watch_and_save(edit self, folder: Path, drawn: Drawer) {
+  @watch(folder, drawn)
   if drawn == @saved and not @needs_sync { return }
   encoded = drawer_file.encode(drawn).into_bytes()
   io.make_folders(folder)
@@ -87,15 +89,32 @@ pub fn Saver.save(edit self, folder: Path, drawn: Drawer) {
     encoded
   }) catch e {
     // Find out at once whether it got there. If this fails too, the next save finds out.
-    @recognize(read_file(folder), drawn) catch _ {}
+    @watch(folder, drawn) catch _ {}
     fail e
   }
 
   self = Saver { saved: drawn, contents: Frozen.of(encoded) }
 }
 
-// Writes the template and the list of mix-ups, for the drawer that drawer.json holds.
-pub fn export(folder: Path, laid_out: Layout) {
+// The list of mix-ups is always written with the template.
+pub type Output = template | trial(tool: Size)
+
+pub fn Output.title(self) -> Str {
+  match self {
+    :template => "the template"
+    :trial(_) => "trial.svg"
+  }
+}
+
+// Writes an output, if drawer.json holds the drawer that it's for.
+pub fn write(folder: Path, output: Output, laid_out: Layout) {
+  match output {
+    :template => write_template(folder, laid_out)
+    :trial(tool) => write_trial(folder, laid_out, tool)
+  }
+}
+
+pub fn write_template(folder: Path, laid_out: Layout) {
   claim before io.save(_, _, _) { last load returned saved and saved == laid_out.drawer }
   claim never uses files except [files.read, io.make_folders, io.save]
 
@@ -106,8 +125,7 @@ pub fn export(folder: Path, laid_out: Layout) {
   io.save("{folder}/mix-ups.txt", list)
 }
 
-// Writes the trial page for one tool, if drawer.json holds the drawer that it's in.
-pub fn export_trial(folder: Path, laid_out: Layout, tool: Size) {
+pub fn write_trial(folder: Path, laid_out: Layout, tool: Size) {
   claim before io.save(_, _, _) { last load returned saved and saved == laid_out.drawer }
   claim never uses files except [files.read, io.save]
 

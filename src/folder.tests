@@ -9,10 +9,10 @@ fn version(length: Int) -> Drawer { drawer_of(small, [drawn("#".repeat(length))]
 
 test "whatever fails, the file holds the last drawer that was saved, or a later one" {
   var saver = Saver.open("top"), last_saved = 1
-  saver.save("top", version(1))
+  saver.watch_and_save("top", version(1))
   simulate(
     () => for length in 2..=3 {
-      saver.save("top", version(length)) catch _ { continue }
+      saver.watch_and_save("top", version(length)) catch _ { continue }
       last_saved = length
     }
   )
@@ -23,7 +23,7 @@ test "whatever fails, the file holds the last drawer that was saved, or a later 
 
   // A power cut ends the run. Otherwise, it doesn't take one of its own saves for someone else's.
   if is_power_cut { saver = Saver.open("top") }
-  saver.save("top", version(4))
+  saver.watch_and_save("top", version(4))
   expect load("top") == version(4)
 }
 
@@ -31,7 +31,7 @@ test "of two runs that save at once, one wins and the other is told" {
   start = Saver.open("top")
   won = tasks.map([1, 2], length => {
     var saver = copy start
-    saver.save("top", version(length)) catch :changed_elsewhere { return false }
+    saver.watch_and_save("top", version(length)) catch :changed_elsewhere { return false }
     true
   })
 
@@ -40,9 +40,9 @@ test "of two runs that save at once, one wins and the other is told" {
 
 test "a file that's damaged while the program runs is left alone" {
   var saver = Saver.open("top")
-  saver.save("top", version(1))
+  saver.watch_and_save("top", version(1))
   io.save("top/drawer.json", "oops")
-  expect saver.save("top", version(2)) fails :unreadable(_)
+  expect saver.watch_and_save("top", version(2)) fails :unreadable(_)
   expect io.read_text("top/drawer.json") == "oops"
 }
 
@@ -52,18 +52,18 @@ test "a file whose tools are refused is left alone too" {
   io.make_folders("top")
   io.save("top/drawer.json", blank)
   expect load("top") fails :unreadable(_)
-  expect saver.save("top", version(1)) fails :unreadable(_)
-  expect export("top", Layout.new(version(1))) fails :unreadable(_)
+  expect saver.watch_and_save("top", version(1)) fails :unreadable(_)
+  expect write_template("top", Layout.new(version(1))) fails :unreadable(_)
   expect io.read_text("top/drawer.json") == blank
 }
 
 test "a run doesn't write over another's drawer because it once failed to save the same one" {
   var first = Saver.open("top"), second = Saver.open("top")
   Fs.free_bytes = 0
-  expect first.save("top", version(1)) fails io.Error { reason: :full, .. }
+  expect first.watch_and_save("top", version(1)) fails io.Error { reason: :full, .. }
   Fs.free_bytes = 1_000_000
-  second.save("top", version(1))
-  expect first.save("top", version(2)) fails :changed_elsewhere
+  second.watch_and_save("top", version(1))
+  expect first.watch_and_save("top", version(2)) fails :changed_elsewhere
   expect load("top") == version(1)
 }
 
@@ -78,13 +78,13 @@ type Turns = List<Turn> where it.size <= 30
 
 test "a run saves over the drawer that it last opened or saved, and over no other" (turns: Turns) {
   var creator = Saver.open("top")
-  creator.save("top", version(1))
+  creator.watch_and_save("top", version(1))
   var savers = List.filled(3, Saver.open("top")), last_own = List.filled(3, version(1))
   for Turn { window, length, failing_change } in turns {
     (before, shown) = (load("top"), version(length))
     Fs.failing_changes = if failing_change is some(count) { [count] } else { [] }
     var is_saved = true
-    savers[window].save("top", shown) catch _ { is_saved = false }
+    savers[window].watch_and_save("top", shown) catch _ { is_saved = false }
     Fs.failing_changes = []
 
     may_save = before == last_own[window] or before == shown
@@ -98,9 +98,9 @@ test "a run saves over the drawer that it last opened or saved, and over no othe
 
 test "once a save has succeeded, it survives a power cut, even if an earlier try failed" {
   var saver = Saver.open("top")
-  saver.save("top", version(1))
+  saver.watch_and_save("top", version(1))
   Fs.failing_changes = [each(0..=7)]
-  saver.save("top", version(2)) catch _ { saver.save("top", version(2)) }
+  saver.watch_and_save("top", version(2)) catch _ { saver.watch_and_save("top", version(2)) }
   Disk.restart(each(0..9))
   expect load("top") == version(2)
 }

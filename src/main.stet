@@ -9,7 +9,7 @@ import extra/term_ui as ui
 import ./app { App }
 import ./drawer { Drawer }
 import ./drawer_file
-import ./folder { Saver }
+import ./folder { Output, Saver }
 import ./keyboard { Keys }
 import ./layout { Layout }
 import ./view
@@ -21,7 +21,12 @@ data Options { folder: cli.File }
 Options is cli.Cli { folder as "FOLDER" }
 
 // Nothing else writes, so every write makes their checks of what drawer.json holds.
-claim never uses files except [files.read, Saver.save, folder.export, folder.export_trial]
+claim never uses files except [
+  files.read,
+  Saver.watch_and_save,
+  folder.write_template,
+  folder.write_trial,
+]
 
 // How long the program has to finish after a signal such as SIGTERM.
 const time_to_stop = 5s
@@ -34,46 +39,41 @@ type State { app: App, saver: Saver, save_failure: Text? = none }
 fn autosave(path: Path, edit state: State) {
   if ui.every("save", save_interval) {
     state.save_failure = none
-    state.saver.save(path, state.app.work()) catch e { state.save_failure = "Not saved: {e}" }
+    state.saver.watch_and_save(path, state.app.work()) catch e {
+      state.save_failure = "Not saved: {e}"
+    }
   }
 
   if state.save_failure is some(message) { ui.text(message, style: widgets.bad) }
 }
 
-fn export_now(path: Path, edit state: State) {
-  laid_out = state.app.checked()
-  state.app.notice = "Wrote template.svg and mix-ups.txt in {path.display()}."
+// Answers `t` or `T`, and returns what to tell her. It only reads the layout, so it can't change
+// the drawer or what undo does.
+fn save_and_write(path: Path, output: Output, laid_out: Layout, edit saver: Saver) -> Text {
   {
-    state.saver.save(path, laid_out.drawer)
-    folder.export(path, laid_out.value)
+    saver.watch_and_save(path, laid_out.drawer)
+    folder.write(path, output, laid_out)
   } catch e {
-    state.app.notice = "Can't write the template: {e}"
-  }
-}
-
-// Returns what to tell her. It only reads `shown`, so it can't change the drawer or what undo does.
-fn export_trial(path: Path, shown: Layout, selected: Size, edit saver: Saver) -> Text {
-  tool = shown.drawer.tools.get(selected) else return ""
-  {
-    saver.save(path, shown.drawer)
-    folder.export_trial(path, shown, selected)
-  } catch e {
-    return "Can't write trial.svg: {e}"
+    return "Can't write {output.title()}: {e}"
   }
 
-  "Wrote trial.svg for {tool.name}."
+  match output {
+    :template => "Wrote template.svg and mix-ups.txt in {path.display()}."
+    :trial(tool) => "Wrote trial.svg for {laid_out.drawer.tools[tool].name}."
+  }
 }
 
 // Leaves the drawer and its outputs in the folder. If it can't be sure of that, it returns why not.
+// Unlike `t`, it saves before it works out the layout, since a signal leaves it little time.
 fn finish(path: Path, drawn: Drawer, edit saver: Saver) -> LogLine? {
-  saver.save(path, drawn) catch e { return unwritten("can't save the drawer: {e}") }
+  saver.watch_and_save(path, drawn) catch e { return unwritten("can't save the drawer: {e}") }
   if not saver.has_file() { return none }
-  folder.export(path, Layout.new(drawn)) catch e {
+  folder.write(path, :template, Layout.new(drawn)) catch e {
     return unwritten("can't write the template: {e}")
   }
 
   // The file may have been changed while they were written.
-  saver.save(path, drawn) catch e {
+  saver.watch(path, drawn) catch e {
     return "{e}, so template.svg and mix-ups.txt may be out of date."
   }
 
@@ -95,10 +95,9 @@ fn check_between_keys(edit shown: App, has_just_changed: Bool) {
 fn show(path: Path, edit state: State) {
   was_checked = state.app.layout is not none
   view.show(edit state.app)
-  if state.app.mode is :arranging and ui.is_pressed(:char('t')) { export_now(path, edit state) }
-  if state.app.mode is :arranging and ui.is_pressed(:char('T')) {
+  if state.app.requested.take() is some(output) {
     laid_out = state.app.checked()
-    state.app.notice = export_trial(path, laid_out.value, state.app.selected, edit state.saver)
+    state.app.notice = save_and_write(path, output, laid_out.value, edit state.saver)
   }
 
   autosave(path, edit state)

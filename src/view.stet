@@ -161,6 +161,11 @@ fn drawer_keys(edit state: App) {
   if ui.is_pressed(:char('n')) { state.ask_for_name(:new_tool) }
   if ui.is_pressed(:char('s')) { state.mode = :sizing(:width) }
   if ui.is_pressed(:char('p')) { state.review_problems() }
+  if ui.is_pressed(:char('t')) { state.requested = :template }
+  if state.selected_tool() is not none and ui.is_pressed(:char('T')) {
+    state.requested = :trial(state.selected)
+  }
+
   if ui.is_pressed(:char('z')) { state.camera.next_zoom() }
   if ui.is_pressed(:char('u')) { state.undo() }
   if ui.is_pressed(:char('U')) { state.redo() }
