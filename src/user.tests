@@ -6,6 +6,7 @@ import ./drawer { Drawer }
 import ./grid { Shape }
 import ./layout { Layout }
 import ./picture { Ink }
+import ./samples { drawer_of, drawn, small }
 import ./view
 
 pub type User {
@@ -24,6 +25,10 @@ pub fn User.new(drawn: Drawer) -> User {
 
   user.press("")
   user
+}
+
+pub fn with_two_tools() -> User {
+  User.new(drawer_of(small, [drawn("#.. ###", 3, 4), drawn("#######", 10, 4)]))
 }
 
 // She waits for the drawer to be checked before she looks.
@@ -47,6 +52,11 @@ pub fn User.silhouettes(self) -> List<Shape> { @state.drawer.tools.map(tool => t
 // The words in the panel beside the sheet, as one line.
 pub fn User.panel(self) -> Text {
   @screen.lines().filter_map(line => line.split_text("│").get(1)?.trim()).join(" ")
+}
+
+// A tool's row in the list, with single spaces and no scroll bar.
+pub fn User.listed(self, tool: Size) -> Text {
+  @screen.lines()[2 + tool].split_text("│").list()[1].trim_suffix("┃").words().list().join(" ")
 }
 
 pub fn User.title(self) -> Str { @screen.lines()[0] }

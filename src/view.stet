@@ -1,15 +1,12 @@
-// The main screen, on which the pockets are arranged.
+// Chooses the screen for the App's mode, and shows any notice below it.
 import extra/term_ui as ui
 import extra/tui { Style }
 import ./app { App }
-import ./drawer { Drawer, Tool }
+import ./arranging_screen
 import ./drawing_screen
-import ./grid { Rect }
-import ./layout { Layout }
-import ./names { shortened }
-import ./problems
 import ./problems_screen
 import ./sizes_screen
+import ./title_bar
 import ./widgets
 
 pub fn show(edit state: App) {
@@ -23,11 +20,11 @@ pub fn show(edit state: App) {
 
   // The problems can't be listed without the layout, and the title has to agree with them.
   if state.mode is :reviewing(_) | :accepting(_) { state.check() }
-  title_bar(state)
+  title_bar.show(state)
   match state.mode {
-    :arranging => arranging_screen(edit state)
+    :arranging => arranging_screen.show(edit state)
     :naming(_) => {
-      arranging_screen(edit state)
+      arranging_screen.show(edit state)
       name_dialog(edit state)
     }
     :drawing(_) => drawing_screen.show(edit state)
@@ -40,136 +37,6 @@ pub fn show(edit state: App) {
   }
 
   ui.text(if state.notice.is_empty() { " " } else { state.notice }, style: Style { color: :yellow })
-}
-
-const title_gap = 2
-
-fn title_bar(state: App) {
-  chosen = state.drawer.sizes
-  (counts, style) = verdict(state.layout)
-  ui.with_size(height: :fit, (columns, _) => {
-    // The size gives way if there's no room for all of the counts, and then they wrap.
-    if counts.size + title_gap >= columns {
-      return ui.text(wrapped_counts(counts, columns), style: style)
-    }
-
-    ui.row(gap: title_gap, () => {
-      size = "Drawer {chosen.in_mm(:width)} x {chosen.in_mm(:depth)} mm"
-      ui.label(size, style: widgets.heading, width: :fill)
-      ui.label(counts, style: style)
-    })
-  })
-}
-
-fn verdict(checked: Frozen<Layout>?) -> (Text, Style) {
-  laid_out = checked else return ("Checking...", Style { color: :yellow })
-  found = problems.list(laid_out.value)
-  is_clear = found.all(problem => problem.is_accepted())
-  (problems.summary(found), if is_clear { widgets.good } else { widgets.bad })
-}
-
-// The last count goes to a second row in one piece.
-fn wrapped_counts(counts: Str, columns: Int) -> Text {
-  (others, some(last)) = counts.cut_last(',') else return counts
-  if counts.size <= columns { counts } else { "{others},\n{last.trim()}" }
-}
-
-fn arranging_screen(edit state: App) {
-  // These come before the list of tools, which would otherwise take the arrow keys.
-  if state.selected_tool() is not none { tool_keys(edit state) }
-  drawer_keys(edit state)
-
-  (drawn, checked, selected) = (state.drawer, state.layout, state.selected)
-  widgets.sheet_with_panel(
-    edit state.camera,
-    drawn.sheet(),
-    areas_to_show(drawn.value, selected),
-    (edit shown) => widgets.paint_drawer(edit shown, drawn.value, checked, selected),
-    "Tools",
-    () => tool_list(drawn.tools, checked, selected),
-  )
-
-  if state.selected_tool() is some(tool) {
-    name_and_position(tool, drawn.sizes.square_mm)
-    widgets.key_hints(tool_hints)
-  }
-
-  widgets.key_hints(drawer_hints)
-}
-
-fn name_and_position(tool: Tool, square_mm: Int) {
-  bounds = tool.silhouette.bounds
-  name_label(tool.name, widgets.heading)
-  ui.text("{bounds.left * square_mm} mm from the left, {bounds.top * square_mm} mm from the top")
-}
-
-fn name_label(name: Str, style: Style = Style {}) {
-  ui.with_size(height: :fixed(1), (columns, _) => ui.label(shortened(name, columns), style: style))
-}
-
-// The pocket with room for its notch, and a part of the tool, since the first may not fit on the
-// screen.
-fn areas_to_show(drawn: Drawer, selected: Size) -> List<Rect> {
-  tool = drawn.tools.get(selected) else return [Rect.at(0, 0, 1, 1)]
-  middle = tool.silhouette.middle()
-  room = drawn.sizes.clearance + drawn.sizes.finger + drawn.sizes.wall
-  [tool.silhouette.bounds.grown(room), Rect.at(middle.x, middle.y, 1, 1).grown(5)]
-}
-
-fn tool_list(tools: [Tool], checked: Frozen<Layout>?, selected: Size) {
-  if tools.is_empty() {
-    return ui.text("The drawer is empty. Press n to draw the first tool.")
-  }
-
-  _ = ui.list("tools", tools.size, selected, takes_focus: false, index => {
-    ui.row(gap: 1, () => {
-      name_label(tools[index].name)
-      if checked is some(laid_out) {
-        ui.label(worst_problem(laid_out.value, index), style: widgets.bad)
-      }
-    })
-  })
-}
-
-fn worst_problem(laid_out: Layout, tool: Size) -> Str {
-  if laid_out.broken_drawings.any(broken => broken.tool == tool) { return "pieces" }
-  if laid_out.thin_spots.any(spot => spot.tool == tool) { return "thin" }
-  if laid_out.cuts[tool].notch is none { return "stuck" }
-  has_open_mix_up = laid_out.mix_ups.any(mix_up => mix_up.tool == tool and not mix_up.is_accepted())
-  if has_open_mix_up { "mix-up" } else { "" }
-}
-
-const tool_hints = "Tab next, Arrows move, r turn, f/v flip, d draw, c copy, N rename, x remove"
-
-fn tool_keys(edit state: App) {
-  if widgets.pressed_move() is some((dx, dy)) { state.slide(dx, dy) }
-  if ui.is_pressed(:tab) { state.select_next(1) }
-  if ui.is_pressed(:tab, mods: :shift) { state.select_next(-1) }
-  if ui.is_pressed(:char('r')) { state.turn(:right) }
-  if ui.is_pressed(:char('f')) { state.turn(:flipped) }
-  if ui.is_pressed(:char('v')) { state.turn(:flipped_round) }
-  if ui.is_pressed(:char('d')) { state.start_redrawing() }
-  if ui.is_pressed(:char('c')) { state.ask_for_name(:copied_tool) }
-  if ui.is_pressed(:char('N')) { state.ask_for_name(:new_name) }
-  if ui.is_pressed(:char('x')) { state.remove() }
-}
-
-const drawer_hints =
-  "n new, s sizes, p problems, t template, T trial, z zoom, u/U undo/redo, q quit"
-
-fn drawer_keys(edit state: App) {
-  if ui.is_pressed(:char('n')) { state.ask_for_name(:new_tool) }
-  if ui.is_pressed(:char('s')) { state.mode = :sizing(:width) }
-  if ui.is_pressed(:char('p')) { state.review_problems() }
-  if ui.is_pressed(:char('t')) { state.requested = :template }
-  if state.selected_tool() is not none and ui.is_pressed(:char('T')) {
-    state.requested = :trial(state.selected)
-  }
-
-  if ui.is_pressed(:char('z')) { state.camera.next_zoom() }
-  if ui.is_pressed(:char('u')) { state.undo() }
-  if ui.is_pressed(:char('U')) { state.redo() }
-  if ui.is_pressed(:char('q')) { ui.quit() }
 }
 
 fn name_dialog(edit state: App) {
