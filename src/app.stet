@@ -4,7 +4,7 @@ import unicode
 import ./drawer { Drawer, Refusal, Tool }
 import ./fit { Pose }
 import ./folder { Output }
-import ./grid { Square }
+import ./grid { Shape, Square }
 import ./layout { Layout, MixUp }
 import ./picture { Camera }
 import ./problems
@@ -208,26 +208,32 @@ pub fn App.ask_for_name(edit self, purpose: Purpose) {
   @mode = :naming(Naming { purpose, typed })
 }
 
-pub fn App.accept_name(edit self) {
+pub fn App.finish_naming(edit self) {
   :naming(Naming { purpose, typed }) = @mode else return
-  drawn = copy @drawer.value
-  index = if purpose is :new_name { @selected } else { drawn.tools.size }
-  name = drawn.checked_name(index, typed) catch refusal { return @notice.add(refusal.message()) }
-  if purpose is :new_tool {
-    @mode = :drawing(Easel {
-      tool: index,
-      name,
-      sketch: Sketch.blank(drawn.sheet(), starting_square(drawn)),
-    })
-
-    return
+  index = if purpose is :new_name { @selected } else { @drawer.tools.size }
+  name = @drawer.checked_name(index, typed) catch refusal { return @notice.add(refusal.message()) }
+  match purpose {
+    :new_tool => @start_drawing(index, name)
+    :copied_tool => @place_copy(index, name)
+    :new_name => @put_tool(index, name, @drawer.tools[index].silhouette)
   }
+}
 
-  original = drawn.tools[@selected].silhouette
-  drop = if purpose is :copied_tool { original.bounds.height() + spacing(drawn) } else { 0 }
-  if @change((edit changed) => changed.put(index, name, drawn.slid(original, 0, drop))) {
-    @go_to_tool(index)
-  }
+fn App.start_drawing(edit self, index: Size, name: Str) {
+  blank = Sketch.blank(@drawer.sheet(), starting_square(@drawer.value))
+  @mode = :drawing(Easel { tool: index, name, sketch: blank })
+}
+
+// The copy goes below the chosen tool, or as far that way as it can.
+fn App.place_copy(edit self, index: Size, name: Str) {
+  original = @drawer.tools[@selected].silhouette
+  drop = original.bounds.height() + spacing(@drawer.value)
+  @put_tool(index, name, @drawer.slid(original, 0, drop))
+}
+
+// Adds or replaces a tool, and chooses it, unless that's refused.
+fn App.put_tool(edit self, index: Size, name: Str, silhouette: Shape) {
+  if @change((edit drawn) => drawn.put(index, name, silhouette)) { @go_to_tool(index) }
 }
 
 // Tools that are this far apart have room for a notch between them.
@@ -257,7 +263,7 @@ pub fn App.finish_drawing(edit self) {
   :drawing(easel) = copy @mode else return
   if easel.tool == @drawer.tools.size and easel.sketch.drawing.is_empty() {
     (@notice, @mode) = ("Nothing was drawn, so {easel.name} wasn't added.", :arranging)
-  } else if @change((edit drawn) => drawn.put(easel.tool, easel.name, easel.sketch.drawing)) {
-    @go_to_tool(easel.tool)
+  } else {
+    @put_tool(easel.tool, easel.name, easel.sketch.drawing)
   }
 }

@@ -132,7 +132,7 @@ test "after any work, the mix-ups stand and rank as the model says" (seed: u64) 
       :rename | :duplicate => {
         purpose: Purpose = if step is :rename { :new_name } else { :copied_tool }
         state.mode = :naming(Naming { purpose, typed: ["Punch", "File", "Spare"][rng.below(3)] })
-        state.accept_name()
+        state.finish_naming()
         if state.checked().cuts.size > model.ids.size { model.ids.push(count) }
       }
       :remove => if model.ids.size > 3 {

@@ -1,7 +1,7 @@
 // The screen that lists the problems, and shows each one in the drawer.
 import extra/term_ui as ui
 import extra/tui { Run }
-import ./app { Accepting, App }
+import ./app { App }
 import ./grid { Rect }
 import ./layout { Layout }
 import ./picture { Picture }
@@ -89,19 +89,6 @@ fn decision_hints(problem: Problem) -> Str {
   :mix_up(mix_up) = problem else return ""
   if mix_up.is_accepted() { return "a withdraw, " }
   if mix_up.can_look_full() { "a accept, " } else { "a accept, A the rest, " }
-}
-
-pub fn reason_dialog(edit state: App) {
-  :accepting(Accepting { problem, mix_ups, .. }) = state.mode else return
-  title = "Reason for accepting {mix_ups.size.with_noun("mix-up", "mix-ups")}"
-  ui.dialog("reason", title, () => {
-    if edit state.mode is :accepting(current) and ui.text_input("typed", edit current.typed) {
-      state.finish_accepting()
-    }
-
-    if ui.is_pressed(:escape) { state.mode = :reviewing(problem) }
-    widgets.key_hints("Enter accept, Ctrl-U clear, Esc cancel")
-  })
 }
 
 // The tool whose pocket has the problem.
