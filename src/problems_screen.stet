@@ -48,20 +48,24 @@ pub fn show(edit state: App, chosen: Size) {
   )
 }
 
+// The paragraphs about a problem. Only a mix-up has more than the first.
+type Paragraph = sentence | round | reason
+
 fn explain(problem: Problem, laid_out: Layout) {
-  var paragraphs: List<Run> = [Run { text: problem.describe(laid_out), style: widgets.heading }]
+  var words = Map<Paragraph, Run>()
+  words[:sentence] = Run { text: problem.describe(laid_out), style: widgets.heading }
   if problem is :mix_up(mix_up) {
-    paragraphs.push(Run { text: problems.danger(mix_up, laid_out) })
-    if problems.decision(mix_up) is some(text) { paragraphs.push(Run { text }) }
+    words[:round] = Run { text: problems.danger(mix_up, laid_out) }
+    if problems.decision(mix_up) is some(text) { words[:reason] = Run { text } }
   }
 
   ui.with_size((columns, rows) => {
-    heights = share_rows(paragraphs.map(paragraph => tui.wrap([paragraph], columns).size), rows)
-    for index, paragraph in paragraphs {
-      ui.column(height: :at_most(heights[index]), () => ui.styled_text([paragraph]))
+    heights = share_rows(words, columns, rows)
+    for paragraph, run in words {
+      ui.column(height: :at_most(heights[paragraph]), () => ui.styled_text([run]))
     }
 
-    if heights.sum() < rows {
+    if heights.values().sum() < rows {
       ui.column(height: :fill, () => {
         ui.separator()
         ui.text(advice(problem))
@@ -73,13 +77,14 @@ fn explain(problem: Problem, laid_out: Layout) {
 // This is enough to say that the drawer can look full, or that a mix-up has changed.
 const least_rows = 3
 
-// Given the rows that the sentence, the round and the reason want, cuts the round short first, then
-// the reason, and then the sentence.
-fn share_rows(take heights: List<Size>, rows: Size) -> List<Size> {
-  for index in [1, 2, 0] {
-    wanted = heights.get(index) else continue
-    room = rows - (heights.sum() - wanted)
-    heights[index] = min(wanted, max(room, least_rows))
+// Gives each paragraph the rows that it wants, and then cuts them short in turn until they fit.
+fn share_rows(words: Map<Paragraph, Run>, columns: Size, rows: Size) -> Map<Paragraph, Size> {
+  var heights = Map<Paragraph, Size>()
+  for paragraph, run in words { heights[paragraph] = tui.wrap([run], columns).size }
+  for paragraph in [Paragraph.round, :reason, :sentence] {
+    wanted = heights.get(paragraph) else continue
+    room = rows - (heights.values().sum() - wanted)
+    heights[paragraph] = min(wanted, max(room, least_rows))
   }
 
   heights
