@@ -1,15 +1,19 @@
 // The state of the interface, and what the user can do to it.
 import cores
 import unicode
+import extra/term_ui as ui
 import ./drawer { Drawer, Refusal, Tool }
 import ./fit { Pose }
 import ./folder { Output }
 import ./grid { Shape, Square }
+import ./keyboard { Keys }
 import ./layout { Layout, MixUp }
 import ./picture { Camera }
 import ./problems
 import ./sizes { Setting }
 import ./sketch { Sketch }
+
+part checking
 
 pub table Purpose | title: Str {
   new_tool        | "Name the new tool"
@@ -36,8 +40,8 @@ pub type Mode =
 pub type App {
   // These are frozen because the App is copied for each key.
   pub readonly drawer: Frozen<Drawer>,
-  // Working this out can take a second, so it's none from each change until `check` has run.
-  pub readonly layout: Frozen<Layout>?,
+  // It's none from each change until it's been worked out again, as src/checking.stet describes.
+  pub readonly layout_if_ready: Frozen<Layout>?,
   // It's 0 if there are no tools.
   pub readonly selected: Size = 0,
   pub mode: Mode = :arranging,
@@ -50,31 +54,10 @@ pub type App {
   undone: List<Frozen<Drawer>> = [],
 }
   // There are never any cuts or warnings to show but those of the drawer as it is now.
-  claim if @layout is some(laid_out) { laid_out.drawer == @drawer.value }
+  claim if @layout_if_ready is some(laid_out) { laid_out.drawer == @drawer.value }
 
 pub fn App.new(drawn: Drawer) -> App {
-  App { drawer: Frozen.of(drawn), layout: Frozen.of(Layout.new(drawn)) }
-}
-
-// Works out the layout if there's none. Other tasks run meanwhile, and may cancel this.
-pub fn App.check(edit self) {
-  if @layout is not none { return }
-  drawn = @drawer
-  laid_out = cores.compute(() => Frozen.of(Layout.new(drawn.value))) else return
-
-  // The prover can't follow the work to another core and back.
-  if laid_out.drawer != @drawer.value { panic("a layout is for the drawer that it was given") }
-  @layout = laid_out
-}
-
-// The layout, for a key or a screen that has to wait for it.
-pub fn App.checked(edit self) -> Frozen<Layout> {
-  @check()
-
-  // A signal cancels the check, but the key that's under way still needs its answer.
-  laid_out = @layout else Frozen.of(Layout.new(@drawer.value))
-  @layout = laid_out
-  laid_out
+  App { drawer: Frozen.of(drawn), layout_if_ready: Frozen.of(Layout.new(drawn)) }
 }
 
 // What to save: the drawer, with any drawing that isn't finished yet.
@@ -99,13 +82,16 @@ pub fn App.select_next(edit self, step: Int) {
 pub fn App.go_to_tool(edit self, index: Size) { (@selected, @mode) = (index, :arranging) }
 
 pub fn App.review_problems(edit self) {
-  if problems.list(@checked().value).is_empty() { return @notice.add("There are no problems.") }
+  if problems.list(@wait_for_layout().value).is_empty() {
+    return @notice.add("There are no problems.")
+  }
+
   @mode = :reviewing(0)
 }
 
 // The mix-up in this row of the problems. If it's another kind of problem, this says so.
 fn App.mix_up_in_row(edit self, problem: Size) -> MixUp? {
-  if problems.list(@checked().value)[problem] is :mix_up(mix_up) { return mix_up }
+  if problems.list(@wait_for_layout().value)[problem] is :mix_up(mix_up) { return mix_up }
   @notice = "Only a mix-up can be accepted."
   none
 }
@@ -123,7 +109,7 @@ pub fn App.accept_the_rest(edit self, problem: Size) {
   } else if chosen.can_look_full() {
     @notice = "The drawer can look full, so this mix-up needs its own decision. Press a."
   } else {
-    @ask_for_reason(problem, @checked().open_from(chosen))
+    @ask_for_reason(problem, @wait_for_layout().open_from(chosen))
   }
 }
 
@@ -145,7 +131,7 @@ pub fn App.finish_accepting(edit self) {
 }
 
 fn App.switch_to(edit self, drawn: Frozen<Drawer>) {
-  (@drawer, @layout) = (drawn, none)
+  (@drawer, @layout_if_ready) = (drawn, none)
   @selected = min(@selected, max(drawn.tools.size - 1, 0))
 }
 

@@ -81,11 +81,12 @@ fn Model.expect_to_match(self, laid_out: Layout) {
 
 // Presses a, or A, on this row, and gives a reason if she's asked for one.
 fn sign_off(edit state: App, edit model: Model, row: Size, is_capital: Bool, reason: Str) {
-  before = copy state.checked().value
+  before = copy state.wait_for_layout().value
   if is_capital { state.accept_the_rest(row) } else { state.accept_or_withdraw(row) }
   if edit state.mode is :accepting(accepting) { accepting.typed = " {reason} " }
   state.finish_accepting()
-  expect state.checked().cuts == before.cuts and state.checked().mix_ups.size == before.mix_ups.size
+  expect state.wait_for_layout().cuts == before.cuts
+    and state.wait_for_layout().mix_ups.size == before.mix_ups.size
 
   found = problems.list(before)
   :mix_up(chosen) = found[row] else return
@@ -115,7 +116,7 @@ test "after any work, the mix-ups stand and rank as the model says" (seed: u64) 
   var model = Model { ids: [-4, -3, -2, -1], signed: [] }, past = List<Model>()
   for count in 0..40 {
     state.select_next(rng.below(6))
-    (before, earlier, index) = (copy state.checked().value, copy model, state.selected)
+    (before, earlier, index) = (copy state.wait_for_layout().value, copy model, state.selected)
     rows = problems.list(before).size
     step = if rng.below(4) == 0 { Step.accept } else { Step.all[rng.below(Step.all.size)] }
     match step {
@@ -133,7 +134,7 @@ test "after any work, the mix-ups stand and rank as the model says" (seed: u64) 
         purpose: Purpose = if step is :rename { :new_name } else { :copied_tool }
         state.mode = :naming(Naming { purpose, typed: ["Punch", "File", "Spare"][rng.below(3)] })
         state.finish_naming()
-        if state.checked().cuts.size > model.ids.size { model.ids.push(count) }
+        if state.wait_for_layout().cuts.size > model.ids.size { model.ids.push(count) }
       }
       :remove => if model.ids.size > 3 {
         state.remove()
@@ -147,7 +148,7 @@ test "after any work, the mix-ups stand and rank as the model says" (seed: u64) 
     }
 
     if step is not :undo and state.drawer.value != before.drawer { past.push(earlier) }
-    model.expect_to_match(state.checked().value)
+    model.expect_to_match(state.wait_for_layout().value)
     expect drawer_file.decode(drawer_file.encode(state.work())) == state.work()
   }
 }

@@ -6,21 +6,24 @@ import ./drawer { Drawer, Tool }
 import ./grid { Rect }
 import ./layout { Layout }
 import ./names { shortened }
+import ./title_bar
 import ./widgets
 
 pub fn show(edit state: App) {
+  title_bar.show(state)
+
   // These come before the list of tools, which would otherwise take the arrow keys.
   if state.selected_tool() is not none { tool_keys(edit state) }
   drawer_keys(edit state)
 
-  (drawn, checked, selected) = (state.drawer, state.layout, state.selected)
+  (drawn, layout_if_ready, selected) = (state.drawer, state.layout_if_ready, state.selected)
   widgets.sheet_with_panel(
     edit state.camera,
     drawn.sheet(),
     areas_to_show(drawn.value, selected),
-    (edit shown) => widgets.paint_drawer(edit shown, drawn.value, checked, selected),
+    (edit picture) => widgets.paint_drawer(edit picture, drawn.value, layout_if_ready, selected),
     "Tools",
-    () => tool_list(drawn.tools, checked, selected),
+    () => tool_list(drawn.tools, layout_if_ready, selected),
   )
 
   if state.selected_tool() is some(tool) {
@@ -50,7 +53,7 @@ fn areas_to_show(drawn: Drawer, selected: Size) -> List<Rect> {
   [tool.silhouette.bounds.grown(room), Rect.at(middle.x, middle.y, 1, 1).grown(5)]
 }
 
-fn tool_list(tools: [Tool], checked: Frozen<Layout>?, selected: Size) {
+fn tool_list(tools: [Tool], layout_if_ready: Frozen<Layout>?, selected: Size) {
   if tools.is_empty() {
     return ui.text("The drawer is empty. Press n to draw the first tool.")
   }
@@ -58,7 +61,7 @@ fn tool_list(tools: [Tool], checked: Frozen<Layout>?, selected: Size) {
   _ = ui.list("tools", tools.size, selected, takes_focus: false, index => {
     ui.row(gap: 1, () => {
       name_label(tools[index].name)
-      if checked is some(laid_out) {
+      if layout_if_ready is some(laid_out) {
         ui.label(worst_problem(laid_out.value, index), style: widgets.bad)
       }
     })

@@ -6,9 +6,11 @@ import ./grid { Rect, Shape }
 import ./layout { Layout }
 import ./picture { Picture }
 import ./sketch { Pen, Sketch }
+import ./title_bar
 import ./widgets
 
 pub fn show(edit state: App) {
+  title_bar.show(state)
   var is_finished = ui.is_pressed(:enter)
   if edit state.mode is :drawing(easel) {
     if ui.is_pressed(:escape) {
@@ -16,7 +18,7 @@ pub fn show(edit state: App) {
       easel.sketch.lift_pen()
     }
 
-    show_easel(edit easel, state.drawer.value, state.layout)
+    show_easel(edit easel, state.drawer.value, state.layout_if_ready)
     pen_keys(edit easel)
   }
 
@@ -36,35 +38,38 @@ fn pen_keys(edit easel: Easel) {
   widgets.key_hints("Shift-Arrows move 5, z zoom, u undo, Enter done")
 }
 
-fn show_easel(edit easel: Easel, drawn: Drawer, checked: Frozen<Layout>?) {
+fn show_easel(edit easel: Easel, drawn: Drawer, layout_if_ready: Frozen<Layout>?) {
   (current, tool) = (easel.sketch, easel.tool)
   widgets.sheet_with_panel(
     edit easel.camera,
     drawn.sheet(),
     [Rect.at(current.cursor.x, current.cursor.y, 1, 1).grown(5)],
-    (edit shown) => {
+    (edit picture) => {
       for index, other in drawn.tools {
         if index == tool { continue }
-        pocket = if checked is some(laid_out) {
+        pocket = if layout_if_ready is some(laid_out) {
           laid_out.cuts[index].pocket
         } else {
           other.silhouette
         }
 
-        shown.paint(pocket, :pocket)
+        picture.paint(pocket, :pocket)
       }
 
-      paint_sketch(edit shown, current)
+      paint_sketch(edit picture, current)
     },
     easel.name,
     () => measurements(current, drawn.sizes.square_mm),
   )
 }
 
-fn paint_sketch(edit shown: Picture, current: Sketch) {
-  shown.paint(current.drawing, :chosen_tool)
-  shown.fill(current.selection(), :cursor)
-  shown.paint(Shape.select(current.selection(), (x, y) => current.drawing.has(x, y)), :inked_cursor)
+fn paint_sketch(edit picture: Picture, current: Sketch) {
+  picture.paint(current.drawing, :chosen_tool)
+  picture.fill(current.selection(), :cursor)
+  picture.paint(
+    Shape.select(current.selection(), (x, y) => current.drawing.has(x, y)),
+    :inked_cursor,
+  )
 }
 
 fn measurements(current: Sketch, square_mm: Int) {

@@ -11,7 +11,7 @@ import extra/tui
 const max_waiting = 4096
 const piece_bytes = 1024
 
-pub type Backlog { waiting: Queue<List<u8>>, is_quiet: Bool = true }
+pub type Backlog { waiting: Queue<List<u8>>, is_paused: Bool = true }
 
 pub fn Backlog.new() -> Backlog { Backlog { waiting: Queue<List<u8>>.new(max_waiting) } }
 
@@ -19,12 +19,12 @@ fn Backlog.handle(edit self, take request: Request<List<u8>>) -> Response<List<u
   @waiting.handle(request)
 }
 
-fn Backlog.set_quiet(edit self, is_quiet: Bool) { @is_quiet = is_quiet }
+fn Backlog.set_paused(edit self, is_paused: Bool) { @is_paused = is_paused }
 
 // Whether the view's last read found no key. If it found one, that may not have been handled yet.
-fn Backlog.has_paused(self) -> Bool { @is_quiet }
+fn Backlog.is_paused(self) -> Bool { @is_paused }
 
-pub shared port Keys = Backlog { handle, set_quiet, has_paused }
+pub shared port Keys = Backlog { handle, set_paused, is_paused }
 
 fn keys(take request: Request<List<u8>>) -> Response<List<u8>> { Keys.handle(request) }
 
@@ -78,7 +78,7 @@ pub data ReadAhead {}
 pub ReadAhead is ScreenIo {
   fn read(self, _max_bytes: Size) -> ScreenIo.read {
     next = queue.pop(keys)
-    Keys.set_quiet(next is not :ok(_))
+    Keys.set_paused(next is not :ok(_))
     match next {
       :ok(key) => :bytes(key)
       :done => :closed

@@ -84,24 +84,16 @@ fn unwritten(reason: LogLine) -> LogLine {
   "{reason}. template.svg and mix-ups.txt weren't written, and may be out of date."
 }
 
-// Works out the layout after a change. That can take a second, so it gives way to the next key, and
-// starts again once that's been handled and shown. A quick one is done before anything is shown.
-fn check_between_keys(edit shown: App, has_just_changed: Bool) {
-  if shown.layout is none and (has_just_changed or (ui.every("check", 1ms) and Keys.has_paused())) {
-    keyboard.until_next_key(() => shown.check())
-  }
-}
-
 fn show(path: Path, edit state: State) {
-  was_checked = state.app.layout is not none
+  had_layout = state.app.layout_if_ready is not none
   view.show(edit state.app)
   if state.app.requested.take() is some(output) {
-    laid_out = state.app.checked()
+    laid_out = state.app.wait_for_layout()
     state.app.notice = save_and_write(path, output, laid_out.value, edit state.saver)
   }
 
   autosave(path, edit state)
-  check_between_keys(edit state.app, has_just_changed: was_checked)
+  state.app.lay_out_between_keys(had_layout)
 }
 
 // Takes over the terminal, runs the view until it ends, and then puts the terminal back.

@@ -6,13 +6,16 @@ import ./grid { Rect }
 import ./layout { Layout }
 import ./picture { Picture }
 import ./problems { Problem }
+import ./title_bar
 import ./widgets
 
 const list_rows = 4
 
 pub fn show(edit state: App, chosen: Size) {
+  // This comes first, so that the title agrees with the list.
+  laid_out = state.wait_for_layout()
+  title_bar.show(state)
   if ui.is_pressed(:escape) or ui.is_pressed(:char('p')) { state.mode = :arranging }
-  laid_out = state.checked()
   found = problems.list(laid_out.value)
   problem = found[chosen]
   if widgets.pressed_move() is some((dx, dy)) {
@@ -28,7 +31,7 @@ pub fn show(edit state: App, chosen: Size) {
     edit state.camera,
     laid_out.drawer.sheet(),
     areas_to_show(problem, laid_out.value).map(area => area.grown(3)),
-    (edit shown) => paint(edit shown, problem, laid_out),
+    (edit picture) => paint(edit picture, problem, laid_out),
     "Problem {chosen + 1} of {found.size}",
     () => explain(problem, laid_out.value),
   )
@@ -124,12 +127,16 @@ fn areas_to_show(problem: Problem, laid_out: Layout) -> List<Rect> {
 }
 
 // For a mix-up, the drawer is shown empty but for the tool that's in the wrong pocket.
-fn paint(edit shown: Picture, problem: Problem, laid_out: Frozen<Layout>) {
-  :mix_up(mix_up) = problem
-    else return widgets.paint_drawer(edit shown, laid_out.drawer, laid_out, tool_at_fault(problem))
+fn paint(edit picture: Picture, problem: Problem, laid_out: Frozen<Layout>) {
+  :mix_up(mix_up) = problem else return widgets.paint_drawer(
+    edit picture,
+    laid_out.drawer,
+    laid_out,
+    tool_at_fault(problem),
+  )
 
-  widgets.paint_cuts(edit shown, laid_out.value, mix_up.host)
-  shown.paint(laid_out.stray_tool(mix_up), :stray_tool)
+  widgets.paint_cuts(edit picture, laid_out.value, mix_up.host)
+  picture.paint(laid_out.stray_tool(mix_up), :stray_tool)
 }
 
 fn advice(problem: Problem) -> Str {

@@ -4,16 +4,23 @@ import extra/tui { Style }
 import ./app { App }
 import ./picture { Camera }
 import ./sizes { Setting, Sizes }
+import ./title_bar
 import ./widgets
 
 pub fn show(edit state: App, chosen: Setting) {
+  title_bar.show(state)
   var camera = Camera { zoom: :whole }
   sheet = state.drawer.sheet()
   widgets.sheet_with_panel(
     edit camera,
     sheet,
     [sheet],
-    (edit shown) => widgets.paint_drawer(edit shown, state.drawer.value, state.layout, none),
+    (edit picture) => widgets.paint_drawer(
+      edit picture,
+      state.drawer.value,
+      state.layout_if_ready,
+      none,
+    ),
     "Sizes",
     () => setting_list(state.drawer.sizes, chosen),
   )

@@ -10,7 +10,7 @@ const gap = 2
 
 pub fn show(state: App) {
   chosen = state.drawer.sizes
-  (counts, style) = verdict(state.layout)
+  (counts, style) = verdict(state.layout_if_ready)
   ui.with_size(height: :fit, (columns, _) => {
     // The size gives way if there's no room for all of the counts, and then they wrap.
     if counts.size + gap >= columns {
@@ -25,8 +25,8 @@ pub fn show(state: App) {
   })
 }
 
-fn verdict(checked: Frozen<Layout>?) -> (Text, Style) {
-  laid_out = checked else return ("Checking...", Style { color: :yellow })
+fn verdict(layout_if_ready: Frozen<Layout>?) -> (Text, Style) {
+  laid_out = layout_if_ready else return ("Checking...", Style { color: :yellow })
   found = problems.list(laid_out.value)
   is_clear = found.all(problem => problem.is_accepted())
   (problems.summary(found), if is_clear { widgets.good } else { widgets.bad })

@@ -34,7 +34,7 @@ pub fn with_two_tools() -> User {
 // She waits for the drawer to be checked before she looks.
 pub fn User.press(edit self, keys: Str) {
   @press_and_glance(keys)
-  @state.check()
+  _ = @state.wait_for_layout()
   @press_and_glance("")
 }
 
@@ -45,7 +45,9 @@ pub fn User.press_and_glance(edit self, keys: Str) {
   @screen = @frame.text()
 }
 
-pub fn User.layout(self) -> Layout { (@state.layout else panic("it's been checked")).value }
+pub fn User.layout(self) -> Layout {
+  (@state.layout_if_ready else panic("it's been checked")).value
+}
 
 pub fn User.silhouettes(self) -> List<Shape> { @state.drawer.tools.map(tool => tool.silhouette) }
 

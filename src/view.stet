@@ -7,7 +7,6 @@ import ./boxes
 import ./drawing_screen
 import ./problems_screen
 import ./sizes_screen
-import ./title_bar
 
 pub fn show(edit state: App) {
   // A notice stays until the next key, which then goes on to the screen as usual.
@@ -16,9 +15,6 @@ pub fn show(edit state: App) {
     false
   })
 
-  // The problems can't be listed without the layout, and the title has to agree with them.
-  if state.mode is :reviewing(_) | :accepting(_) { state.check() }
-  title_bar.show(state)
   match state.mode {
     :arranging => arranging_screen.show(edit state)
     :naming(_) => {

@@ -48,6 +48,6 @@ test "keys do the same whether or not she waits for each change to be checked" (
     patient.press(key_groups[choice % key_groups.size])
     hasty.press_and_glance(key_groups[choice % key_groups.size])
     expect hasty.state.work() == patient.state.work() and hasty.state.notice == patient.state.notice
-    expect hasty.state.layout is none or hasty.layout() == patient.layout()
+    expect hasty.state.layout_if_ready is none or hasty.layout() == patient.layout()
   }
 }

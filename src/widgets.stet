@@ -58,30 +58,35 @@ pub fn sheet_with_panel(
   ui.row(height: :fill, () => {
     ui.canvas((edit frame) => {
       for area in focus { camera.follow(area, sheet, frame.columns, frame.rows) }
-      var shown = Picture.new(camera, sheet, frame.columns, frame.rows)
-      paint(edit shown)
-      shown.put_on(edit frame)
+      var picture = Picture.new(camera, sheet, frame.columns, frame.rows)
+      paint(edit picture)
+      picture.put_on(edit frame)
     })
 
     ui.panel(title, width: :fixed(side_width), height: :fill, () => panel())
   })
 }
 
-pub fn paint_cuts(edit shown: Picture, laid_out: Layout, chosen: Size?) {
+pub fn paint_cuts(edit picture: Picture, laid_out: Layout, chosen: Size?) {
   for index, cut in laid_out.cuts {
-    shown.paint(cut.opening, if index == chosen { :chosen_pocket } else { :pocket })
-    if cut.notch is some(notch) { shown.fill(notch, :notch) }
-    shown.paint_where(cut.opening.bounds, :notch, (x, y) => cut.is_widened_at(x, y))
+    picture.paint(cut.opening, if index == chosen { :chosen_pocket } else { :pocket })
+    if cut.notch is some(notch) { picture.fill(notch, :notch) }
+    picture.paint_where(cut.opening.bounds, :notch, (x, y) => cut.is_widened_at(x, y))
   }
 }
 
 // Until the drawer has been checked, there are only its tools to show.
-pub fn paint_drawer(edit shown: Picture, drawn: Drawer, checked: Frozen<Layout>?, chosen: Size?) {
+pub fn paint_drawer(
+  edit picture: Picture,
+  drawn: Drawer,
+  layout_if_ready: Frozen<Layout>?,
+  chosen: Size?,
+) {
   for index, tool in drawn.tools {
-    shown.paint(tool.silhouette, if index == chosen { :chosen_tool } else { :tool })
+    picture.paint(tool.silhouette, if index == chosen { :chosen_tool } else { :tool })
   }
 
-  laid_out = checked else return
-  paint_cuts(edit shown, laid_out.value, chosen)
-  for spot in laid_out.thin_spots { shown.paint(spot.marked, :thin) }
+  laid_out = layout_if_ready else return
+  paint_cuts(edit picture, laid_out.value, chosen)
+  for spot in laid_out.thin_spots { picture.paint(spot.marked, :thin) }
 }
