@@ -11,8 +11,8 @@ import ./sizes { Sizes }
 data Signed {
   ids: (Int, Int),
   reason: Text,
-  stray: Shape,
-  owner: Shape,
+  tool: Shape,
+  host: Shape,
   sizes: Sizes,
   was_full: Bool,
 }
@@ -24,14 +24,14 @@ fn are_alike(a: Shape, b: Shape) -> Bool {
 }
 
 fn looks_full(laid_out: Layout, mix_up: MixUp) -> Bool {
-  var displaced = Set.of([mix_up.host])
+  var hosts = Set.of([mix_up.host])
   for _ in laid_out.cuts {
     for next in laid_out.mix_ups {
-      if displaced.has(next.tool) { displaced.add(next.host) }
+      if hosts.has(next.tool) { hosts.add(next.host) }
     }
   }
 
-  displaced.has(mix_up.tool)
+  hosts.has(mix_up.tool)
 }
 
 fn Model.ids_of(self, mix_up: MixUp) -> (Int, Int) { (@ids[mix_up.tool], @ids[mix_up.host]) }
@@ -39,8 +39,8 @@ fn Model.ids_of(self, mix_up: MixUp) -> (Int, Int) { (@ids[mix_up.tool], @ids[mi
 fn Model.standing(self, laid_out: Layout, mix_up: MixUp) -> Standing {
   then = @signed.first_where(signed => signed.ids == @ids_of(mix_up)) else return :undecided
   now = laid_out.drawer
-  is_open = not are_alike(then.stray, now.tools[mix_up.tool].silhouette)
-    or not are_alike(then.owner, now.tools[mix_up.host].silhouette)
+  is_open = not are_alike(then.tool, now.tools[mix_up.tool].silhouette)
+    or not are_alike(then.host, now.tools[mix_up.host].silhouette)
     or then.sizes.square_mm != now.sizes.square_mm
     or then.sizes.clearance != now.sizes.clearance
     or (looks_full(laid_out, mix_up) and not then.was_full)
@@ -57,8 +57,8 @@ fn Model.accept(edit self, laid_out: Layout, mix_up: MixUp, reason: Str) {
   @signed.push(Signed {
     ids: @ids_of(mix_up),
     reason,
-    stray: laid_out.drawer.tools[mix_up.tool].silhouette,
-    owner: laid_out.drawer.tools[mix_up.host].silhouette,
+    tool: laid_out.drawer.tools[mix_up.tool].silhouette,
+    host: laid_out.drawer.tools[mix_up.host].silhouette,
     sizes: laid_out.drawer.sizes,
     was_full: looks_full(laid_out, mix_up),
   })

@@ -41,7 +41,7 @@ pub fn Refusal.message(self) -> Text {
 pub type Drawer {
   pub readonly sizes: Sizes,
   pub readonly tools: List<Tool>,
-  // A key is the stray tool's position in `tools`, and then that of the one whose pocket it's in.
+  // A key is the positions in `tools` of a mix-up's tool, and of the host whose pocket it's in.
   pub readonly acceptances: Map<(Size, Size), Acceptance>,
 }
   // No tool sticks out of the drawer.

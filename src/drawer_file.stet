@@ -53,10 +53,11 @@ pub fn decode(contents: [u8]) -> Drawer {
 
   var positions = Map<Text, Size>()
   for index, tool in drawn.tools { positions[tool.name] = index }
-  for SavedAcceptance { tool, host, reason, basis, could_look_full } in saved.acceptances {
+  for given in saved.acceptances {
     // A tool that was removed from the file by hand takes its acceptances with it.
-    (some(stray), some(owner)) = (positions.get(tool), positions.get(host)) else continue
-    drawn.put_acceptance(stray, owner, Acceptance { reason, basis, could_look_full })
+    (some(tool), some(host)) = (positions.get(given.tool), positions.get(given.host)) else continue
+    SavedAcceptance { reason, basis, could_look_full, .. } = given
+    drawn.put_acceptance(tool, host, Acceptance { reason, basis, could_look_full })
   }
 
   drawn

@@ -3,7 +3,7 @@ import ./samples { Sample, disc, drawer_of, drawn, erased, fine, hollow, small, 
 import ./sizes { Sizes }
 
 fn pairs(made: Layout) -> List<(Size, Size, Bool)> {
-  made.mix_ups.map(mix_up => (mix_up.tool, mix_up.host, mix_up.needs_notch))
+  made.mix_ups.map(mix_up => (mix_up.tool, mix_up.host, mix_up.fit.needs_notch))
 }
 
 test "an empty drawer, and one with two unlike tools well apart, have nothing wrong" {
@@ -282,12 +282,12 @@ test "a tool that only fits because a notch was widened is a mix-up" {
   expect pairs(Layout.new(drawer_of(roomy, [socket, plug]))).has((1, 0, true))
 }
 
-// How many displaced tools it takes to fill the stray one's pocket, found the slow way.
+// How many hosts have to move for one to fill the tool's own pocket, found the slow way.
 fn fewest_moves(made: Layout, mix_up: MixUp) -> Int? {
-  var displaced = Set.of([mix_up.host])
+  var hosts = Set.of([mix_up.host])
   for moves in 1..made.cuts.size {
-    displaced = Set.of(made.mix_ups.filter(next => displaced.has(next.tool)).map(next => next.host))
-    if displaced.has(mix_up.tool) { return moves }
+    hosts = Set.of(made.mix_ups.filter(next => hosts.has(next.tool)).map(next => next.host))
+    if hosts.has(mix_up.tool) { return moves }
   }
 
   none

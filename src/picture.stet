@@ -12,7 +12,7 @@ pub table Ink   | shade: u8 | glyph: Str | glyph_shade: u8 {
   notch         | 35        | "()"       | 22
   tool          | 246       | "▓▓"       | 246
   chosen_tool   | 231       | "██"       | 231
-  stray_tool    | 201       | "██"       | 201
+  fitted_tool   | 201       | "██"       | 201
   thin          | 160       | "!!"       | 231
   cursor        | 33        | "[]"       | 231
   inked_cursor  | 123       | "##"       | 16

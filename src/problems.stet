@@ -18,9 +18,9 @@ pub fn list(laid_out: Layout) -> List<Problem> {
     }
   }
 
-  claim every tool, guest in laid_out.drawer.tools {
+  claim every tool in 0..laid_out.drawer.tools.size {
     every host, cut in laid_out.cuts {
-      if tool != host and fit.can_fit(guest.silhouette, cut.opening) {
+      if tool != host and fit.can_fit(laid_out.drawer.tools[tool].silhouette, cut.opening) {
         any problem in result {
           problem is :mix_up(listed) and listed.tool == tool and listed.host == host
         }
@@ -134,9 +134,9 @@ pub fn Problem.describe(self, laid_out: Layout) -> Text {
     }
     :no_notch(tool) => "{tools[tool].name} can't be lifted out: no place was found for a notch."
     :mix_up(mix_up) => {
-      (guest, host) = (tools[mix_up.tool].name, tools[mix_up.host].name)
-      notch = if mix_up.needs_notch { ", using the notch" } else { "" }
-      "{guest} fits in the pocket for {host}, {mix_up.placement.pose.words}{notch}."
+      (tool, host) = (tools[mix_up.tool].name, tools[mix_up.host].name)
+      notch = if mix_up.fit.needs_notch { ", using the notch" } else { "" }
+      "{tool} fits in the pocket for {host}, {mix_up.fit.placement.pose.words}{notch}."
     }
   }
 }

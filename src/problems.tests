@@ -21,13 +21,13 @@ fn follow(words: Str, tool: Shape) -> List<Text> {
 }
 
 fn expect_true_words(mix_up: MixUp, laid_out: Layout) {
-  (guest, host) = (laid_out.drawer.tools[mix_up.tool], laid_out.drawer.tools[mix_up.host])
+  (tool, host) = (laid_out.drawer.tools[mix_up.tool], laid_out.drawer.tools[mix_up.host])
   sentence = Problem.mix_up(mix_up).describe(laid_out)
-  start = "{guest.name} fits in the pocket for {host.name}, "
-  end = if mix_up.needs_notch { ", using the notch." } else { "." }
+  start = "{tool.name} fits in the pocket for {host.name}, "
+  end = if mix_up.fit.needs_notch { ", using the notch." } else { "." }
   expect sentence.starts_with(start) and sentence.ends_with(end)
   words = sentence.trim_prefix(start).trim_suffix(end)
-  expect follow(words, guest.silhouette) == laid_out.stray_tool(mix_up).picture()
+  expect follow(words, tool.silhouette) == laid_out.fitted_tool(mix_up).picture()
 }
 
 test "a fit in each of the eight poses is listed, counted and put into the right words" {
@@ -35,7 +35,7 @@ test "a fit in each of the eight poses is listed, counted and put into the right
   laid_out = Layout.new(pair_of_hooks(pose))
   found = list(laid_out)
   expect summary(found) == "0 thin spots, 0 tools without a notch, 2 mix-ups"
-  expect found[0] is :mix_up(mix_up) and mix_up.placement.pose == pose
+  expect found[0] is :mix_up(mix_up) and mix_up.fit.placement.pose == pose
   for listed in laid_out.mix_ups { expect_true_words(listed, laid_out) }
 }
 

@@ -117,7 +117,7 @@ fn areas_to_show(problem: Problem, laid_out: Layout) -> List<Rect> {
     :in_pieces(broken) => broken.smallest
     :thin(spot) => spot.marked.squares()
     :no_notch(_) => opening.squares()
-    :mix_up(mix_up) => laid_out.stray_tool(mix_up).squares()
+    :mix_up(mix_up) => laid_out.fitted_tool(mix_up).squares()
   }
 
   squares = subject.filter(at => laid_out.drawer.sheet().has(at.x, at.y))
@@ -136,7 +136,7 @@ fn paint(edit picture: Picture, problem: Problem, laid_out: Frozen<Layout>) {
   )
 
   widgets.paint_cuts(edit picture, laid_out.value, mix_up.host)
-  picture.paint(laid_out.stray_tool(mix_up), :stray_tool)
+  picture.paint(laid_out.fitted_tool(mix_up), :fitted_tool)
 }
 
 fn advice(problem: Problem) -> Str {

@@ -62,9 +62,9 @@ fn expect_to_show_each_problem(made: Drawer) {
       :no_notch(tool) => leader.expect_to_see((x, y) => leader.ink_of_layout(tool, x, y))
       :mix_up(mix_up) => {
         expect leader.panel().contains(problems.danger(mix_up, laid_out))
-        stray = laid_out.stray_tool(mix_up)
-        leader.expect_to_see((x, y) => if stray.has(x, y) {
-          :stray_tool
+        fitted = laid_out.fitted_tool(mix_up)
+        leader.expect_to_see((x, y) => if fitted.has(x, y) {
+          :fitted_tool
         } else {
           leader.ink_of_cuts(mix_up.host, x, y)
         })
@@ -76,7 +76,7 @@ fn expect_to_show_each_problem(made: Drawer) {
       :in_pieces(broken) => smallest_pieces(made.tools[broken.tool].silhouette)
       :thin(spot) => spot.marked
       :no_notch(tool) => laid_out.cuts[tool].opening
-      :mix_up(mix_up) => laid_out.stray_tool(mix_up)
+      :mix_up(mix_up) => laid_out.fitted_tool(mix_up)
     }
 
     on_sheet = subject.squares().filter(at => made.sheet().has(at.x, at.y))

@@ -22,13 +22,13 @@ pub fn text(laid_out: Layout) -> Text {
 
 fn picture(mix_up: MixUp, laid_out: Layout) -> Text {
   cut = laid_out.cuts[mix_up.host]
-  stray = laid_out.stray_tool(mix_up)
+  fitted = laid_out.fitted_tool(mix_up)
   area = cut.opening.bounds
   var written = ""
   for y in area.top..area.bottom {
     var line = "   "
     for x in area.left..area.right {
-      line.add(symbol(stray.has(x, y), cut.pocket.has(x, y), cut.opening.has(x, y)))
+      line.add(symbol(fitted.has(x, y), cut.pocket.has(x, y), cut.opening.has(x, y)))
     }
 
     written.add("{line.trim_end()}\n")

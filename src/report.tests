@@ -66,10 +66,10 @@ fn expect_to_read_back(laid_out: Layout) {
     decision = problems.decision(mix_up)
     expect decision is none or lines[2] == decision
     (rows, area) = (lines[if decision is none { 2 } else { 3 }..], cut.opening.bounds)
-    stray = laid_out.stray_tool(mix_up)
-    expect squares_with("#", rows, area) == stray.squares()
+    fitted = laid_out.fitted_tool(mix_up)
+    expect squares_with("#", rows, area) == fitted.squares()
     expect squares_with(".", rows, area)
-      == cut.pocket.squares().filter(at => not stray.has(at.x, at.y))
+      == cut.pocket.squares().filter(at => not fitted.has(at.x, at.y))
     expect squares_with("#.o", rows, area) == cut.opening.squares()
   }
 }

@@ -1,27 +1,12 @@
 // Which tools go in which other tools' cuts, and how.
 part of layout
 
-// How a tool lies in another's cut.
-data Fit { host: Size, placement: Placement, needs_notch: Bool }
+// How a tool's silhouette lies in its host's cut.
+pub data Fit { placement: Placement, needs_notch: Bool }
 
-spec fn Fit.is_real(self, tool: Size, drawn: Drawer, cuts: [Cut]) -> Bool {
-  Fit { host, placement, needs_notch } = self
-  unranked = MixUp {
-    tool,
-    host,
-    placement,
-    needs_notch,
-    likeness: 0,
-    round: none,
-    standing: :undecided,
-  }
-
-  unranked.is_real(drawn, cuts)
-}
-
-spec fn MixUp.is_real(self, drawn: Drawer, cuts: [Cut]) -> Bool {
-  if @tool == @host or @tool >= drawn.tools.size or @host >= cuts.size { return false }
-  (shape, cut) = (drawn.tools[@tool].silhouette, cuts[@host])
+spec fn Fit.is_real(self, tool: Size, host: Size, drawn: Drawer, cuts: [Cut]) -> Bool {
+  if tool == host or tool >= drawn.tools.size or host >= cuts.size { return false }
+  (shape, cut) = (drawn.tools[tool].silhouette, cuts[host])
   if @needs_notch {
     @placement.lays(shape, cut.opening) and not fit.can_fit(shape, cut.pocket)
   } else {
@@ -36,24 +21,25 @@ spec fn goes_in(tool: Size, host: Size, drawn: Drawer, cuts: [Cut]) -> Bool {
     and fit.can_fit(drawn.tools[tool].silhouette, cuts[host].opening)
 }
 
-fn find_fits(tool: Size, drawn: Drawer, cuts: [Cut]) -> List<Fit> {
+// Each of a tool's hosts, with its fit there.
+fn find_fits(tool: Size, drawn: Drawer, cuts: [Cut]) -> List<(Size, Fit)> {
   claim are_the_fits(result, tool, drawn, cuts)
 
   probe = Probe.new(drawn.tools[tool].silhouette)
-  var fits = List<Fit>()
+  var fits = List<(Size, Fit)>()
   for host, cut in cuts {
     if host == tool { continue }
     in_opening = probe.fit_in(cut.opening) else continue
     in_pocket = probe.fit_in(cut.pocket)
     placement = in_pocket else in_opening
-    fits.push(Fit { host, placement, needs_notch: in_pocket is none })
+    fits.push((host, Fit { placement, needs_notch: in_pocket is none }))
   }
 
   fits
 }
 
-spec fn are_the_fits(fits: [Fit], tool: Size, drawn: Drawer, cuts: [Cut]) -> Bool {
-  (every found in fits { found.is_real(tool, drawn, cuts) }) and every host: Size {
-    goes_in(tool, host, drawn, cuts) == any found in fits { found.host == host }
+spec fn are_the_fits(fits: [(Size, Fit)], tool: Size, drawn: Drawer, cuts: [Cut]) -> Bool {
+  (every (host, found) in fits { found.is_real(tool, host, drawn, cuts) }) and every host: Size {
+    goes_in(tool, host, drawn, cuts) == any (listed, _) in fits { listed == host }
   }
 }

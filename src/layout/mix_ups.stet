@@ -1,12 +1,11 @@
 // Makes a mix-up of each fit, with its danger and whether she has accepted it.
 part of layout
 
-// `placement` lays the silhouette of `tool` in the cut that's meant for `host`.
+// `tool` can be put back in the wrong place, which is the cut that's meant for `host`.
 pub data MixUp {
   tool: Size,
   host: Size,
-  placement: Placement,
-  needs_notch: Bool,
+  fit: Fit,
   // The smaller of their pockets, as a percentage of the larger.
   likeness: Int,
   // If the drawer can look full, tools from `host` to `tool` that each go in the next one's cut.
@@ -16,6 +15,10 @@ pub data MixUp {
 
 pub fn MixUp.can_look_full(self) -> Bool { @round is not none }
 pub fn MixUp.is_accepted(self) -> Bool { @standing is :accepted(_) }
+
+spec fn MixUp.is_real(self, drawn: Drawer, cuts: [Cut]) -> Bool {
+  @fit.is_real(@tool, @host, drawn, cuts)
+}
 
 spec fn MixUp.has_the_right_round(self, drawn: Drawer, cuts: [Cut]) -> Bool {
   is_shortest_round(@round, @host, @tool, drawn, cuts)
@@ -39,9 +42,9 @@ spec fn is_safe_or_reported(
 
 fn find_mix_ups(drawn: Drawer, cuts: [Cut]) -> List<MixUp> {
   require cuts.size == drawn.tools.size
-  claim every tool, guest in drawn.tools {
+  claim every tool in 0..drawn.tools.size {
     every host, cut in cuts {
-      is_safe_or_reported(result, tool, guest.silhouette, host, cut)
+      is_safe_or_reported(result, tool, drawn.tools[tool].silhouette, host, cut)
     }
   }
 
@@ -51,15 +54,7 @@ fn find_mix_ups(drawn: Drawer, cuts: [Cut]) -> List<MixUp> {
   claim are_ranked(result)
 
   fits = List.filled_by(cuts.size, tool => find_fits(tool, drawn, cuts))
-  hosts = fits.map(own => own.map(found => found.host))
-  rounds = List.filled_by(cuts.size, displaced => chains.shortest_from(hosts, displaced))
-  prove are_the_hosts(hosts, drawn, cuts)
-  prove every displaced in 0..cuts.size {
-    every stray in 0..cuts.size {
-      is_shortest_round(rounds[displaced][stray], displaced, stray, drawn, cuts)
-    }
-  }
-
+  rounds = find_rounds(fits, drawn, cuts)
   areas = cuts.map(cut => cut.pocket.area())
   var mix_ups = List<MixUp>()
   for tool, own in fits {
@@ -69,14 +64,13 @@ fn find_mix_ups(drawn: Drawer, cuts: [Cut]) -> List<MixUp> {
       }
     }
 
-    mix_ups.append(own.map(found => MixUp {
+    mix_ups.append(own.map(((host, found)) => MixUp {
       tool,
-      host: found.host,
-      placement: found.placement,
-      needs_notch: found.needs_notch,
-      likeness: likeness(areas[tool], areas[found.host]),
-      round: rounds[found.host][tool],
-      standing: drawn.standing(tool, found.host, rounds[found.host][tool] is not none),
+      host,
+      fit: found,
+      likeness: likeness(areas[tool], areas[host]),
+      round: rounds[host][tool],
+      standing: drawn.standing(tool, host, rounds[host][tool] is not none),
     }))
   }
 
@@ -85,13 +79,13 @@ fn find_mix_ups(drawn: Drawer, cuts: [Cut]) -> List<MixUp> {
 }
 
 // The tool as it lies in the wrong pocket, for one of this layout's mix-ups.
-pub fn Layout.stray_tool(self, mix_up: MixUp) -> Shape {
+pub fn Layout.fitted_tool(self, mix_up: MixUp) -> Shape {
   // It's the whole tool, and none of it lies on foam.
   claim if @mix_ups.has(mix_up) {
-    mix_up.placement.carries(@drawer.tools[mix_up.tool].silhouette, result)
+    mix_up.fit.placement.carries(@drawer.tools[mix_up.tool].silhouette, result)
       and @cuts[mix_up.host].opening.includes(result)
-      and (mix_up.needs_notch or @cuts[mix_up.host].pocket.includes(result))
+      and (mix_up.fit.needs_notch or @cuts[mix_up.host].pocket.includes(result))
   }
 
-  mix_up.placement.apply(@drawer.tools[mix_up.tool].silhouette)
+  mix_up.fit.placement.apply(@drawer.tools[mix_up.tool].silhouette)
 }

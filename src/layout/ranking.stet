@@ -1,7 +1,7 @@
 // The order in which mix-ups are listed.
 part of layout
 
-// Mix-ups are listed in this order, so that the most dangerous of the open ones come first.
+// The most dangerous of the open ones come first.
 fn MixUp.rank(self) -> (Bool, Bool, Int, Size, Size) {
   (@is_accepted(), not @can_look_full(), -@likeness, @tool, @host)
 }
