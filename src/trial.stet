@@ -5,7 +5,7 @@ import ./grid { Rect, Shape }
 import ./layout { Layout, ThinCause, ThinSpot }
 import ./names
 import ./sizes { SquareMm }
-import ./template
+import ./svg_page
 
 const page_width = 297
 const page_height = 210
@@ -16,9 +16,7 @@ const room_down = page_height - 2 * margin
 // The words keep a little further in than the margin, since a letter such as J or p overhangs.
 const words_left = margin + 1
 const last_line = page_height - margin - 2
-
-// This allows for the widest letters, which are as wide as they're tall.
-const line_length = (page_width - margin - words_left) / template.caption_letters
+const line_columns = svg_page.columns_in(page_width - margin - words_left)
 
 // The cut's size in mm, as it would lie on the page.
 pub data TooLarge { width: Int, height: Int }
@@ -140,25 +138,23 @@ fn Trial.origin(self) -> (Int, Int) {
 
 fn Trial.path(self, shape: Shape) -> Html {
   (left, top) = @origin()
-  template.path(shape, @square_mm, (F64(left) / 2.0, F64(top) / 2.0))
+  svg_page.path(shape, @square_mm, (F64(left) / 2.0, F64(top) / 2.0))
 }
 
 // The cut comes last, so that the words can't hide any of a tall one's line.
 pub fn svg(laid_out: Layout, tool: Size) -> Text {
   made = Trial.new(laid_out, tool)
-  warning = template.notch_warning(laid_out.cuts[tool])
-  name = names.shortened(laid_out.drawer.tools[tool].name, line_length - warning.size)
-  page: Html = """
-    <svg xmlns="http://www.w3.org/2000/svg" width="{page_width}mm" height="{page_height}mm"
-      viewBox="0 0 {page_width} {page_height}" font-family="sans-serif">
-    <g id="thin-spots" fill="orange">{made.thin_spots.map(marked => made.path(marked))}</g>
-    <g id="caption" font-size="{template.caption_letters}">
-    <text x="{words_left}" y="{last_line - template.line_height}">{name}{warning}</text>
-    <text x="{words_left}" y="{last_line}">Print at 100%. The cut is {made.width()} x {made.height()} mm.</text>
-    </g>
-    <g id="cuts" fill="none" stroke="red" stroke-width="0.3">{made.path(made.cut)}</g>
-    </svg>
-
-    """
-  page.xml()
+  warning = svg_page.notch_warning(laid_out.cuts[tool])
+  name = names.shortened(laid_out.drawer.tools[tool].name, line_columns - warning.size)
+  size = "Print at 100%. The cut is {made.width()} x {made.height()} mm."
+  svg_page.document(Rect.at(0, 0, page_width, page_height), [
+    svg_page.thin_spots(made.thin_spots.map(marked => made.path(marked))),
+    svg_page.caption(
+      line_at(last_line - svg_page.line_height, name + warning),
+      line_at(last_line, size),
+    ),
+    svg_page.cuts(made.path(made.cut)),
+  ])
 }
+
+fn line_at(y: Int, words: Str) -> Html { "<text x=\"{words_left}\" y=\"{y}\">{words}</text>" }
