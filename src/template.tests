@@ -1,23 +1,6 @@
 import ./samples { Sample, disc, drawer_of, drawn, fine, hollow, small }
 import ./sizes { Sizes }
-import ./tracing { Loop, between, expect_to_trace, number_in }
-
-fn read_loop(text: Str) -> Loop {
-  text.trim_prefix("M").words().map(point => {
-    numbers = point.split(',').map(number => number.to_int() else panic("it isn't a number"))
-    (numbers[0], numbers[1])
-  })
-}
-
-// Reads back the paths in one of the picture's groups.
-fn paths_in(picture: Str, group: Str) -> List<List<Loop>> {
-  body = between(picture, "id=\"{group}\"", "</g>")
-  body.split_text("<path").list()[1..].map(element => read_path(element))
-}
-
-fn read_path(element: Str) -> List<Loop> {
-  between(element, "d=\"", "\"").trim_suffix("Z").split('Z').map(text => read_loop(text))
-}
+import ./tracing { between, expect_to_trace, number_in, outline_of, paths_in }
 
 fn expect_true_size(laid_out: Layout) {
   (picture, chosen) = (svg(laid_out), laid_out.drawer.sizes)
@@ -55,7 +38,7 @@ test "the template cuts a widened notch" {
 test "every shape of up to 4 by 4 squares is cut exactly" {
   for pattern in 1..1 << 16 {
     shape = Shape.select(Rect.at(0, 0, 4, 4), (x, y) => ((pattern >> (4 * y + x)) & 1) == 1)
-    expect_to_trace([read_path(path(shape, 3).xml())], [shape], 3)
+    expect_to_trace([outline_of(path(shape, 3).xml())], [shape], 3)
   }
 }
 

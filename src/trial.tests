@@ -2,7 +2,7 @@ import unicode
 import ./drawer { Drawer }
 import ./samples { Sample, disc, drawer_of, drawn, erased, fine, four_bars, small, solid }
 import ./sizes { Sizes }
-import ./tracing { Loop, between, expect_to_trace }
+import ./tracing { between, expect_to_trace, loops_of, paths_in }
 
 const forty_by_seventy = Sizes { ..sizes.usual, width: 40, depth: 70 }
 
@@ -10,26 +10,6 @@ fn page_for(name: Str, silhouette: Shape, chosen: Sizes = forty_by_seventy) -> T
   var made = Drawer.new(chosen)
   made.put(0, name, silhouette)
   svg(Layout.new(made), 0)
-}
-
-// The outlines of the paths in one of the page's groups.
-fn paths_in(page: Str, group: Str) -> List<Text> {
-  body = between(page, "id=\"{group}\"", "</g>")
-  body.split_text("<path").list()[1..].map(element => between(element, "d=\"", "\""))
-}
-
-// Its corners are in half millimeters from `origin`.
-fn loops_of(path: Str, origin: (Int, Int) = (0, 0)) -> List<Loop> {
-  path.trim_suffix("Z").split('Z').map(text => text.trim_prefix("M").words().map(point => {
-    numbers = point.split(',').map(number => half_mm(number))
-    (numbers[0] - origin.0, numbers[1] - origin.1)
-  }))
-}
-
-fn half_mm(number: Str) -> Int {
-  (whole, fraction) = number.cut('.')
-  expect fraction is none or fraction == "5"
-  2 * (whole.to_int() else panic("it isn't a number")) + if fraction is none { 0 } else { 1 }
 }
 
 // The left, right, top and bottom of all that a group draws, in mm.
@@ -101,8 +81,8 @@ fn expect_true_page(laid_out: Layout, tool: Size) {
   page = svg(laid_out, tool)
   marks = laid_out.thin_spots.filter(spot => spot.tool == tool).map(spot => spot.marked)
   for (group, shapes) in [("cuts", copy [opening][..]), ("thin-spots", marks)] {
-    paths = paths_in(page, group).map(path => loops_of(path, (297 - width, 210 - height)))
-    expect_to_trace(paths, shapes.map(shape => laid_flat(shape, area)), 2 * square_mm)
+    flat = shapes.map(shape => laid_flat(shape, area))
+    expect_to_trace(paths_in(page, group), flat, square_mm, (297 - width, 210 - height))
   }
 
   name = laid_out.drawer.tools[tool].name
