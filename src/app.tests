@@ -1,5 +1,5 @@
-// Compares ranking and accepting with a slow model, which is written from the ticket's words. It
-// keeps whole drawings, and knows a tool by a number that's never used again.
+// Compares ranking and accepting with a slow model, which is written from the rules in README.md
+// and NOTES.md. It keeps whole drawings, and knows a tool by a number that's never used again.
 import random
 import ./drawer { Standing }
 import ./drawer_file

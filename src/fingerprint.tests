@@ -1,6 +1,5 @@
 import ./fit { Pose }
-import ./grid { Rect }
-import ./samples { Sample, drawn }
+import ./samples { Sample, drawn, numbered_shape }
 
 // This is the SHA-256 of "##\n#.\n#.".
 test "a fingerprint is what it was when acceptances were first saved" {
@@ -21,8 +20,7 @@ test "moving, turning and flipping leave a fingerprint alone" (
 test "of all the drawings of up to 4 by 3 squares, only those that are alike share a fingerprint" {
   var first_with = Map<Text, Shape>()
   for pattern in 1..1 << 12 {
-    squares = Shape.select(Rect.at(0, 0, 4, 3), (x, y) => ((pattern >> (4 * y + x)) & 1) == 1)
-    drawing = squares.trimmed() else panic("it has a square")
+    drawing = numbered_shape(pattern, 3).trimmed() else panic("it has a square")
     first = copy first_with.get_or_insert(of(drawing), drawing)
     expect Pose.all.any(pose => Placement { pose }.apply(drawing).picture() == first.picture())
   }

@@ -1,5 +1,4 @@
-import ./grid { Rect }
-import ./samples { slow_pieces }
+import ./samples { numbered_shape, slow_pieces }
 
 fn in_order(parts: [List<Square>]) -> List<List<(Int, Int)>> {
   parts.map(piece => piece.map(at => (at.y, at.x)).sorted()).sorted()
@@ -7,7 +6,7 @@ fn in_order(parts: [List<Square>]) -> List<List<(Int, Int)>> {
 
 test "every shape of up to 4 by 4 squares has the pieces that the slow way finds" {
   for pattern in 0..1 << 16 {
-    shape = Shape.select(Rect.at(0, 0, 4, 4), (x, y) => ((pattern >> (4 * y + x)) & 1) == 1)
+    shape = numbered_shape(pattern, 4)
     expect in_order(find(shape)) == in_order(slow_pieces(shape))
   }
 }

@@ -28,6 +28,12 @@ pub fn erased(shape: Shape, area: Rect) -> Shape {
   Shape.select(shape.bounds, (x, y) => shape.has(x, y) and not area.has(x, y))
 }
 
+// The shape, 4 squares wide, that has a square for each of the number's bits. Counting from 0 goes
+// through all the shapes of this height.
+pub fn numbered_shape(number: Int, height: Int) -> Shape {
+  Shape.select(Rect.at(0, 0, 4, height), (x, y) => ((number >> (4 * y + x)) & 1) == 1)
+}
+
 pub fn picture_of(shape: Shape) -> Text { shape.picture().join(" ") }
 
 // A drawing's pieces, found the slow way: each square merges all the groups that it touches.

@@ -1,4 +1,4 @@
-import ./samples { Sample, disc, drawer_of, drawn, fine, hollow, small }
+import ./samples { Sample, disc, drawer_of, drawn, fine, hollow, numbered_shape, small }
 import ./sizes { Sizes }
 import ./tracing { between, expect_to_trace, number_in, outline_of, paths_in }
 
@@ -37,7 +37,7 @@ test "the template cuts a widened notch" {
 
 test "every shape of up to 4 by 4 squares is cut exactly" {
   for pattern in 1..1 << 16 {
-    shape = Shape.select(Rect.at(0, 0, 4, 4), (x, y) => ((pattern >> (4 * y + x)) & 1) == 1)
+    shape = numbered_shape(pattern, 4)
     expect_to_trace([outline_of(path(shape, 3).xml())], [shape], 3)
   }
 }
