@@ -4,6 +4,7 @@ import io
 import settings
 import tasks
 import extra/tui
+import ./drawers { Sizes, Tool, disc, save_drawer }
 
 // `screen` is a terminal emulator, which plays the program's output.
 pub type Run { child: exec.Child, screen: tui.Pane }
@@ -75,27 +76,18 @@ pub fn check_file(path: Path, expected: Str) {
 
 // Forty round sockets on the finest grid, for which a move is slow. The last one is chosen.
 pub fn start_with_sockets() -> Run {
-  sizes = `{"square_mm": 1, "width": 1000, "depth": 700, "clearance": 1, "wall": 10, "finger": 20}`
-  tools = List.filled_by(40, index => {
-    place = "\"left\": {30 + 70 * (index % 10)}, \"top\": {30 + 70 * (index / 10)}"
-    "\{\"name\": \"Socket {index}\", {place}, \"picture\": [{disc(16 + index / 2)}]}"
+  sockets = List.filled_by(40, index => Tool {
+    name: "Socket {index}",
+    left: 30 + 70 * (index % 10),
+    top: 30 + 70 * (index / 10),
+    picture: disc(16 + index / 2),
   })
 
-  io.make_folders("top")
-  io.save("top/drawer.json", "\{\"sizes\": {sizes}, \"tools\": [{tools.join(",")}]}")
+  save_drawer(Sizes { depth: 700, clearance: 1 }, sockets)
   var run = Run.start()
   run.send("\x1b[Z")
   run.wait_for("660 mm from the left, 240 mm from the top")
   run
-}
-
-fn disc(across: Int) -> Text {
-  rows = List.filled_by(across, y => List.filled_by(across, x => {
-    is_in = (2 * x + 1 - across).pow(2) + (2 * y + 1 - across).pow(2) < across.pow(2)
-    if is_in { "#" } else { "." }
-  }))
-
-  rows.map(row => "\"{row.join("")}\"").join(",")
 }
 
 // Types the keys, and returns how long it takes to show the text with the counts of problems.

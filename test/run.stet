@@ -1,5 +1,5 @@
 // Types into the built program, PROGRAM, on a terminal of its own, and checks what it draws.
-import io
+import ./drawers { Sizes, Tool, block, save_drawer }
 import ./driver { Run, check_file }
 
 // Runs the program once. Each step is some keys, and a text that the screen then has to show.
@@ -25,17 +25,10 @@ fn check_two_sessions() {
 
 // Two rules, nearly a meter long, in the far corner of the largest drawer, on the finest grid.
 fn check_largest_drawer() {
-  sizes = `{"square_mm": 1, "width": 1000, "depth": 1000, "clearance": 2, "wall": 10, "finger": 20}`
-  across = "\"{"#".repeat(900)}\""
-  upright = List.filled(950, `"#"`).join(",")
-  io.save(
-    "top/drawer.json",
-    """
-      \{"sizes": {sizes}, "tools": [
-        \{"name": "Short", "left": 40, "top": 980, "picture": [{across}]},
-        \{"name": "Long", "left": 980, "top": 30, "picture": [{upright}]}]}
-      """,
-  )
+  save_drawer(Sizes { clearance: 2 }, [
+    Tool { name: "Short", left: 40, top: 980, picture: block(900, 1) },
+    Tool { name: "Long", left: 980, top: 30, picture: block(1, 950) },
+  ])
 
   mix_up = "Short fits in the pocket for Long, turned right."
   run_session([("p", mix_up), ("pt", "Wrote template.svg")])
@@ -46,10 +39,8 @@ fn check_largest_drawer() {
 
 // No drawing can be in more pieces than this one.
 fn check_most_pieces() {
-  sizes = `{"square_mm": 1, "width": 1000, "depth": 1000, "clearance": 1, "wall": 10, "finger": 20}`
-  rows = List.filled(500, "\"{"#.".repeat(500)}\", \"\"").join(",")
-  dots = "\{\"name\": \"Dots\", \"left\": 0, \"top\": 0, \"picture\": [{rows}]}"
-  io.save("top/drawer.json", "\{\"sizes\": {sizes}, \"tools\": [{dots}]}")
+  picture = List.filled_by(1000, row => "#.".repeat(if row % 2 == 0 { 500 } else { 0 }))
+  save_drawer(Sizes { clearance: 1 }, [Tool { name: "Dots", left: 0, top: 0, picture }])
   run_session([
     ("l", "1 mm from the left, 0 mm from the top"),
     ("p", "Dots is drawn in 250000 pieces, so a mix-up may be missed."),
@@ -61,11 +52,9 @@ fn check_most_pieces() {
 
 // A comb with as many teeth as A4 has room for, on the finest grid. Each gap is a thin spot.
 fn check_largest_trial() {
-  sizes = `{"square_mm": 1, "width": 190, "depth": 277, "clearance": 0, "wall": 2, "finger": 20}`
-  (tooth, gap) = ("\"{"#".repeat(190)}\"", `"#"`)
-  rows = List.filled_by(277, row => if row % 2 == 0 { tooth } else { gap }).join(",")
-  comb = "\{\"name\": \"Comb\", \"left\": 0, \"top\": 0, \"picture\": [{rows}]}"
-  io.save("top/drawer.json", "\{\"sizes\": {sizes}, \"tools\": [{comb}]}")
+  picture = List.filled_by(277, row => "#".repeat(if row % 2 == 0 { 190 } else { 1 }))
+  comb = Tool { name: "Comb", left: 0, top: 0, picture }
+  save_drawer(Sizes { width: 190, depth: 277, clearance: 0, wall: 2 }, [comb])
   run_session([("T", "Wrote trial.svg for Comb.")])
   check_file("top/trial.svg", ">Comb (no notch)<")
   check_file("top/trial.svg", "The cut is 277 x 190 mm.")
@@ -74,14 +63,14 @@ fn check_largest_trial() {
 
 // Each of forty bars fits in the pocket of every longer one, on the finest grid.
 fn check_many_acceptances() {
-  sizes = `{"square_mm": 1, "width": 1000, "depth": 1000, "clearance": 2, "wall": 10, "finger": 20}`
-  tools = List.filled_by(40, index => {
-    place = "\"left\": {30 + 320 * (index % 3)}, \"top\": {40 + 68 * (index / 3)}"
-    rows = List.filled(20, "\"{"#".repeat(60 + 5 * index)}\"").join(",")
-    "\{\"name\": \"Bar {index}\", {place}, \"picture\": [{rows}]}"
+  bars = List.filled_by(40, index => Tool {
+    name: "Bar {index}",
+    left: 30 + 320 * (index % 3),
+    top: 40 + 68 * (index / 3),
+    picture: block(60 + 5 * index, 20),
   })
 
-  io.save("top/drawer.json", "\{\"sizes\": {sizes}, \"tools\": [{tools.join(",")}]}")
+  save_drawer(Sizes { clearance: 2 }, bars)
   run_session([("pAPainted\r", "780 mix-ups (780 accepted)"), ("p", "Tools")])
   run_session([("l", "31 mm from the left"), ("pa", "(779 accepted)"), ("p", "Tools")])
   check_file("top/mix-ups.txt", "It leaves a pocket empty.\nAccepted: Painted\n")
