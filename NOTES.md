@@ -47,8 +47,8 @@
 - A notch goes as near as it can to where its tool balances, without leaving a sliver or closing a
   jaw. If every free place does one or the other, it closes a jaw before it leaves a sliver.
 - Tools get their notches in order. One that has no free place gets a single try at moving the notches
-  in its way to other free places, and nobody loses theirs. That isn't tried again once other notches
-  have moved, so a tool can be flagged as stuck though moving just one notch would free it.
+  in its way to other free places, and nobody loses theirs. No chain of notches is moved, and the
+  try isn't repeated once other notches have moved, so the search errs toward a warning.
 
 ### Mix-ups and acceptances
 - Each tool and wrong pocket has one mix-up, even if the two tools are identical. Its fit avoids the

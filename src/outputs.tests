@@ -26,6 +26,24 @@ fn expect_to_leave_the_usual_files(run: HostProcess, drawn: Drawer) {
   expect file_names() == ["drawer.json", "mix-ups.txt", "template.svg", "trial.svg"]
 }
 
+test "the README's first drawer ends with a template and a mix-up" {
+  on_a_machine(() => {
+    run = start_run()
+    press(run, ["nChisel\r", "bLLLjb"])
+    expect shows(run, "80 x 10 mm")
+    press(run, ["\r", "nPunch\r", "bLLjb"])
+    expect shows(run, "55 x 10 mm")
+    press(run, ["\r", "p"])
+    expect shows(run, "1 mix-up") and shows(run, "It's shown lying there.")
+    press(run, ["p", "q"])
+    expect run.exit_code() == 0 and file_names() == ["drawer.json", "mix-ups.txt", "template.svg"]
+    expect has_text(
+      "mix-ups.txt",
+      "Punch fits in the pocket for Chisel, as it lies.\nLikeness 72%. It leaves a pocket empty.",
+    )
+  })
+}
+
 test "t writes the template and the mix-ups, and they're brought up to date at the end" {
   on_a_machine(() => {
     run = start_run()
